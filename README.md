@@ -1,0 +1,3 @@
+# wordkeeper
+
+Makes lesson glossaries for a Cherokee immersion school from a word list of backslash-tagged lines.
