@@ -1,0 +1,111 @@
+// The writers' own letters: the order that they sort in, and where a word begins and ends.
+import unicode
+
+// A letter may be several characters long, such as "tla".
+pub type Alphabet {
+  ranks: Map<Text, Int> = Map(),  // Each letter's key, and its place in the order, from 1.
+  characters: Set<Char> = Set(),  // All the characters that the letters are written with.
+  longest_letter: Size = 0,       // in characters
+}
+
+pub data RepeatedLetter { letter: Text }
+
+// What a spelling is compared by. It's never printed. Capitals don't count, and nor does whether an
+// accented letter was typed as one character or as two.
+pub fn key(spelling: Str) -> Text { unicode.nfc(unicode.name_key(spelling)) }
+
+pub fn Alphabet.new() -> Alphabet { Alphabet {} }
+
+pub fn Alphabet.is_empty(self) -> Bool { @ranks.is_empty() }
+
+// Gives the next place in the order to these letters, which then sort alike.
+pub fn Alphabet.add(edit self, letters: [Str]) {
+  rank = @ranks.size + 1
+  for letter in letters {
+    letter_key = key(letter)
+    if @ranks.get(letter_key) is some(known) and known != rank { fail RepeatedLetter { letter } }
+
+    @ranks[letter_key] = rank
+    @characters.extend(letter_key.char_list())
+    @longest_letter = max(@longest_letter, letter_key.char_count())
+  }
+}
+
+// Splits text at spaces and punctuation, and changes no word. A hyphen is part of a word, and so
+// is an apostrophe inside one, and any punctuation that the writers use in their letters.
+pub fn Alphabet.words(self, text: Str) -> List<Str> {
+  var words = List<Str>()
+  for run in unicode.split_where(text, c => @is_separator(c) and not is_apostrophe(c)) {
+    word = unicode.trim_where(run, c => @is_separator(c))
+    if not word.chars.all(is_hyphen) { words.push(word) }
+  }
+
+  words
+}
+
+fn Alphabet.is_separator(self, c: Char) -> Bool {
+  c.is_space()
+    or (unicode.is_punctuation_or_symbol(c) and not is_hyphen(c) and not @characters.has(c))
+}
+
+fn is_hyphen(c: Char) -> Bool { c is '-' | '\u{2010}' | '\u{2011}' }
+
+fn is_apostrophe(c: Char) -> Bool { c is '\'' | '’' }
+
+type Piece = gap | letter(rank: Int) | unknown(Char)
+
+// Reads a spelling as the writers' letters, taking the longest one that fits at each point.
+fn Alphabet.spell(self, spelling: Str) -> List<Piece> {
+  var pieces = List<Piece>()
+  spelling_key = key(spelling)
+  for word in @words(spelling_key) {
+    if not pieces.is_empty() { pieces.push(:gap) }
+
+    characters = word.char_list()
+    var at = 0
+    while at < characters.size {
+      if @first_letter(characters[at..]) is some((rank, length)) {
+        pieces.push(:letter(rank))
+        at += length
+      } else {
+        c = characters[at]
+        if not is_hyphen(c) and not is_apostrophe(c) { pieces.push(:unknown(c)) }
+        at += 1
+      }
+    }
+  }
+
+  pieces
+}
+
+// Returns the rank and the length of the longest letter that the characters begin with.
+fn Alphabet.first_letter(self, characters: [Char]) -> (Int, Size)? {
+  var prefix = "", found: (Int, Size)? = none
+  for at, c in characters.first_items(@longest_letter) {
+    prefix.push_char(c)
+    if @ranks.get(prefix) is some(rank) { found = (rank, at + 1) }
+  }
+
+  found
+}
+
+// Spellings sort as their keys do. A gap between words comes before every letter, and a character
+// that isn't in the order comes after them all.
+pub fn Alphabet.sort_key(self, spelling: Str) -> List<Int> {
+  @spell(spelling).map(piece => match piece {
+    :gap => 0
+    :letter(rank) => rank
+    :unknown(c) => @ranks.size + 1 + Int(c)
+  })
+}
+
+// Returns the first character that isn't in the order, as a capital if it was typed as one.
+pub fn Alphabet.first_unknown(self, spelling: Str) -> Char? {
+  for piece in @spell(spelling) {
+    if piece is :unknown(c) {
+      return spelling.chars.first_where(typed => unicode.fold_char(typed) == c) else c
+    }
+  }
+
+  none
+}
