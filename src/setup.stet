@@ -1,0 +1,60 @@
+// The settings file, in which the writers declare their tags and the order of their letters.
+import unicode
+import ./alphabet { Alphabet, RepeatedLetter }
+import ./lines { Line }
+import ./problems { Problem }
+import ./tags { BadDeclaration, Hierarchy, Role }
+
+pub data Setup { hierarchy: Hierarchy, alphabet: Alphabet }
+
+const required_roles = [Role.headword, Role.meaning, Role.lesson]
+
+pub fn read(file: [u8]) -> Setup {
+  var setup = Setup { hierarchy: Hierarchy(), alphabet: Alphabet() }, found = List<Problem>()
+  for line in lines.read(file, has_comments: true, edit found) {
+    setup.apply(line) catch e {
+      message = match e {
+        BadDeclaration(bad) => bad.message
+        RepeatedLetter(repeated) => "“{repeated.letter}” already has a place in the order"
+      }
+
+      found.push(Problem { line: line.number, message })
+    }
+  }
+
+  problems.refuse_if_any(found)
+  problems.refuse_if_any(setup.omissions().map(message => Problem { line: 1, message }))
+  setup
+}
+
+fn Setup.apply(edit self, line: Line) {
+  if line.is_marked {
+    fail BadDeclaration { message: "to restrict a tag, write “restricted” before its role" }
+  }
+
+  match line.tag {
+    "tag" => @hierarchy.declare(line.text)
+    "order" => for place in unicode.words(line.text) {
+      letters = place.split('=').list()
+      if letters.any(letter => letter.is_empty()) {
+        fail BadDeclaration { message: "write = between two letters with no spaces, as in Ꭰ=a" }
+      }
+
+      @alphabet.add(letters)
+    }
+    else => fail BadDeclaration { message: `a line of the settings begins with \tag or \order` }
+  }
+}
+
+fn Setup.omissions(self) -> List<Text> {
+  var messages = List<Text>()
+  for role in required_roles {
+    if not @hierarchy.has_role(role) { messages.push("no \\tag line declares a {role.name}") }
+  }
+
+  if @alphabet.is_empty() {
+    messages.push(`no \order line gives the order of the letters`)
+  }
+
+  messages
+}

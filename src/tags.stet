@@ -1,0 +1,101 @@
+// The declared hierarchy: what each tag means, and which tags it may be grouped under.
+import unicode
+import ./lines
+
+pub table Role | default_label: Str {
+  headword     | ""
+  meaning      | ""
+  example      | ""
+  translation  | ""
+  lesson       | ""
+  form         | "Form"
+  reference    | "See also"
+  note         | "Note"
+}
+
+pub data Tag {
+  name: Text,
+  role: Role,
+  label: Text,            // What a glossary prints before the field, if anything.
+  is_restricted: Bool,    // Whether every field with this tag is restricted.
+  parents: List<Text>,    // The tags that it may be directly under.
+  ancestors: List<Text>,  // The tags that it may be under at any depth.
+}
+
+// A tag's parents are declared before it, so the hierarchy has no cycles.
+pub type Hierarchy { tags: Map<Text, Frozen<Tag>> = Map() }
+
+pub data BadDeclaration { message: Text }
+
+pub fn Hierarchy.new() -> Hierarchy { Hierarchy {} }
+
+pub fn Hierarchy.find(self, name: Str) -> Frozen<Tag>? { @tags.get(name) }
+
+pub fn Hierarchy.has_role(self, role: Role) -> Bool { @tags.any((_, tag) => tag.role == role) }
+
+// Adds a tag from a declaration such as `nt restricted note under lx ge: Teacher's note`.
+pub fn Hierarchy.declare(edit self, declaration: Str) {
+  (definition, label) = declaration.cut(':')
+  words = unicode.words(definition)
+  is_restricted = words.get(1) == "restricted"
+  role_at = if is_restricted { 2 } else { 1 }
+  role_name =
+    words.get(role_at) else refuse("expected a tag and its role, as in: ge meaning under lx")
+  roles = Role.all.map(role => role.name).join(", ")
+  role = Role.from_name(role_name) else refuse("“{role_name}” isn't one of the roles: {roles}")
+
+  name = tag_name(words[0])
+  if @tags.has(name) { refuse("\\{name} is already declared") }
+
+  parents = parent_names(role, words[role_at + 1..])
+  var ancestors = copy parents
+  for parent_name in parents {
+    parent = @find(parent_name) else refuse("\\{parent_name} has to be declared above this line")
+    check_nesting(role, parent.role)
+    for ancestor in parent.ancestors { ancestors.push_unique(ancestor) }
+  }
+
+  @tags[name] = Frozen.of(Tag {
+    name,
+    role,
+    label: unicode.trim(label else role.default_label),
+    is_restricted,
+    parents,
+    ancestors,
+  })
+}
+
+fn refuse(message: Str) -> never { fail BadDeclaration { message } }
+
+// A declaration may write a tag with its backslash or without.
+fn tag_name(word: Str) -> Text {
+  name = word.trim_prefix(`\`)
+  if name.is_empty() or not name.chars.all(lines.is_tag_character) {
+    refuse("“{word}” can't be a tag; to restrict a tag, write “restricted” before its role")
+  }
+
+  name
+}
+
+fn parent_names(role: Role, words: [Str]) -> List<Text> {
+  if role == :headword {
+    if not words.is_empty() {
+      refuse("a headword is under nothing, so nothing may follow its role")
+    }
+
+    return []
+  }
+
+  if words is not ["under", _, ..] {
+    refuse("expected “under” and one or more tags after the role")
+  }
+
+  words[1..].map(word => tag_name(word))
+}
+
+fn check_nesting(role: Role, parent_role: Role) {
+  if parent_role == :lesson { refuse("nothing can be under a lesson") }
+  if role == :lesson and parent_role is not :headword | :meaning {
+    refuse("a lesson can only be under a headword or a meaning")
+  }
+}
