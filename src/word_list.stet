@@ -1,0 +1,60 @@
+// Reads the writers' word list into entries, in the order of their own letters.
+import unicode
+import ./alphabet { Alphabet }
+import ./entries { Entry }
+import ./lines { Line }
+import ./problems { Problem }
+import ./setup { Setup }
+import ./tags { Hierarchy }
+
+pub fn read(file: [u8], setup: Setup) -> List<Entry> {
+  var entries = List<Entry>(), found = List<Problem>()
+  for line in lines.read(file, has_comments: false, edit found) {
+    add_line(edit entries, line, setup.hierarchy) catch mistake {
+      found.push(Problem { line: line.number, message: mistake.message })
+    }
+  }
+
+  problems.refuse_if_any(found)
+  sort(edit entries, setup.alphabet)
+  entries
+}
+
+data Mistake { message: Text }
+
+fn add_line(edit entries: List<Entry>, line: Line, hierarchy: Hierarchy) {
+  tag = hierarchy.find(line.tag)
+    else fail Mistake { message: "\\{line.tag} isn't declared in the settings" }
+  if tag.role == :headword {
+    entries.push(Entry(line, tag))
+    if line.text.is_empty() { fail Mistake { message: "the headword is empty" } }
+  } else {
+    edit entry = entries.last()
+      else fail Mistake { message: "\\{line.tag} comes before the first headword" }
+    entry.add(line, tag)
+  }
+
+  if has_second_tag(line.text, hierarchy) {
+    fail Mistake { message: "this line has a second tag; begin a new line with it" }
+  }
+}
+
+// If two lines were joined by accident, the second would be printed as part of the first, even if
+// it was restricted.
+fn has_second_tag(text: Str, hierarchy: Hierarchy) -> Bool {
+  text.split('\\').list()[1..].any(after_backslash => {
+    (name, rest) = unicode.split_prefix_where(after_backslash, lines.is_tag_character)
+    hierarchy.find(name) is not none or rest.starts_with("!")
+  })
+}
+
+// Entries that sort alike stay in the order that they were typed.
+fn sort(edit entries: List<Entry>, alphabet: Alphabet) {
+  var keyed = List<(List<Int>, Entry)>()
+  for entry in replace(edit entries, []) {
+    keyed.push((alphabet.sort_key(entry.headword().text), entry))
+  }
+
+  keyed.sort_by(pair => pair.0[..])
+  for pair in take keyed { entries.push(pair.1) }
+}

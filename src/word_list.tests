@@ -1,0 +1,33 @@
+import ./problems { Unreadable }
+import ./samples { entries_of }
+
+fn problems_of(short: Str) -> List<(Int, Text)> {
+  _ = entries_of(short) catch Unreadable(e) {
+    return e.problems.map(each => (each.line, each.message))
+  }
+
+  []
+}
+
+test "entries are sorted by the writers' order, and those that tie stay as typed" {
+  // Unicode puts Ᏽ last, and the sample puts it after Ꮍ.
+  entries = entries_of("lx Ꮎ; lx ᎠᎹ; lx Ᏽ; lx ᎠᎹ; lx Ꭰ")
+  expect entries.map(entry => entry.headword().line) == [5, 2, 4, 3, 1]
+}
+
+test "every mistake is reported, in the order of the lines" {
+  expect problems_of("ge a; lx; gee! b; ge ! c") == [
+    (1, `\ge comes before the first headword`),
+    (2, "the headword is empty"),
+    (3, `\gee isn't declared in the settings`),
+    (4, "a ! restricts a field only if it comes right after the tag, with no space"),
+  ]
+}
+
+test "two fields on one line are refused" {
+  joined = each(`ge a \ge! b`, `ge a\el b`, `ge a \gee! b`, `ge a \xv`)
+  expect problems_of("lx Ꭰ; {joined}")
+    == [(2, "this line has a second tag; begin a new line with it")]
+}
+
+test "other backslashes are text" { expect problems_of(`lx Ꭰ; ge he\she \`) == [] }
