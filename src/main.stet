@@ -1,31 +1,74 @@
 // The command line. This is the only module that reads or prints anything.
 import cli
 import io
-import ./lines
-import ./problems { Problem }
+import ./outline
+import ./problems { Problem, Unreadable }
+import ./setup
+import ./word_list
 
 // Makes lesson glossaries from a word list of backslash-tagged lines.
-type Command =
-  | check(words: cli.File)  // list what needs the writers' attention
+data Options {
+  settings: cli.File,  // the file that declares the tags and the order of the letters
+  words: cli.File,     // the word list
+  command: Command,
+}
 
-Command is cli.Cli
+type Command =
+  | check                    // list what needs the writers' attention
+  | outline(OutlineOptions)  // print the sorted entries, and how their lines were grouped
+
+data OutlineOptions {
+  show_restricted: Bool,  // print the text of restricted fields too
+}
+
+Options is cli.Cli {
+  settings as "SETTINGS", words as "WORDS", command as "COMMAND"
+}
+
+OutlineOptions is cli.Cli
 
 const exit_failed: u8 = 2
 
-fn describe(file: cli.File, problems: [Problem]) -> List<Text> {
-  problems.map(problem => "{file.text()}:{problem.line}: {problem.message}")
+// The run can't go on, and this is what to tell the user.
+data Stopped { message: Text }
+
+fn describe(file: cli.File, problems: [Problem]) -> Text {
+  problems.map(problem => "{file.text()}:{problem.line}: {problem.message}\n").join("")
 }
 
-fn run(command: Command) -> u8 {
-  :check(words) = command
-  var found = List<Problem>()
-  _ = lines.read(io.read(words.path()), has_comments: false, edit found)
-  for message in describe(words, found) { io.print_error(message) }
-
-  if found.is_empty() { 0 } else { exit_failed }
+fn refusal(file: cli.File, problems: [Problem]) -> Stopped {
+  Stopped {
+    message: "{describe(file, problems)}wordkeeper: nothing was made, since {file.text()} has to be corrected first",
+  }
 }
+
+fn run(options: Options) -> u8 {
+  declared = setup.read(io.read(options.settings.path())) catch Unreadable(e) {
+    fail refusal(options.settings, e.problems)
+  }
+
+  entries = word_list.read(io.read(options.words.path()), declared) catch Unreadable(e) {
+    fail refusal(options.words, e.problems)
+  }
+
+  match options.command {
+    :check => {}
+    :outline(wanted) => print(outline.text(entries, wanted.show_restricted))
+  }
+
+  0
+}
+
+fn print(text: Str) { io.with_stdout(add => add(text)) }
 
 fn main() -> u8 {
-  command = cli.read<Command>("wordkeeper") catch e { return cli.report(e) }
-  run(command) catch e { io.report(exit_failed, "wordkeeper: {e}") }
+  options = cli.read<Options>("wordkeeper") catch e { return cli.report(e) }
+  run(options) catch e {
+    io.print_error(match e {
+      Stopped(stopped) => stopped.message
+      io.Error(error) => "wordkeeper: {error}"
+    })
+
+    exit_failed
+  }
 }

@@ -1,22 +1,60 @@
 // These tests run the real main on a simulated machine.
-import server/scenarios { CommandResult, run_command }
+import server/scenarios { CommandResult, run_command, write_file }
+import ./samples { typed }
 
-fn with_words(words: Str, scene: fn()) {
-  scenarios.run(main, autostart: false, files: [("words", words)], scene)
+// Starts with the sample's settings in the file "s", and this word list in "w".
+fn with_words(words: [u8], scene: fn()) {
+  scenarios.run(main, autostart: false, files: [("s", samples.settings), ("w", words)], scene)
 }
 
-test "a line that can't be read is reported by its number" with scenarios {
+test "a word list that can't be understood is refused, with its line numbers" with scenarios {
   with_words("\\lx ᎠᎹ\nwater\n", () => {
-    expect run_command("check words") == CommandResult {
+    expect run_command("s w {each("check", "outline")}") == CommandResult {
       exit_code: 2,
-      stderr: "words:2: this line doesn't begin with a tag; keep each field on one line\n",
+      stderr: """
+        w:2: this line doesn't begin with a tag; keep each field on one line
+        wordkeeper: nothing was made, since w has to be corrected first
+
+        """,
+    }
+  })
+}
+
+test "settings that can't be understood are refused" with scenarios {
+  with_words("", () => {
+    write_file("s", typed("tag lx headword; tag ge meaning under xl"))
+    expect run_command("s w check") == CommandResult {
+      exit_code: 2,
+      stderr: """
+        s:2: \\xl has to be declared above this line
+        wordkeeper: nothing was made, since s has to be corrected first
+
+        """,
     }
   })
 }
 
 test "a missing file is reported" with scenarios {
   with_words("", () => {
-    expect run_command("check x")
+    expect run_command("s x check")
       == CommandResult { exit_code: 2, stderr: "wordkeeper: \"x\": no such file or folder\n" }
+  })
+}
+
+test "the outline is sorted and grouped, and hides restricted text" with scenarios {
+  with_words(typed("lx ᏅᏓ; ge sun; ge moon; xv ᏅᏓ; lx ᎠᎹ; ge! hidden; ph ama; xv ᎠᎹ"), () => {
+    expect run_command("s w outline").stdout == """
+           5  \\lx ᎠᎹ
+           6    \\ge [restricted]
+           8      \\xv [restricted]
+           7    \\ph ama
+
+           1  \\lx ᏅᏓ
+           2    \\ge sun
+           3    \\ge moon
+           4    \\xv [unclear] ᏅᏓ
+
+      """
+    expect run_command("s w outline --show-restricted").stdout.contains(`\ge [restricted] hidden`)
   })
 }

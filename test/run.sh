@@ -1,7 +1,8 @@
 #!/bin/sh
-# Tries the built program, $PROGRAM. It runs in an empty folder.
+# Tries the built program, $PROGRAM, on the sample. It runs in an empty folder.
 set -eu
 
-printf '%s\n' '\lx ᎠᎹ' '\ge water' > words.txt
-"$PROGRAM" check words.txt
+cp "$(dirname "$0")"/../sample/*.txt .
+"$PROGRAM" settings.txt words.txt check
+"$PROGRAM" settings.txt words.txt outline | grep -qF '\ge water'
 "$PROGRAM" --help | grep -q usage

@@ -1,0 +1,42 @@
+// Decides which fields may be shown to a class.
+import ./entries { Entry, Field }
+
+pub type Standing =
+  | public
+  | unclear     // Its place isn't known, or that of a field above it.
+  | restricted  // It's marked, or it's beneath a field that is, or it might be.
+
+// Following the field's parents leads up to the headword, and passes no mark on the way.
+pub spec fn is_cleared(fields: [Field], at: Int) -> Bool {
+  decreases max(at, 0)
+
+  if at < 0 or at >= fields.size or fields[at].is_marked { return false }
+
+  match fields[at].place {
+    :top => true
+    :under(parent) => parent < at and is_cleared(fields, parent)
+    :unclear(_, _) => false
+  }
+}
+
+// Returns the standing of each of the entry's fields.
+pub fn standings(entry: Entry) -> List<Standing> {
+  claim result.size == entry.fields.size
+  claim every at, standing in result { (standing == :public) == is_cleared(entry.fields, at) }
+
+  var found = List<Standing>()
+  for field in entry.fields {
+    found.push(match field.place {
+      _ if field.is_marked => :restricted
+      :top => :public
+      :under(parent) => found[parent]
+      :unclear(_, _) => if might_be_beneath_mark(entry, field) { :restricted } else { :unclear }
+    })
+  }
+
+  found
+}
+
+fn might_be_beneath_mark(entry: Entry, field: Field) -> Bool {
+  entry.fields.any(other => other.is_marked and field.tag.ancestors.has(other.tag.name))
+}
