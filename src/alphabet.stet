@@ -43,6 +43,11 @@ pub fn Alphabet.words(self, text: Str) -> List<Str> {
   words
 }
 
+// What a spelling of one or more words is compared by.
+pub fn Alphabet.phrase_key(self, spelling: Str) -> Text {
+  @words(spelling).map(word => key(word)).join(" ")
+}
+
 fn Alphabet.is_separator(self, c: Char) -> Bool {
   c.is_space()
     or (unicode.is_punctuation_or_symbol(c) and not is_hyphen(c) and not @characters.has(c))

@@ -12,6 +12,9 @@ pub type Place =
 
 pub data Field { line: Int, tag: Frozen<Tag>, is_marked: Bool, text: Text, place: Place }
 
+// Whether the field enters a way of writing the entry's word.
+pub fn Field.is_spelling(self) -> Bool { @tag.role is :headword | :form and not @text.is_empty() }
+
 // The fields are in the order that they were typed, so the headword is first.
 pub type Entry { pub readonly fields: List<Field> }
   claim @fields.size > 0

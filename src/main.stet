@@ -3,6 +3,7 @@ import cli
 import io
 import ./outline
 import ./problems { Problem, Unreadable }
+import ./review
 import ./setup
 import ./word_list
 
@@ -27,6 +28,7 @@ Options is cli.Cli {
 
 OutlineOptions is cli.Cli
 
+const exit_flagged: u8 = 1
 const exit_failed: u8 = 2
 
 // The run can't go on, and this is what to tell the user.
@@ -51,12 +53,20 @@ fn run(options: Options) -> u8 {
     fail refusal(options.words, e.problems)
   }
 
+  found = review.review(entries, declared.alphabet)
   match options.command {
-    :check => {}
+    :check => print(describe(options.words, found.flags))
     :outline(wanted) => print(outline.text(entries, wanted.show_restricted))
   }
 
-  0
+  if found.flags.is_empty() { return 0 }
+
+  // For `check`, the flags were the output.
+  if options.command is not :check {
+    io.print_error(describe(options.words, found.flags).trim_end())
+  }
+
+  exit_flagged
 }
 
 fn print(text: Str) { io.with_stdout(add => add(text)) }

@@ -58,3 +58,12 @@ test "the outline is sorted and grouped, and hides restricted text" with scenari
     expect run_command("s w outline --show-restricted").stdout.contains(`\ge [restricted] hidden`)
   })
 }
+
+test "flags are check's output, go beside any other command's, and exit with 1" with scenarios {
+  with_words(typed("lx Ꭰ"), () => {
+    flag = "w:1: \\lx has no meaning\n"
+    expect run_command("s w check") == CommandResult { exit_code: 1, stdout: flag }
+    expect run_command("s w outline")
+      == CommandResult { exit_code: 1, stdout: "     1  \\lx Ꭰ\n", stderr: flag }
+  })
+}

@@ -1,0 +1,58 @@
+import ./samples { entries_of, sample_setup }
+
+fn review_of(short: Str) -> Review { review(entries_of(short), sample_setup().alphabet) }
+
+fn flags(short: Str) -> List<Text> {
+  review_of(short).flags.map(flag => "{flag.line}: {flag.message}")
+}
+
+test "an example that could belong to two meanings is flagged with both" {
+  (short, start) = each(
+    (
+      "lx Ꭰ; ge a; ge b; xv 1; xe 1",
+      `4: \xv could belong to the \ge on line 2 or the \ge on line 3;`,
+    ),
+    ("lx Ꭰ; xv 1; ge a; ge b", `2: \xv could belong to the \ge on line 3 or the \ge on line 4;`),
+    (
+      "lx Ꭰ; ge a; xv 1; ge b; ph; xv 2",
+      `6: \xv could belong to the \ge on line 2 or the \ge on line 4;`,
+    ),
+  )
+  expect flags(short) is [flag] and flag.starts_with(start)
+}
+
+test "following a flag's advice clears it" {
+  expect flags("lx Ꭰ; ge a; xv 1; ge b") == []
+  expect flags("lx Ꭰ; ge a; xv; ge b; xv 1") == []
+}
+
+test "a field with one possible parent, or none, is flagged if it's out of place" {
+  expect flags("lx Ꭰ; xv 1; ge a")
+    == [`2: \xv is out of place; if it belongs to the \ge on line 3, move it below that line`]
+  expect flags("lx Ꭰ; ge a; xv 1; ge b; xe 2; xv 2") == [`5: \xe has no \xv to belong to`]
+}
+
+test "a reference may lead to a headword or a form, before it or after" {
+  expect flags("lx Ꭰ; cf Ꭱ; cf Ꭲ Ꭳ; cf; ge a; lx Ꭱ; fm Ꭲ  Ꭳ!; cf Ꭰ; ge b") == []
+}
+
+test "a reference that leads nowhere is flagged and left out, however near it comes" {
+  short = "lx ᎠᎹ; ge a; lx Ꭱ; cf DᎹ; ge b"
+  expect flags(short) == [`4: \cf refers to “DᎹ”, but no entry has that headword or form`]
+  expect review_of(short).left_out == Set.of([4])
+}
+
+test "a restricted reference is checked, but isn't quoted" {
+  expect flags("lx Ꭰ; ge! a; cf Ꭱ")
+    == [`3: \cf refers to a word, but no entry has that headword or form`]
+}
+
+test "a reference to its own entry is flagged, unless another is spelled alike" {
+  expect flags("lx Ꭰ; cf Ꭰ; ge a") == [`2: \cf refers to its own entry`]
+  expect flags("lx Ꭰ; cf Ꭰ; ge a; lx Ꭰ; ge b") == []
+}
+
+test "a headword with a letter that isn't in the order, or with no meaning, is flagged" {
+  expect flags("lx Ꭱ; lx DᎹ; ge a")
+    == [`1: \lx has no meaning`, `2: \lx has “D” (U+0044), which isn't in the order of the letters`]
+}
