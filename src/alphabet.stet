@@ -10,9 +10,12 @@ pub type Alphabet {
 
 pub data RepeatedLetter { letter: Text }
 
-// What a spelling is compared by. It's never printed. Capitals don't count, and nor does whether an
-// accented letter was typed as one character or as two.
-pub fn key(spelling: Str) -> Text { unicode.nfc(unicode.name_key(spelling)) }
+// What a spelling is compared by. It's never printed. Capitals and invisible characters don't
+// count, and nor does whether an accented letter was typed as one character or as two.
+pub fn key(spelling: Str) -> Text {
+  visible = unicode.split_where(spelling, unicode.is_default_ignorable).join("")
+  unicode.nfc(unicode.name_key(visible))
+}
 
 pub fn Alphabet.new() -> Alphabet { Alphabet {} }
 
@@ -43,15 +46,26 @@ pub fn Alphabet.words(self, text: Str) -> List<Str> {
   words
 }
 
+// Like `words`, but also splits at hyphens and apostrophes that aren't letters. This finds a word
+// that has something attached to it, as in "ᎠᎹ's".
+pub fn Alphabet.parts(self, text: Str) -> List<Str> {
+  unicode.split_where(text, c => @is_between_letters(c)).filter(part => not key(part).is_empty())
+}
+
 // What a spelling of one or more words is compared by.
 pub fn Alphabet.phrase_key(self, spelling: Str) -> Text {
   @words(spelling).map(word => key(word)).join(" ")
 }
 
-fn Alphabet.is_separator(self, c: Char) -> Bool {
+fn Alphabet.is_between_letters(self, c: Char) -> Bool {
   c.is_space()
-    or (unicode.is_punctuation_or_symbol(c) and not is_hyphen(c) and not @characters.has(c))
+    or c == zero_width_space
+    or (unicode.is_punctuation_or_symbol(c) and not @characters.has(c))
 }
+
+fn Alphabet.is_separator(self, c: Char) -> Bool { @is_between_letters(c) and not is_hyphen(c) }
+
+const zero_width_space: Char = '\u{200b}'
 
 fn is_hyphen(c: Char) -> Bool { c is '-' | '\u{2010}' | '\u{2011}' }
 

@@ -3,6 +3,7 @@ import ./alphabet { Alphabet }
 import ./entries { Entry, Field }
 import ./problems { Problem }
 import ./restriction { Standing }
+import ./secrets { Secrets }
 
 pub data Review {
   flags: List<Problem> = [],
@@ -11,19 +12,22 @@ pub data Review {
 
 pub fn review(entries: [Entry], alphabet: Alphabet) -> Review {
   entered = entered_spellings(entries, alphabet)
+  secrets = Secrets(entries, alphabet)
   var found = Review {}
   for entry in entries {
     found.check_entry(entry, alphabet)
     standings = restriction.standings(entry)
     for at, field in entry.fields {
       if field.place is :unclear(_, _) { found.flag(field, unclear_message(entry, at)) }
-      if field.tag.role == :reference and not field.text.is_empty() {
-        found.check_reference(
+
+      if standings[at] != :restricted and secrets.used_in(field.text, alphabet) is some(line) {
+        found.leave_out(
           field,
-          standings[at],
-          entry,
-          entered.get(alphabet.phrase_key(field.text)),
+          "uses the restricted word on line {line}; reword it, or restrict it too",
         )
+      } else if field.tag.role == :reference and not field.text.is_empty() {
+        targets = entered.get(alphabet.phrase_key(field.text))
+        found.check_reference(field, standings[at], entry, targets)
       }
     }
   }

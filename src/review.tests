@@ -56,3 +56,30 @@ test "a headword with a letter that isn't in the order, or with no meaning, is f
   expect flags("lx Ꭱ; lx DᎹ; ge a")
     == [`1: \lx has no meaning`, `2: \lx has “D” (U+0044), which isn't in the order of the letters`]
 }
+
+test "a field that uses a restricted headword or form is flagged and left out" {
+  use = each(
+    "xv Ꭰ ᏅᏓ.",
+    "xv “ꮕꮣ”",
+    "xv Ꭰ-ᏅᏓ",
+    "nt ᏅᏓ's",
+    "cf ᏅᏓ",
+    "fm Ꭰ ᏅᏓ",
+    "xv Ꮕ\u{ad}Ꮣ",
+    "xv Ꭰ\u{200b}ᏅᏓ",
+  )
+  restricted = each("lx Ꭱ; fm! ᏅᏓ; ge b", "lx! Ꭱ; fm ᏅᏓ; ge b", "ge! b; fm ᏅᏓ", "ls; lx! ᏅᏓ; ge b")
+  short = "lx Ꭰ; ge a; {use}; {restricted}"
+  expect flags(short) is [flag]
+    and flag.ends_with("uses the restricted word on line 5; reword it, or restrict it too")
+  expect review_of(short).left_out == Set.of([3])
+}
+
+test "a restricted phrase is only found whole, and a restricted field may use it" {
+  expect flags("lx! Ꭱ Ꭲ; ge b; lx Ꭰ; ge a; xv Ꭲ Ꭱ; xe ᎡᎢ; xv! Ꭱ Ꭲ; cf! Ꭱ Ꭲ") == []
+  expect review_of("lx! Ꭱ Ꭲ; ge b; lx Ꭰ; ge a; xv Ꭰ Ꭱ Ꭲ").left_out == Set.of([5])
+}
+
+test "a spelling that's also an unrestricted word may be used" {
+  expect flags("lx! Ꭱ; ge b; lx Ꭱ; ge c; lx Ꭰ; ge a; xv Ꭰ Ꭱ; cf Ꭱ") == []
+}
