@@ -1,6 +1,7 @@
 // Finds what the writers should look at in a word list that could be read.
 import ./alphabet { Alphabet }
 import ./entries { Entry, Field }
+import ./lessons
 import ./problems { Problem }
 import ./restriction { Standing }
 import ./secrets { Secrets }
@@ -15,8 +16,9 @@ pub fn review(entries: [Entry], alphabet: Alphabet) -> Review {
   secrets = Secrets(entries, alphabet)
   var found = Review {}
   for entry in entries {
-    found.check_entry(entry, alphabet)
     standings = restriction.standings(entry)
+    found.check_entry(entry, alphabet)
+    found.check_lessons(entry, standings)
     for at, field in entry.fields {
       if field.place is :unclear(_, _) { found.flag(field, unclear_message(entry, at)) }
 
@@ -55,6 +57,28 @@ fn Review.check_entry(edit self, entry: Entry, alphabet: Alphabet) {
       headword,
       "has “{c}” (U+{Int(c).hex(4).upper_ascii()}), which isn't in the order of the letters",
     )
+  }
+}
+
+// A word may be waiting for a lesson. But if only some of an entry's meanings have one, it was
+// probably meant for them all.
+fn Review.check_lessons(edit self, entry: Entry, standings: [Standing]) {
+  taught_in = lessons.of_fields(entry)
+  has_lesson = taught_in.any(named => named is not none)
+  for at, field in entry.fields {
+    if field.tag.role == :lesson and lessons.parse(field.text) is none {
+      @flag(field, "should be a lesson's number, or several with commas between them")
+    }
+
+    if field.tag.role == :meaning
+        and standings[at] == :public
+        and has_lesson
+        and taught_in[at] is none {
+      @flag(
+        field,
+        "has no lesson, though another meaning has; an empty lesson line says that's intended",
+      )
+    }
   }
 }
 

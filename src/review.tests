@@ -83,3 +83,13 @@ test "a restricted phrase is only found whole, and a restricted field may use it
 test "a spelling that's also an unrestricted word may be used" {
   expect flags("lx! Ꭱ; ge b; lx Ꭱ; ge c; lx Ꭰ; ge a; xv Ꭰ Ꭱ; cf Ꭱ") == []
 }
+
+test "a lesson that isn't a number is flagged" {
+  expect flags("lx Ꭰ; ge a; ls two")
+    == [`3: \ls should be a lesson's number, or several with commas between them`]
+}
+
+test "a meaning that was passed over for a lesson is flagged, unless that's intended" {
+  expect flags("lx Ꭰ; ge a; xv; ge b; ls 2") is [flag] and flag.starts_with(`2: \ge has no lesson`)
+  expect flags("lx Ꭰ; {each("ge a; ls", "ge! a; xv", "ls 1; ge a; xv")}; ge b; ls 2") == []
+}
