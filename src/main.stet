@@ -1,7 +1,10 @@
 // The command line. This is the only module that reads or prints anything.
 import cli
 import io
+import ./glossary { Glossary }
+import ./lessons { Lesson }
 import ./outline
+import ./plain_text
 import ./problems { Problem, Unreadable }
 import ./review
 import ./setup
@@ -17,9 +20,14 @@ data Options {
 type Command =
   | check                    // list what needs the writers' attention
   | outline(OutlineOptions)  // print the sorted entries, and how their lines were grouped
+  | glossary(Choice)         // print each lesson's glossary
 
 data OutlineOptions {
   show_restricted: Bool,  // print the text of restricted fields too
+}
+
+data Choice {
+  lesson: Lesson?,  // only this lesson
 }
 
 Options is cli.Cli {
@@ -27,6 +35,7 @@ Options is cli.Cli {
 }
 
 OutlineOptions is cli.Cli
+Choice is cli.Cli
 
 const exit_flagged: u8 = 1
 const exit_failed: u8 = 2
@@ -57,6 +66,10 @@ fn run(options: Options) -> u8 {
   match options.command {
     :check => print(describe(options.words, found.flags))
     :outline(wanted) => print(outline.text(entries, wanted.show_restricted))
+    :glossary(choice) => {
+      chosen = choose(glossary.for_each_lesson(entries, found.left_out), choice)
+      print(chosen.map(plain_text.glossary_text).join("\n"))
+    }
   }
 
   if found.flags.is_empty() { return 0 }
@@ -67,6 +80,13 @@ fn run(options: Options) -> u8 {
   }
 
   exit_flagged
+}
+
+fn choose(glossaries: [Glossary], choice: Choice) -> [Glossary] {
+  lesson = choice.lesson else return glossaries
+  at = glossaries.find_where(each => each.lesson == lesson)
+    else fail Stopped { message: "wordkeeper: lesson {lesson} has nothing to show" }
+  glossaries[at..=at]
 }
 
 fn print(text: Str) { io.with_stdout(add => add(text)) }

@@ -9,7 +9,7 @@ fn with_words(words: [u8], scene: fn()) {
 
 test "a word list that can't be understood is refused, with its line numbers" with scenarios {
   with_words("\\lx ᎠᎹ\nwater\n", () => {
-    expect run_command("s w {each("check", "outline")}") == CommandResult {
+    expect run_command("s w {each("check", "outline", "glossary")}") == CommandResult {
       exit_code: 2,
       stderr: """
         w:2: this line doesn't begin with a tag; keep each field on one line
@@ -65,5 +65,16 @@ test "flags are check's output, go beside any other command's, and exit with 1" 
     expect run_command("s w check") == CommandResult { exit_code: 1, stdout: flag }
     expect run_command("s w outline")
       == CommandResult { exit_code: 1, stdout: "     1  \\lx Ꭰ\n", stderr: flag }
+  })
+}
+
+test "a glossary is printed for each lesson, or for the one that's asked for" with scenarios {
+  with_words(typed("lx ᎠᎹ; ph ama; ge water; xv ᎠᎹ.; xe Water.; ls 1; ge salt; ls 2"), () => {
+    first = "Lesson 1\n========\n\nᎠᎹ\n  Say: ama\n  • water\n    ᎠᎹ.\n      Water.\n"
+    second = "Lesson 2\n========\n\nᎠᎹ\n  Say: ama\n  • salt\n"
+    expect run_command("s w glossary") == CommandResult { stdout: "{first}\n{second}" }
+    expect run_command("s w glossary --lesson 2") == CommandResult { stdout: second }
+    expect run_command("s w glossary --lesson 3")
+      == CommandResult { exit_code: 2, stderr: "wordkeeper: lesson 3 has nothing to show\n" }
   })
 }
