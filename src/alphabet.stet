@@ -110,12 +110,18 @@ fn Alphabet.first_letter(self, characters: [Char]) -> (Int, Size)? {
 
 // Spellings sort as their keys do. A gap between words comes before every letter, and a character
 // that isn't in the order comes after them all.
-pub fn Alphabet.sort_key(self, spelling: Str) -> List<Int> {
+fn Alphabet.sort_key(self, spelling: Str) -> List<Int> {
   @spell(spelling).map(piece => match piece {
     :gap => 0
     :letter(rank) => rank
     :unknown(c) => @ranks.size + 1 + Int(c)
   })
+}
+
+// Items whose spellings sort alike keep their order.
+pub fn Alphabet.sorted<T: Copy>(self, items: [T], spelling: fn(T) -> Text) -> List<T> {
+  keys = items.map(item => @sort_key(spelling(item)))
+  List.filled_by(items.size, at => at).sorted_by(at => keys[at][..]).map(at => items[at])
 }
 
 // Returns the first character that isn't in the order, as a capital if it was typed as one.

@@ -5,8 +5,7 @@ fn alphabet_of(order: Str) -> Alphabet {
 }
 
 fn sorted(order: Str, spellings: List<Text>) -> List<Text> {
-  alphabet = alphabet_of(order)
-  spellings.sorted_by(spelling => alphabet.sort_key(spelling))
+  alphabet_of(order).sorted(spellings, spelling => spelling)
 }
 
 test "the writers' order wins over Unicode's" {

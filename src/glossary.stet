@@ -5,7 +5,7 @@ import ./restriction { is_cleared }
 import ./tags { Role }
 
 // One field, whose position in its entry is `at`. Each row comes before those that are under it.
-pub data Row { at: Size, depth: Size, role: Role, label: Text, text: Text }
+pub data Row { at: Size, line: Int, depth: Size, role: Role, label: Text, text: Text }
 
 // The part of one entry that's in one lesson. `entry` is a position in the word list.
 pub type Article { pub readonly entry: Size, pub readonly rows: List<Row> }
@@ -67,6 +67,7 @@ fn rows_of(entry: Entry, lesson: Lesson, left_out: Set<Int>) -> List<Row> {
     if is_allowed[step.at] and is_wanted[step.at] {
       rows.push(Row {
         at: step.at,
+        line: field.line,
         depth: step.depth,
         role: field.tag.role,
         label: field.tag.label,

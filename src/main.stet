@@ -1,7 +1,7 @@
 // The command line. This is the only module that reads or prints anything.
 import cli
 import io
-import ./glossary { Glossary }
+import ./handouts { Handout }
 import ./lessons { Lesson }
 import ./outline
 import ./plain_text
@@ -21,6 +21,7 @@ type Command =
   | check                    // list what needs the writers' attention
   | outline(OutlineOptions)  // print the sorted entries, and how their lines were grouped
   | glossary(Choice)         // print each lesson's glossary
+  | untaught(Choice)         // list the words in each lesson's examples that aren't taught yet
 
 data OutlineOptions {
   show_restricted: Bool,  // print the text of restricted fields too
@@ -67,8 +68,12 @@ fn run(options: Options) -> u8 {
     :check => print(describe(options.words, found.flags))
     :outline(wanted) => print(outline.text(entries, wanted.show_restricted))
     :glossary(choice) => {
-      chosen = choose(glossary.for_each_lesson(entries, found.left_out), choice)
-      print(chosen.map(plain_text.glossary_text).join("\n"))
+      all = handouts.for_each_lesson(entries, found.left_out, declared.alphabet)
+      print(choose(all, choice).map(plain_text.glossary_text).join("\n"))
+    }
+    :untaught(choice) => {
+      all = handouts.for_each_lesson(entries, found.left_out, declared.alphabet)
+      print(choose(all, choice).map(plain_text.untaught_text).join(""))
     }
   }
 
@@ -82,11 +87,11 @@ fn run(options: Options) -> u8 {
   exit_flagged
 }
 
-fn choose(glossaries: [Glossary], choice: Choice) -> [Glossary] {
-  lesson = choice.lesson else return glossaries
-  at = glossaries.find_where(each => each.lesson == lesson)
+fn choose(all: [Handout], choice: Choice) -> [Handout] {
+  lesson = choice.lesson else return all
+  at = all.find_where(handout => handout.glossary.lesson == lesson)
     else fail Stopped { message: "wordkeeper: lesson {lesson} has nothing to show" }
-  glossaries[at..=at]
+  all[at..=at]
 }
 
 fn print(text: Str) { io.with_stdout(add => add(text)) }

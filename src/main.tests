@@ -9,7 +9,7 @@ fn with_words(words: [u8], scene: fn()) {
 
 test "a word list that can't be understood is refused, with its line numbers" with scenarios {
   with_words("\\lx ᎠᎹ\nwater\n", () => {
-    expect run_command("s w {each("check", "outline", "glossary")}") == CommandResult {
+    expect run_command("s w {each("check", "outline", "glossary", "untaught")}") == CommandResult {
       exit_code: 2,
       stderr: """
         w:2: this line doesn't begin with a tag; keep each field on one line
@@ -76,5 +76,16 @@ test "a glossary is printed for each lesson, or for the one that's asked for" wi
     expect run_command("s w glossary --lesson 2") == CommandResult { stdout: second }
     expect run_command("s w glossary --lesson 3")
       == CommandResult { exit_code: 2, stderr: "wordkeeper: lesson 3 has nothing to show\n" }
+  })
+}
+
+test "words that aren't taught yet end a glossary, and are listed by themselves" with scenarios {
+  with_words(typed("lx ᎩᏟ; ls 1; ge dog; xv ᎩᏟ ᎠᎹ ᎠᏗᏔᏍᎦ.; lx ᎠᎹ; ls 2; ge water"), () => {
+    expect run_command("s w glossary --lesson 1").stdout.ends_with(
+      "\n\nNot taught yet\n--------------\nᎠᎹ (taught in lesson 2)\nᎠᏗᏔᏍᎦ (not in the word list)\n"
+    )
+    expect run_command("s w untaught").stdout
+      == "Lesson 1, line 4: ᎠᎹ (taught in lesson 2)\nLesson 1, line 4: ᎠᏗᏔᏍᎦ (not in the word list)\n"
+    expect run_command("s w untaught --lesson 2") == CommandResult {}
   })
 }

@@ -1,17 +1,32 @@
 // Lays out a glossary for a terminal or a text file.
-import ./glossary { Glossary, Row }
+import ./glossary { Row }
+import ./handouts { Handout }
 
-pub fn glossary_text(glossary: Glossary) -> Text {
-  var out = heading("Lesson {glossary.lesson}")
-  for article in glossary.articles {
+pub fn glossary_text(handout: Handout) -> Text {
+  var out = heading("Lesson {handout.glossary.lesson}", "=")
+  for article in handout.glossary.articles {
     out.add("\n")
     for row in article.rows { out.add(row_text(row)) }
+  }
+
+  if not handout.untaught.is_empty() { out.add("\n" + heading("Not taught yet", "-")) }
+  for untaught in handout.untaught {
+    out.add("{untaught.word} ({untaught.introduction.describe()})\n")
   }
 
   out
 }
 
-fn heading(title: Str) -> Text { "{title}\n{"=".repeat(title.size)}\n" }
+// This list is for the writers, so it says where to find each word.
+pub fn untaught_text(handout: Handout) -> Text {
+  handout.untaught
+    .map(untaught => {
+      "Lesson {handout.glossary.lesson}, line {untaught.line}: {untaught.word} ({untaught.introduction.describe()})\n"
+    })
+    .join("")
+}
+
+fn heading(title: Str, underline: Str) -> Text { "{title}\n{underline.repeat(title.size)}\n" }
 
 // An empty field is only in a glossary for the sake of those beneath it.
 fn row_text(row: Row) -> Text {

@@ -1,6 +1,5 @@
 // Reads the writers' word list into entries, in the order of their own letters.
 import unicode
-import ./alphabet { Alphabet }
 import ./entries { Entry }
 import ./lines { Line }
 import ./problems { Problem }
@@ -16,8 +15,7 @@ pub fn read(file: [u8], setup: Setup) -> List<Entry> {
   }
 
   problems.refuse_if_any(found)
-  sort(edit entries, setup.alphabet)
-  entries
+  setup.alphabet.sorted(entries, entry => entry.headword().text)
 }
 
 data Mistake { message: Text }
@@ -46,15 +44,4 @@ fn has_second_tag(text: Str, hierarchy: Hierarchy) -> Bool {
     (name, rest) = unicode.split_prefix_where(after_backslash, lines.is_tag_character)
     hierarchy.find(name) is not none or rest.starts_with("!")
   })
-}
-
-// Entries that sort alike stay in the order that they were typed.
-fn sort(edit entries: List<Entry>, alphabet: Alphabet) {
-  var keyed = List<(List<Int>, Entry)>()
-  for entry in replace(edit entries, []) {
-    keyed.push((alphabet.sort_key(entry.headword().text), entry))
-  }
-
-  keyed.sort_by(pair => pair.0[..])
-  for pair in take keyed { entries.push(pair.1) }
 }

@@ -1,0 +1,19 @@
+// Puts together what's handed out for each lesson.
+import ./alphabet { Alphabet }
+import ./entries { Entry }
+import ./glossary { Glossary }
+import ./vocabulary { Untaught, Vocabulary }
+
+pub data Handout { glossary: Glossary, untaught: List<Untaught> }
+
+// `left_out` has the lines that a review kept back.
+pub fn for_each_lesson(entries: [Entry], left_out: Set<Int>, alphabet: Alphabet) -> List<Handout> {
+  glossaries = glossary.for_each_lesson(entries, left_out)
+  vocabulary = Vocabulary(entries, glossaries, alphabet)
+  var handouts = List<Handout>()
+  for each in take glossaries {
+    handouts.push(Handout { untaught: vocabulary.untaught(each), glossary: each })
+  }
+
+  handouts
+}
