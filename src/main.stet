@@ -1,4 +1,4 @@
-// The command line. This is the only module that reads or prints anything.
+// The command line. This is the only module that reads the writers' files, or prints.
 import cli
 import io
 import ./handouts { Handout }
@@ -6,6 +6,7 @@ import ./lessons { Lesson }
 import ./outline
 import ./plain_text
 import ./problems { Problem, Unreadable }
+import ./publishing { InTheWay }
 import ./review
 import ./setup
 import ./word_list
@@ -22,6 +23,7 @@ type Command =
   | outline(OutlineOptions)  // print the sorted entries, and how their lines were grouped
   | glossary(Choice)         // print each lesson's glossary
   | untaught(Choice)         // list the words in each lesson's examples that aren't taught yet
+  | publish(Destination)     // save each lesson's glossary as a web page, for printing
 
 data OutlineOptions {
   show_restricted: Bool,  // print the text of restricted fields too
@@ -31,12 +33,17 @@ data Choice {
   lesson: Lesson?,  // only this lesson
 }
 
+data Destination {
+  out: cli.File,  // the folder for the pages
+}
+
 Options is cli.Cli {
   settings as "SETTINGS", words as "WORDS", command as "COMMAND"
 }
 
 OutlineOptions is cli.Cli
 Choice is cli.Cli
+Destination is cli.Cli { out as "--out FOLDER" }
 
 const exit_flagged: u8 = 1
 const exit_failed: u8 = 2
@@ -75,6 +82,9 @@ fn run(options: Options) -> u8 {
       all = handouts.for_each_lesson(entries, found.left_out, declared.alphabet)
       print(choose(all, choice).map(plain_text.untaught_text).join(""))
     }
+    :publish(destination) => {
+      publish(destination.out, handouts.for_each_lesson(entries, found.left_out, declared.alphabet))
+    }
   }
 
   if found.flags.is_empty() { return 0 }
@@ -92,6 +102,20 @@ fn choose(all: [Handout], choice: Choice) -> [Handout] {
   at = all.find_where(handout => handout.glossary.lesson == lesson)
     else fail Stopped { message: "wordkeeper: lesson {lesson} has nothing to show" }
   all[at..=at]
+}
+
+fn publish(out: cli.File, all: [Handout]) {
+  published = publishing.publish(out.path(), all) catch InTheWay(file) {
+    fail Stopped {
+      message: "wordkeeper: nothing was made, since {out.text()}/{file.name} would be replaced, and wordkeeper didn't make it",
+    }
+  }
+
+  for name in published.removed {
+    print("Removed {name}, as that lesson now has nothing to show.\n")
+  }
+
+  print("Saved {published.written.with_noun("page", "pages")} in {out.text()}.\n")
 }
 
 fn print(text: Str) { io.with_stdout(add => add(text)) }

@@ -1,5 +1,7 @@
 // These tests run the real main on a simulated machine.
-import server/scenarios { CommandResult, run_command, write_file }
+import server/scenarios {
+  CommandResult, check_all_or_nothing, check_concurrent, read_file, run_command, write_file,
+}
 import ./samples { typed }
 
 // Starts with the sample's settings in the file "s", and this word list in "w".
@@ -9,14 +11,15 @@ fn with_words(words: [u8], scene: fn()) {
 
 test "a word list that can't be understood is refused, with its line numbers" with scenarios {
   with_words("\\lx ᎠᎹ\nwater\n", () => {
-    expect run_command("s w {each("check", "outline", "glossary", "untaught")}") == CommandResult {
-      exit_code: 2,
-      stderr: """
-        w:2: this line doesn't begin with a tag; keep each field on one line
-        wordkeeper: nothing was made, since w has to be corrected first
+    expect run_command("s w {each("check", "outline", "glossary", "untaught", "publish --out o")}")
+      == CommandResult {
+        exit_code: 2,
+        stderr: """
+          w:2: this line doesn't begin with a tag; keep each field on one line
+          wordkeeper: nothing was made, since w has to be corrected first
 
-        """,
-    }
+          """,
+      }
   })
 }
 
@@ -87,5 +90,67 @@ test "words that aren't taught yet end a glossary, and are listed by themselves"
     expect run_command("s w untaught").stdout
       == "Lesson 1, line 4: ᎠᎹ (taught in lesson 2)\nLesson 1, line 4: ᎠᏗᏔᏍᎦ (not in the word list)\n"
     expect run_command("s w untaught --lesson 2") == CommandResult {}
+  })
+}
+
+const publish_command = "s w publish --out o"
+
+fn page(lesson: Int) -> Text {
+  read_file("o/lesson-{lesson}.html") else panic("there's no such page")
+}
+
+test "a page shows the writers' text, escaped, and the words that aren't taught yet"
+    with scenarios {
+  with_words(typed("lx ᎠᎹ; ph ama; ls 1, 2; ge <b>water</b> & ice; xv ᎠᎹ Ꭱ"), () => {
+    expect run_command(publish_command) == CommandResult { stdout: "Saved 2 pages in o.\n" }
+    expect page(2).contains("<h1>Lesson 2</h1>")
+    expect page(2).contains(">ᎠᎹ</p>") and page(2).contains("Say:</span> ama</p>")
+    expect page(2).contains(">&lt;b&gt;water&lt;/b&gt; &amp; ice</p>")
+    expect page(2).contains(">Ꭱ</span> (not in the word list)")
+  })
+}
+
+test "publishing again takes back what has been restricted since" with scenarios {
+  with_words(typed("lx Ꭰ; ge a; xv hidden; ls 1; ge b; ls 2"), () => {
+    _ = run_command(publish_command)
+    expect page(1).contains("hidden") and page(2).contains(">b</p>")
+
+    write_file("w", typed("lx Ꭰ; ge a; xv! hidden; ls 1; ge! b; ls 2"))
+    expect run_command(publish_command).stdout
+      == "Removed lesson-2.html, as that lesson now has nothing to show.\nSaved 1 page in o.\n"
+    expect not page(1).contains("hidden") and read_file("o/lesson-2.html") is none
+  })
+}
+
+test "a file that someone else made is never replaced or removed" with scenarios {
+  with_words(typed("lx Ꭰ; ls 1; ge a"), () => {
+    _ = run_command(publish_command)
+    write_file("o/lesson-2.html", "mine")
+    write_file("o/lesson-1-edited.html", page(1))
+    expect run_command(publish_command) == CommandResult { stdout: "Saved 1 page in o.\n" }
+    expect read_file("o/lesson-1-edited.html") == page(1)
+
+    write_file("w", typed("lx Ꭰ; ls 2; ge a"))
+    expect run_command(publish_command) == CommandResult {
+      exit_code: 2,
+      stderr: "wordkeeper: nothing was made, since o/lesson-2.html would be replaced, and wordkeeper didn't make it\n",
+    }
+
+    expect page(2) == "mine" and page(1).contains(">a</p>")
+  })
+}
+
+test "two runs at once leave one run's pages, and not a mixture" with scenarios {
+  with_words(typed("lx Ꭰ; ls 1, 2; ge a"), () => {
+    write_file("other", typed("lx Ꭱ; ls 2, 3; ge b"))
+    check_concurrent(publish_command, "s other publish --out o")
+  })
+}
+
+test "whatever fails, a page is the old one or the new one" with scenarios {
+  with_words(typed("lx Ꭰ; ls 1; ge a"), () => {
+    _ = run_command(publish_command)
+    write_file("w", typed("lx Ꭰ; ls 1; ge b"))
+    check_all_or_nothing(publish_command)
   })
 }
