@@ -1,0 +1,186 @@
+// Tries the whole path, from a flat word list to the printed glossaries, on generated word lists.
+import ./plain_text
+import ./review
+import ./samples { sample_setup }
+import ./web_page
+import ./word_list
+
+// The cases are in the sample's order, which isn't Unicode's. Some are the start of others.
+table Word | text: Str {
+  a        | "Ꭰ"
+  ama      | "ᎠᎹ"
+  mv       | "Ᏽ"
+  mvna     | "ᏵᎾ"
+  na       | "Ꮎ"
+}
+
+type SomeLesson = Int where 1 <= it <= 3
+type Mark = Int where 0 <= it <= 4  // Only one value in five restricts a field.
+
+fn is_restricted(mark: Mark) -> Bool { mark == 3 }
+
+// What the writers have in mind. The model works from this, and the program from its flat lines.
+data Example { mark: Mark, words: (Word, Word), translation_mark: Mark }
+data Meaning { mark: Mark, lesson: SomeLesson, examples: [Example?; 2] }
+data Record { mark: Mark, headword: Word, form: (Word, Mark)?, meanings: [Meaning?; 3] }
+
+fn line(tag: Str, mark: Mark, text: Str) -> Text {
+  "\\{tag}{if is_restricted(mark) { "!" } else { "" }} {text}\n"
+}
+
+fn Example.text(self) -> Text { "{@words.0.text}, {@words.1.text}." }
+
+fn flatten(records: [Record]) -> Text {
+  var out = ""
+  for id, record in records {
+    out.add(line("lx", record.mark, record.headword.text))
+    if record.form is some((word, mark)) { out.add(line("fm", mark, word.text)) }
+    for m, slot in record.meanings {
+      meaning = slot else continue
+      out.add(line("ge", meaning.mark, "meaning {id}.{m}"))
+      for e, example_slot in meaning.examples {
+        example = example_slot else continue
+        out.add(line("xv", example.mark, example.text()))
+        out.add(line("xe", example.translation_mark, "translation {id}.{m}.{e}"))
+      }
+
+      out.add(line("ls", 0, "{meaning.lesson}"))
+    }
+  }
+
+  out
+}
+
+fn Record.shows(self, word: Word) -> Bool {
+  not is_restricted(@mark)
+    and (@headword == word
+      or (@form is some((form, mark)) and form == word and not is_restricted(mark)))
+}
+
+fn Record.teaches(self, lesson: Int) -> Bool {
+  not is_restricted(@mark)
+    and @meanings.any(slot => slot is some(meaning) and meaning.is_shown_in(lesson))
+}
+
+fn Meaning.is_shown_in(self, lesson: Int) -> Bool { @lesson == lesson and not is_restricted(@mark) }
+
+fn is_secret(records: [Record], word: Word) -> Bool {
+  records.any(record => record.headword == word or record.form?.0 == word)
+    and not records.any(record => record.shows(word))
+}
+
+fn model_article(records: [Record], id: Size, lesson: Int, edit used: Set<Word>) -> Text {
+  record = records[id]
+  var out = "\n{record.headword.text}\n"
+  if record.form is some((word, mark)) and not is_restricted(mark) {
+    out.add("  Form: {word.text}\n")
+  }
+
+  for m, slot in record.meanings {
+    meaning = slot else continue
+    if not meaning.is_shown_in(lesson) { continue }
+
+    out.add("  • meaning {id}.{m}\n")
+    for e, example_slot in meaning.examples {
+      example = example_slot else continue
+      words = [example.words.0, example.words.1]
+      if is_restricted(example.mark) or words.any(word => is_secret(records, word)) { continue }
+
+      used.extend(words)
+      out.add("    {example.text()}\n")
+      if not is_restricted(example.translation_mark) { out.add("      translation {id}.{m}.{e}\n") }
+    }
+  }
+
+  out
+}
+
+fn model_untaught(records: [Record], word: Word, lesson: Int) -> Text {
+  for first in 1..=3 {
+    if records.any(record => record.shows(word) and record.teaches(first)) {
+      return if first <= lesson { "" } else { "{word.text} (taught in lesson {first})\n" }
+    }
+  }
+
+  is_entered = records.any(record => record.shows(word))
+  "{word.text} (not in {if is_entered { "any lesson" } else { "the word list" }})\n"
+}
+
+fn model(records: [Record]) -> List<Text> {
+  var glossaries = List<Text>()
+  for lesson in 1..=3 {
+    var articles = "", used = Set<Word>()
+    for headword in Word.all {
+      for id, record in records {
+        if record.headword == headword and record.teaches(lesson) {
+          articles.add(model_article(records, id, lesson, edit used))
+        }
+      }
+    }
+
+    untaught = Word.all
+      .filter(word => used.has(word))
+      .map(word => model_untaught(records, word, lesson))
+      .join("")
+    ending = if untaught.is_empty() { "" } else { "\nNot taught yet\n--------------\n{untaught}" }
+    if not articles.is_empty() {
+      glossaries.push("Lesson {lesson}\n========\n{articles}{ending}")
+    }
+  }
+
+  glossaries
+}
+
+fn handouts_of(words: Str) -> List<Handout> {
+  setup = sample_setup()
+  entries = word_list.read(words, setup)
+  for_each_lesson(entries, review.review(entries, setup.alphabet).left_out, setup.alphabet)
+}
+
+test "the glossaries are those of the records that the writers had in mind" (slots: [Record?; 5]) {
+  records = slots.filter_map(slot => slot)
+  expect handouts_of(flatten(records)).map(plain_text.glossary_text) == model(records)
+}
+
+type AnyTag = lx | ge | xv | xe | fm | ph | nt | el
+
+test "in any jumble of lines, marked text and what follows a marked meaning stay out" (
+  jumble: List<(AnyTag, Mark)>,
+) {
+  var words = "\\lx Ꭰ\n\\ls 1\n", hidden = List<Text>()
+  var is_in_marked_entry = false, is_after_marked_meaning = false
+  for id, (tag, mark) in jumble {
+    words.add(line(tag.name, mark, "w{id}w"))
+    if tag == :lx {
+      words.add("\\ls 1\n")
+      is_in_marked_entry = is_restricted(mark)
+    }
+
+    if tag is :lx | :ge { is_after_marked_meaning = is_restricted(mark) }
+    if is_restricted(mark)
+        or tag == :el
+        or is_in_marked_entry
+        or (is_after_marked_meaning and tag is :xv | :xe) {
+      hidden.push("w{id}w")
+    }
+  }
+
+  for handout in handouts_of(words) {
+    printed =
+      plain_text.glossary_text(handout) + plain_text.untaught_text(handout) + web_page.text(handout)
+    expect hidden.filter(text => printed.contains(text)) == []
+  }
+}
+
+test "any text is printed just as it was typed" (text: Text) {
+  typed = "Ꭰ{text}Ꮉ"
+  handouts = handouts_of("\\lx {typed}\n\\ge {typed}\n\\xv {typed}\n\\ls 1") catch _ {
+    // Only these could make it something other than one field.
+    expect typed.chars.any(c => c == '\\' or c.is_unsafe_to_print())
+    return
+  }
+
+  if typed.has('\n') { return }
+  expect handouts.map(plain_text.glossary_text)
+    == ["Lesson 1\n========\n\n{typed}\n  • {typed}\n    {typed}\n"]
+}
