@@ -3,6 +3,24 @@
 set -eu
 
 cp "$(dirname "$0")"/../sample/*.txt .
-"$PROGRAM" settings.txt words.txt check
-"$PROGRAM" settings.txt words.txt outline | grep -qF '\ge water'
+cp words.txt words.before
+
 "$PROGRAM" --help | grep -q usage
+for command in check outline glossary untaught 'publish --out pages'; do
+  "$PROGRAM" settings.txt words.txt $command >> printed
+done
+
+grep -qF 'line 13: ᎠᎹ (taught in lesson 2)' printed
+grep -qF 'I want water.' pages/lesson-2.html
+cmp words.txt words.before
+
+# Each of the sample's restricted texts has this word in it.
+if grep 'stand-in' printed pages/*; then exit 1; fi
+
+# Even a word list that has a page's name isn't replaced.
+cp words.txt pages/lesson-1.html
+code=0
+"$PROGRAM" settings.txt pages/lesson-1.html publish --out pages 2> error || code=$?
+[ "$code" = 2 ]
+grep -qF "wordkeeper didn't make it" error
+cmp words.txt pages/lesson-1.html

@@ -1,0 +1,58 @@
+#!/usr/bin/env python3
+"""Runs each command of the built program, $PROGRAM, on a word list far larger than a school's."""
+import os
+import pathlib
+import random
+import subprocess
+
+ENTRIES, LESSONS = 50_000, 200
+settings = pathlib.Path(__file__).resolve().parent.parent / "sample" / "settings.txt"
+letters = [
+    letter
+    for line in settings.read_text(encoding="utf-8").splitlines()
+    if line.startswith("\\order")
+    for letter in line.split()[1:]
+]
+
+
+def word(number):
+    """Words sort as their numbers do."""
+    return "".join(letters[number // len(letters) ** place % len(letters)] for place in (2, 1, 0))
+
+
+def run(*arguments):
+    command = [os.environ["PROGRAM"], settings, "words.txt", *arguments]
+    return subprocess.run(command, check=True, stdout=subprocess.PIPE, encoding="utf-8").stdout
+
+
+def lesson(number):
+    return number % LESSONS + 1
+
+
+def used_by(number):
+    return number * 7919 % ENTRIES
+
+
+numbers = list(range(ENTRIES))
+random.Random(1).shuffle(numbers)
+with open("words.txt", "w", encoding="utf-8") as words:
+    for n in numbers:
+        words.write(
+            f"\\lx {word(n)}\n\\ls {lesson(n)}\n\\cf {word((n + 1) % ENTRIES)}\n"
+            f"\\ge meaning {n}\n\\xv {word(n)} {word(used_by(n))}.\n\\xe translation {n}\n"
+            f"\\ge! secret\n\\fm {word(ENTRIES + n)}\n\\xv secret\n\\xe secret\n\n"
+        )
+
+assert run("check") == ""
+assert run("outline").count("[restricted]") == 4 * ENTRIES
+
+glossaries = run("glossary")
+meanings = [int(line.split()[-1]) for line in glossaries.splitlines() if "•" in line]
+assert meanings == sorted(numbers, key=lambda n: (lesson(n), n))
+assert "secret" not in glossaries
+
+assert len(run("untaught").splitlines()) == sum(lesson(used_by(n)) > lesson(n) for n in numbers)
+
+assert run("publish", "--out", "pages") == f"Saved {LESSONS} pages in pages.\n"
+pages = "".join(page.read_text(encoding="utf-8") for page in pathlib.Path("pages").iterdir())
+assert pages.count("<article>") == ENTRIES and "secret" not in pages
