@@ -120,8 +120,15 @@ fn Alphabet.sort_key(self, spelling: Str) -> List<Int> {
 
 // Items whose spellings sort alike keep their order.
 pub fn Alphabet.sorted<T: Copy>(self, items: [T], spelling: fn(T) -> Text) -> List<T> {
-  keys = items.map(item => @sort_key(spelling(item)))
-  List.filled_by(items.size, at => at).sorted_by(at => keys[at][..]).map(at => items[at])
+  rising_order(items.map(item => @sort_key(spelling(item)))).map(at => items[at])
+}
+
+// Returns the position of each key, from the lowest key to the highest.
+fn rising_order(keys: [List<Int>]) -> List<Int> {
+  claim result.size == keys.size and every at in 0..keys.size { result.has(at) }
+  claim every i in 1..result.size { keys[result[i - 1]] <= keys[result[i]] }
+
+  List.filled_by(keys.size, at => at).sorted_by(at => keys[at][..])
 }
 
 // Returns the first character that isn't in the order, as a capital if it was typed as one.

@@ -46,6 +46,9 @@ fn field_of(line: Line, tag: Frozen<Tag>, place: Place) -> Field {
 }
 
 pub fn Entry.new(line: Line, tag: Frozen<Tag>) -> Entry {
+  claim result.fields.size == 1 and result.fields[0].text == line.text
+  claim result.fields[0].is_marked == (line.is_marked or tag.is_restricted)
+
   Entry { fields: [field_of(line, tag, :top)] }
 }
 

@@ -11,6 +11,9 @@ import ./review
 import ./setup
 import ./word_list
 
+// No file is ever changed, except by publishing.
+claim never uses files except [files.read, publishing.publish]
+
 // Makes lesson glossaries from a word list of backslash-tagged lines.
 data Options {
   settings: cli.File,  // the file that declares the tags and the order of the letters

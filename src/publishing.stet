@@ -14,6 +14,13 @@ pub fn publish(path: Path, handouts: [Handout]) -> Published {
   // A file is only replaced or removed after it's been found to be one of this program's pages.
   claim before io.Folder.save(_, name, _, _, _) { may_replace(_, name) returned true }
   claim before io.Folder.remove(_, name, _) { may_replace(_, name) returned true }
+  claim never uses files except [
+    files.read,
+    io.Folder.open_or_create,
+    io.Folder.lock,
+    io.Folder.save,
+    io.Folder.remove,
+  ]
 
   folder = io.Folder.open_or_create(path)
   _lock = folder.lock()

@@ -19,6 +19,28 @@ pub spec fn is_cleared(fields: [Field], at: Int) -> Bool {
   }
 }
 
+// The field at `at` is the one at `above`, or is grouped beneath it at any depth.
+spec fn is_within(fields: [Field], at: Int, above: Int) -> Bool {
+  decreases max(at, 0)
+
+  at == above
+    or (0 <= at < fields.size
+      and fields[at].place is :under(parent)
+      and parent < at
+      and is_within(fields, parent, above))
+}
+
+// Nothing that the writers marked is cleared, and nor is anything beneath it.
+pub proof fn marks_reach_down(fields: [Field], marked: Size, at: Size) {
+  require marked < fields.size and fields[marked].is_marked and is_within(fields, at, marked)
+  decreases at
+  claim not is_cleared(fields, at)
+
+  if at != marked and fields[at].place is :under(parent) {
+    marks_reach_down(fields, marked, parent)
+  }
+}
+
 // Returns the standing of each of the entry's fields.
 pub fn standings(entry: Entry) -> List<Standing> {
   claim result.size == entry.fields.size

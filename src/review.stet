@@ -12,6 +12,13 @@ pub data Review {
 }
 
 pub fn review(entries: [Entry], alphabet: Alphabet) -> Review {
+  // Every field whose place is unclear is flagged.
+  claim every entry in entries {
+    every field in entry.fields {
+      if field.place is :unclear(_, _) { result.flags.any(flag => flag.line == field.line) }
+    }
+  }
+
   entered = entered_spellings(entries, alphabet)
   secrets = Secrets(entries, alphabet)
   var found = Review {}
