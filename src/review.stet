@@ -128,13 +128,19 @@ fn unclear_message(entry: Entry, at: Size) -> Text {
     }
   }
 
-  names =
-    candidates.map(each => "the \\{entry.fields[each].tag.name} on line {entry.fields[each].line}")
-  match names {
-    [] => "has no {field.tag.parents.map(name => "\\{name}").join(" or ")} to belong to"
-    [only] => "is out of place; if it belongs to {only}, move it below that line"
-    else => "could belong to {names.join(" or ")}"
-      + "; move it below the right one, or if it's there already"
-      + ", put an empty \\{field.tag.name} below the one before"
+  choices = match candidates {
+    [] => return "has no {field.tag.parents.map(name => "\\{name}").join(" or ")} to belong to"
+    [only] =>
+      return "is out of place; if it belongs to {mention(entry, only)}, move it below that line"
+    [first, second] => "{mention(entry, first)} or {mention(entry, second)}"
+    else => "any of {candidates.size} lines, from {mention(entry, candidates[0])}"
+      + " to {mention(entry, candidates[candidates.size - 1])}"
   }
+
+  "could belong to {choices}; move it below the right one, or if it's there already"
+    + ", put an empty \\{field.tag.name} below the one before"
+}
+
+fn mention(entry: Entry, at: Size) -> Text {
+  "the \\{entry.fields[at].tag.name} on line {entry.fields[at].line}"
 }

@@ -6,11 +6,15 @@ fn flags(short: Str) -> List<Text> {
   review_of(short).flags.map(flag => "{flag.line}: {flag.message}")
 }
 
-test "an example that could belong to two meanings is flagged with both" {
+test "an example that could belong to several meanings is flagged with their lines" {
   (short, start) = each(
     (
       "lx Ꭰ; ge a; ge b; xv 1; xe 1",
       `4: \xv could belong to the \ge on line 2 or the \ge on line 3;`,
+    ),
+    (
+      "lx Ꭰ; ge a; ge b; ge c; xv 1",
+      `5: \xv could belong to any of 3 lines, from the \ge on line 2 to the \ge on line 4;`,
     ),
     ("lx Ꭰ; xv 1; ge a; ge b", `2: \xv could belong to the \ge on line 3 or the \ge on line 4;`),
     (
