@@ -14,3 +14,21 @@
 4. Each lesson's glossary has all of that lesson's meanings, in our own syllabary order.
 5. A word counts as taught only if we entered that very form, in this lesson or an earlier one.
 6. A cross-reference that leads nowhere is reported.
+
+## Other rules
+- A mistake that could hide a restriction stops the run, and nothing is made: a line with no tag, an undeclared tag, two tags on a line, a `!` that's apart from its tag, a control character, an empty headword, or a field before the first headword. Pages that were published earlier then stay as they were.
+- A field is never wrapped onto a second line, and the word list has no comments. The settings may have comment lines, which begin with `#`.
+- Blank lines, indentation and the spaces around a field's text mean nothing.
+- The rule for an unclear example holds for every tag, so a translation after two examples in a row, or a lesson after two meanings in a row, is flagged and left out too.
+- A field that's cut off from its parent goes back to it if there's no other choice. One that comes before its parent is always flagged.
+- A field that may be under the headword goes there once another line of the whole entry has ended the meaning, even if that meaning was restricted.
+- Restricting all of an entry's meanings keeps it out of the glossaries, but doesn't make its headword a restricted word.
+- A meaning's own lessons replace its headword's. A lesson field may list several, as in `1, 4`. One that's empty or restricted names none, and one that isn't a number names none and is flagged.
+- A meaning with no lesson is in no glossary. It's only flagged if another meaning of its entry has one.
+- A glossary shows its lesson's meanings with what's beneath them, and the other fields of their entries. Empty fields are left out. A lesson with nothing to show has no glossary.
+- A cross-reference names one headword or form, in any lesson. If it leads nowhere, or only to its own entry, it's flagged and left out.
+- Entries that are spelled alike stay separate, in the order that they were typed.
+- In sorting, the longest letter that fits is read, a space comes first, and punctuation that isn't in the order doesn't count. Any other character that isn't in the order sorts last, and is flagged in a headword.
+- Words end at spaces and punctuation, except for a hyphen, an apostrophe inside a word, and punctuation that's in the order. Invisible characters don't count when they're compared, and nor does the way that an accent was typed.
+- A headword or a form is taught by the first glossary that shows it. A phrase teaches its words only where they stand together. Numbers aren't listed as untaught.
+- Publishing changes nothing if a page would replace a file that wordkeeper didn't make. Edits to one of its own pages are lost, unless the page is given another name.
