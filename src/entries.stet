@@ -69,8 +69,9 @@ fn Entry.place_for(self, tag: Tag) -> Place {
   if @innermost_open(tag.parents) is some(parent) { return @place_under(parent, tag) }
 
   // No possible parent is open, as when a line of the whole entry has ended a meaning. Look back
-  // for one, but no further than the innermost open field that this one has to be inside.
-  scope = @innermost_open(tag.ancestors) else panic("every tag is under a headword")
+  // for one, but no further than the innermost open field that this one has to be inside. There's
+  // no such field if the tag is only declared for another kind of headword.
+  scope = @innermost_open(tag.ancestors) else return :unclear(0, [])
   var holders = List<Size>()
   for at in scope + 1..@fields.size {
     if tag.ancestors.has(@fields[at].tag.name) { holders.push(at) }

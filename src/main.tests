@@ -71,6 +71,14 @@ test "flags are check's output, go beside any other command's, and exit with 1" 
   })
 }
 
+test "a field that's only declared for another kind of headword is flagged" with scenarios {
+  with_words(typed("se Ꭰ; ge a"), () => {
+    write_file("s", concat([samples.settings, typed("tag se headword")]))
+    expect run_command("s w glossary")
+      == CommandResult { exit_code: 1, stderr: "w:2: \\ge has no \\lx to belong to\n" }
+  })
+}
+
 test "a glossary is printed for each lesson, or for the one that's asked for" with scenarios {
   with_words(typed("lx ᎠᎹ; ph ama; ge water; xv ᎠᎹ.; xe Water.; ls 1; ge salt; ls 2"), () => {
     first = "Lesson 1\n========\n\nᎠᎹ\n  Say: ama\n  • water\n    ᎠᎹ.\n      Water.\n"
