@@ -19,6 +19,8 @@ pub fn Field.is_spelling(self) -> Bool { @tag.role is :headword | :form and not 
 pub type Entry { pub readonly fields: List<Field> }
   claim @fields.size > 0
   claim every at, field in @fields { is_well_placed(@fields[..at], field.tag, field.place) }
+  claim every at, field in @fields { goes_to_nearest(@fields[..at], field.tag, field.place) }
+  claim every at, field in @fields { goes_back_safely(@fields[..at], field.tag, field.place) }
 
 // A field is only ever grouped under an earlier one that the hierarchy allows, and never under the
 // last of several that were listed together.
@@ -27,11 +29,63 @@ spec fn is_well_placed(earlier: [Field], tag: Tag, place: Place) -> Bool {
     :top => earlier.size == 0
     :under(parent) => parent < earlier.size
       and tag.parents.has(earlier[parent].tag.name)
-      and not (parent > 0
-        and tag.parents.has(earlier[parent - 1].tag.name)
-        and earlier[parent - 1].tag.role == earlier[parent].tag.role
-        and earlier[parent - 1].place == earlier[parent].place)
+      and not ends_a_list(earlier, tag, parent)
     :unclear(near, _) => near < earlier.size
+  }
+}
+
+spec fn ends_a_list(fields: [Field], tag: Tag, at: Int) -> Bool {
+  0 < at < fields.size
+    and tag.parents.has(fields[at - 1].tag.name)
+    and fields[at - 1].tag.role == fields[at].tag.role
+    and fields[at - 1].place == fields[at].place
+}
+
+// Once the field at `latest` has been read, the open fields are that one and all that it's inside.
+pub spec fn is_open(fields: [Field], latest: Int, at: Int) -> Bool {
+  decreases max(latest, 0)
+  claim if result { 0 <= at <= latest < fields.size }
+
+  if latest < 0 or latest >= fields.size { return false }
+
+  at == latest
+    or (fields[latest].place is :under(above) | :unclear(above, _)
+      and above < latest
+      and is_open(fields, above, at))
+}
+
+spec fn is_open_parent(earlier: [Field], tag: Tag, at: Int) -> Bool {
+  is_open(earlier, earlier.size - 1, at) and tag.parents.has(earlier[at].tag.name)
+}
+
+// If any open field may be the parent, the nearest of them is, whether or not it's marked. The only
+// doubt is when that one ends a list.
+spec fn goes_to_nearest(earlier: [Field], tag: Tag, place: Place) -> Bool {
+  every at in 0..earlier.size {
+    if is_open_parent(earlier, tag, at) {
+      match place {
+        :top => false
+        :under(parent) => at <= parent and is_open_parent(earlier, tag, parent)
+        :unclear(near, _) =>
+          at <= near and is_open_parent(earlier, tag, near) and ends_a_list(earlier, tag, near)
+      }
+    }
+  }
+}
+
+// A field only goes back to a parent that has been ended if it has no rival. Any other field that
+// could hold it is above that parent, or comes before an open field that this one has to be inside.
+spec fn goes_back_safely(earlier: [Field], tag: Tag, place: Place) -> Bool {
+  if place is :under(parent) and not is_open(earlier, earlier.size - 1, parent) {
+    every rival in 0..earlier.size {
+      if tag.parents.has(earlier[rival].tag.name) {
+        is_open(earlier, parent, rival) or any scope in rival + 1..earlier.size {
+          is_open(earlier, earlier.size - 1, scope) and tag.ancestors.has(earlier[scope].tag.name)
+        }
+      }
+    }
+  } else {
+    true
   }
 }
 
@@ -65,6 +119,8 @@ pub fn Entry.add(edit self, line: Line, tag: Frozen<Tag>) {
 
 fn Entry.place_for(self, tag: Tag) -> Place {
   claim is_well_placed(@fields, tag, result)
+  claim goes_to_nearest(@fields, tag, result)
+  claim goes_back_safely(@fields, tag, result)
 
   if @innermost_open(tag.parents) is some(parent) { return @place_under(parent, tag) }
 
@@ -74,6 +130,10 @@ fn Entry.place_for(self, tag: Tag) -> Place {
   scope = @innermost_open(tag.ancestors) else return :unclear(0, [])
   var holders = List<Size>()
   for at in scope + 1..@fields.size {
+    invariant every other in scope + 1..at {
+      if @can_hold(other, tag) { holders.has(other) }
+    }
+
     if tag.ancestors.has(@fields[at].tag.name) { holders.push(at) }
   }
 
@@ -87,8 +147,29 @@ fn Entry.place_for(self, tag: Tag) -> Place {
 // The open fields are the latest one and all that it's inside. Returns the innermost of them that
 // has one of these tags.
 fn Entry.innermost_open(self, names: [Text]) -> Size? {
+  claim if result is some(found) {
+    is_open(@fields, @fields.size - 1, found) and names.has(@fields[found].tag.name)
+  }
+
+  claim every other in 0..@fields.size {
+    if is_open(@fields, @fields.size - 1, other) and names.has(@fields[other].tag.name) {
+      result is some(found) and other <= found
+    }
+  }
+
   var at: Size = @fields.size - 1
   while not names.has(@fields[at].tag.name) {
+    invariant at < @fields.size
+    invariant every other in 0..@fields.size {
+      if is_open(@fields, @fields.size - 1, other) {
+        is_open(@fields, at, other) or not names.has(@fields[other].tag.name)
+      }
+    }
+
+    invariant every other in 0..@fields.size {
+      if is_open(@fields, at, other) { is_open(@fields, @fields.size - 1, other) }
+    }
+
     at = match @fields[at].place {
       :top => return none
       :under(above) | :unclear(above, _) => above
@@ -102,8 +183,15 @@ fn Entry.can_hold(self, at: Size, tag: Tag) -> Bool { tag.parents.has(@fields[at
 
 // Whether each holder is directly under the one before, so that there's no choice at any level.
 fn Entry.is_one_branch(self, scope: Size, holders: [Size]) -> Bool {
+  claim if result and holders.last() is some(last) {
+    every holder in holders { is_open(@fields, last, holder) }
+  }
+
   var above = scope
-  for at in holders {
+  for done, at in holders {
+    invariant above == if done == 0 { scope } else { holders[done - 1] }
+    invariant every holder in holders[..done] { is_open(@fields, above, holder) }
+
     if @fields[at].place != :under(above) { return false }
     above = at
   }
@@ -114,6 +202,13 @@ fn Entry.is_one_branch(self, scope: Size, holders: [Size]) -> Bool {
 // When meanings are listed with nothing between them, what follows could belong to any of them. The
 // same goes for a list of examples, or of anything else.
 fn Entry.place_under(self, parent: Size, tag: Tag) -> Place {
+  require parent < @fields.size
+  claim if ends_a_list(@fields, tag, parent) {
+    result is :unclear(near, _) and near == parent
+  } else {
+    result == :under(parent)
+  }
+
   var first = parent
   while first > 0 and @can_hold(first - 1, tag) and are_alike(@fields[first - 1], @fields[parent]) {
     first -= 1

@@ -1,5 +1,7 @@
 // Decides which fields may be shown to a class.
-import ./entries { Entry, Field }
+part proofs/restriction
+
+import ./entries { Entry, Field, is_open }
 
 pub type Standing =
   | public
@@ -39,6 +41,21 @@ pub proof fn marks_reach_down(fields: [Field], marked: Size, at: Size) {
   if at != marked and fields[at].place is :under(parent) {
     marks_reach_down(fields, marked, parent)
   }
+}
+
+// This is said of the lines as they were typed, and not of how they were grouped. The lines after a
+// marked one aren't cleared, as far as each may go directly under it, or under the line before.
+pub proof fn marks_cover_what_follows(entry: Entry, marked: Size, at: Size) {
+  require marked <= at < entry.fields.size and entry.fields[marked].is_marked
+  require every next in marked + 1..=at {
+    entry.fields[next].tag.parents.has(entry.fields[marked].tag.name)
+      or entry.fields[next].tag.parents.has(entry.fields[next - 1].tag.name)
+  }
+
+  claim not is_cleared(entry.fields, at)
+
+  stays_open(entry, marked, at)
+  open_marks_cover(entry.fields, marked, at)
 }
 
 // Returns the standing of each of the entry's fields.

@@ -11,6 +11,11 @@ test "a mark covers its field and all beneath it, and no more" {
   expect initials("lx! Ꭰ; ph; ge a; xv 1") == "r r r r"
 }
 
+test "a note stays with a marked example, though it could go under the meaning or the headword" {
+  expect initials("lx Ꭰ; ls 1; ge a; xv! 1; nt") == "p p p r r"
+  expect initials("lx Ꭰ; ls 1; ge a; xv! 1; xe 1; nt; nt; xv 2; nt") == "p p p r r r r p p"
+}
+
 test "a tag that's declared restricted needs no mark" {
   expect initials("lx Ꭰ; ge a; el story; xv 1") == "p p r p"
 }

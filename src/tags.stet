@@ -13,14 +13,15 @@ pub table Role | default_label: Str {
   note         | "Note"
 }
 
-pub data Tag {
-  name: Text,
-  role: Role,
-  label: Text,            // What a glossary prints before the field, if anything.
-  is_restricted: Bool,    // Whether every field with this tag is restricted.
-  parents: List<Text>,    // The tags that it may be directly under.
-  ancestors: List<Text>,  // The tags that it may be under at any depth.
+pub type Tag {
+  pub readonly name: Text,
+  pub readonly role: Role,
+  pub readonly label: Text,            // What a glossary prints before the field, if anything.
+  pub readonly is_restricted: Bool,    // Whether every field with this tag is restricted.
+  pub readonly parents: List<Text>,    // The tags that it may be directly under.
+  pub readonly ancestors: List<Text>,  // The tags that it may be under at any depth.
 }
+  claim every parent in @parents { @ancestors.has(parent) }
 
 // A tag's parents are declared before it, so the hierarchy has no cycles.
 pub type Hierarchy { tags: Map<Text, Frozen<Tag>> = Map() }
