@@ -30,5 +30,6 @@
 - Entries that are spelled alike stay separate, in the order that they were typed.
 - In sorting, the longest letter that fits is read, a space comes first, and punctuation that isn't in the order doesn't count. Any other character that isn't in the order sorts last, and is flagged in a headword.
 - Words end at spaces and punctuation, except for a hyphen, an apostrophe inside a word, and punctuation that's in the order. Invisible characters don't count when they're compared, and nor does the way that an accent was typed.
+- A zero-width space ends a word too, but a restricted word is still recognized with one inside it.
 - A headword or a form is taught by the first glossary that shows it. A phrase teaches its words only where they stand together. Numbers aren't listed as untaught.
 - Publishing changes nothing if a page would replace a file that wordkeeper didn't make. Edits to one of its own pages are lost, unless the page is given another name.

@@ -52,6 +52,13 @@ pub fn Alphabet.parts(self, text: Str) -> List<Str> {
   unicode.split_where(text, c => @is_between_letters(c)).filter(part => not key(part).is_empty())
 }
 
+// A zero-width space may be between two words, or may have been pasted into the middle of one.
+// Returns the text, and if it has any such spaces, the text without them too.
+pub fn readings(text: Str) -> List<Text> {
+  space = "{zero_width_space}"
+  if text.contains(space) { [text, text.replace(space, "")] } else { [text] }
+}
+
 // What a spelling of one or more words is compared by.
 pub fn Alphabet.phrase_key(self, spelling: Str) -> Text {
   @words(spelling).map(word => key(word)).join(" ")

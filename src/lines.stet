@@ -41,12 +41,14 @@ fn parse(number: Int, line: Str) -> Line {
 
   is_marked = after_tag.starts_with("!")
   text = unicode.trim(after_tag.trim_prefix("!"))
-  if not is_marked and text.starts_with("!") { fail Mistake.loose_mark }
+  if not is_marked and text.chars.first_where(is_visible) == '!' { fail Mistake.loose_mark }
 
   Line { number, tag, is_marked, text }
 }
 
 pub fn is_tag_character(c: Char) -> Bool { not c.is_space() and c != '!' }
+
+fn is_visible(c: Char) -> Bool { not c.is_space() and not unicode.is_default_ignorable(c) }
 
 // An editor may show one of these as a line break, which would hide a second field in this one.
 fn is_control(c: Char) -> Bool {

@@ -29,7 +29,7 @@ test "a line with no tag is refused" {
 }
 
 test "a mark that's apart from its tag is refused" {
-  line = each(`\ge ! salt`, `\ge !salt`)
+  line = each(`\ge ! salt`, `\ge !salt`, "\\ge \u{200b}! salt", "\\ge \u{200e} ! salt")
   expect problems_of(line) == [Problem { line: 1, message: Mistake.loose_mark.message }]
 }
 

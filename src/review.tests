@@ -71,12 +71,18 @@ test "a field that uses a restricted headword or form is flagged and left out" {
     "fm Ꭰ ᏅᏓ",
     "xv Ꮕ\u{ad}Ꮣ",
     "xv Ꭰ\u{200b}ᏅᏓ",
+    "xv Ꭰ Ꮕ\u{200b}Ꮣ",
   )
   restricted = each("lx Ꭱ; fm! ᏅᏓ; ge b", "lx! Ꭱ; fm ᏅᏓ; ge b", "ge! b; fm ᏅᏓ", "ls; lx! ᏅᏓ; ge b")
   short = "lx Ꭰ; ge a; {use}; {restricted}"
   expect flags(short) is [flag]
     and flag.ends_with("uses the restricted word on line 5; reword it, or restrict it too")
   expect review_of(short).left_out == Set.of([3])
+}
+
+test "a zero-width space in a restricted spelling doesn't let that word through" {
+  use = each("ᏅᏓ", "Ꮕ\u{200b}Ꮣ", "Ꮕ Ꮣ")
+  expect review_of("lx! Ꮕ\u{200b}Ꮣ; ge b; lx Ꭰ; ge a; xv Ꭰ {use}").left_out == Set.of([5])
 }
 
 test "a restricted phrase is only found whole, and a restricted field may use it" {

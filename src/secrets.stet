@@ -1,5 +1,5 @@
 // The restricted headwords and forms, which another field could give away by using them.
-import ./alphabet { Alphabet }
+import ./alphabet { Alphabet, readings }
 import ./entries { Entry }
 import ./phrases { Phrases }
 import ./restriction { Standing }
@@ -9,29 +9,27 @@ pub type Secrets { spellings: Phrases<Int> }
 
 // A spelling that's also entered with no restriction is a different word, which may be shown.
 pub fn Secrets.new(entries: [Entry], alphabet: Alphabet) -> Secrets {
-  public = spellings_with(:public, entries, alphabet)
   var allowed = Phrases<Int>()
-  for (parts, line) in public { allowed.put(parts, line) }
+  for (spelling, line) in spellings_with(:public, entries) {
+    allowed.put(alphabet.parts(spelling), line)
+  }
 
   var spellings = Phrases<Int>()
-  for (parts, line) in spellings_with(:restricted, entries, alphabet) {
+  for (spelling, line) in spellings_with(:restricted, entries) {
+    parts = alphabet.parts(spelling)
     if allowed.get(parts) is none { spellings.put(parts, line) }
   }
 
   Secrets { spellings }
 }
 
-fn spellings_with(
-  wanted: Standing,
-  entries: [Entry],
-  alphabet: Alphabet,
-) -> List<(List<Str>, Int)> {
-  var found = List<(List<Str>, Int)>()
+fn spellings_with(wanted: Standing, entries: [Entry]) -> List<(Text, Int)> {
+  var found = List<(Text, Int)>()
   for entry in entries {
     for at, standing in restriction.standings(entry) {
       field = entry.fields[at]
       if standing == wanted and field.is_spelling() {
-        found.push((alphabet.parts(field.text), field.line))
+        for spelling in take readings(field.text) { found.push((spelling, field.line)) }
       }
     }
   }
@@ -41,5 +39,9 @@ fn spellings_with(
 
 // Returns the line of the first restricted spelling that the text uses.
 pub fn Secrets.used_in(self, text: Str, alphabet: Alphabet) -> Int? {
-  @spellings.matches(alphabet.parts(text)).first()?.value
+  for reading in readings(text) {
+    if @spellings.matches(alphabet.parts(reading)).first() is some(found) { return found.value }
+  }
+
+  none
 }
