@@ -26,7 +26,7 @@
 - A meaning's own lessons replace its headword's. A lesson field may list several, as in `1, 4`. One that's empty or restricted names none, and one that isn't a number names none and is flagged.
 - A meaning with no lesson is in no glossary. It's only flagged if another meaning of its entry has one.
 - A glossary shows its lesson's meanings with what's beneath them, and the other fields of their entries. Empty fields are left out. A lesson with nothing to show has no glossary.
-- A cross-reference names one headword or form, in any lesson. If it leads nowhere, or only to its own entry, it's flagged and left out.
+- A cross-reference names one headword or form, in any lesson. If it leads nowhere, or only to its own entry, it's flagged and left out. Its punctuation only counts if it has no words.
 - Entries that are spelled alike stay separate, in the order that they were typed.
 - In sorting, the longest letter that fits is read, a space comes first, and punctuation that isn't in the order doesn't count. Any other character that isn't in the order sorts last, and is flagged in a headword.
 - Words end at spaces and punctuation, except for a hyphen, an apostrophe inside a word, and punctuation that's in the order. Invisible characters don't count when they're compared, and nor does the way that an accent was typed.

@@ -59,9 +59,11 @@ pub fn readings(text: Str) -> List<Text> {
   if text.contains(space) { [text, text.replace(space, "")] } else { [text] }
 }
 
-// What a spelling of one or more words is compared by.
+// What a spelling of one or more words is compared by. Punctuation only counts if that's all it
+// has.
 pub fn Alphabet.phrase_key(self, spelling: Str) -> Text {
-  @words(spelling).map(word => key(word)).join(" ")
+  words = @words(spelling)
+  if words.is_empty() { key(spelling) } else { words.map(word => key(word)).join(" ") }
 }
 
 fn Alphabet.is_between_letters(self, c: Char) -> Bool {

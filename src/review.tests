@@ -46,6 +46,12 @@ test "a reference that leads nowhere is flagged and left out, however near it co
   expect review_of(short).left_out == Set.of([4])
 }
 
+test "a placeholder in a reference doesn't lead to a different one in a form" {
+  expect flags("lx Ꭰ; fm -; ge a; lx Ꭱ; cf ???; ge b")
+    == [`5: \cf refers to “???”, but no entry has that headword or form`]
+  expect flags("lx ?; ge a question mark; lx Ꭱ; cf ?; ge b") == []
+}
+
 test "a restricted reference is checked, but isn't quoted" {
   expect flags("lx Ꭰ; ge! a; cf Ꭱ")
     == [`3: \cf refers to a word, but no entry has that headword or form`]
