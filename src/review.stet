@@ -1,51 +1,117 @@
 // Finds what the writers should look at in a word list that could be read.
+part proofs/review
+
 import ./alphabet { Alphabet }
 import ./entries { Entry, Field }
 import ./lessons
 import ./problems { Problem }
-import ./restriction { Standing }
+import ./restriction { Standing, is_cleared }
 import ./secrets { Secrets }
 
-pub data Review {
-  flags: List<Problem> = [],
-  left_out: Set<Int> = Set(),  // Lines that stay out of the glossaries until they're corrected.
+pub type Review {
+  pub readonly flags: List<Problem> = [],
+  // Lines that stay out of the glossaries until they're corrected.
+  pub readonly left_out: Set<Int> = Set(),
+}
+  // Nothing is left out without a word to the writers.
+  claim every line in @left_out { is_flagged(@flags, line) }
+
+spec fn is_flagged(flags: [Problem], line: Int) -> Bool {
+  any flag in flags { flag.line == line }
+}
+
+// The field is a cross-reference, and no other entry has a headword or a form that's spelled so.
+pub spec fn leads_nowhere(entries: [Entry], alphabet: Alphabet, own: Entry, field: Field) -> Bool {
+  opaque
+
+  target_key(field, alphabet) is some(key) and every other in entries {
+    other.fields[0].line == own.fields[0].line or not has_spelling(other, alphabet, key)
+  }
+}
+
+spec fn has_spelling(entry: Entry, alphabet: Alphabet, key: Text) -> Bool {
+  any field in entry.fields { spelling_key(field, alphabet) == key }
+}
+
+spec fn gives_away(secrets: Secrets, alphabet: Alphabet, field: Field) -> Bool {
+  opaque
+
+  secrets.used_in(field.text, alphabet) is not none
+}
+
+// Each field is flagged if its place is unclear. It's left out, and so flagged too, if it's a
+// cross-reference that leads nowhere, or if it could be shown and a restricted word is found in it.
+spec fn is_reviewed(
+  found: Review,
+  entries: [Entry],
+  alphabet: Alphabet,
+  secrets: Secrets,
+  entry: Entry,
+) -> Bool {
+  every field in entry.fields {
+    if field.place is :unclear(_, _) { is_flagged(found.flags, field.line) }
+  }
+    and every at, field in entry.fields {
+      if leads_nowhere(entries, alphabet, entry, field)
+          or (is_cleared(entry.fields, at) and gives_away(secrets, alphabet, field)) {
+        found.left_out.has(field.line)
+      }
+    }
+}
+
+spec fn has_fault(entries: [Entry], alphabet: Alphabet, secrets: Secrets, line: Int) -> Bool {
+  any entry in entries {
+    any field in entry.fields {
+      field.line == line
+        and (leads_nowhere(entries, alphabet, entry, field) or gives_away(secrets, alphabet, field))
+    }
+  }
 }
 
 pub fn review(entries: [Entry], alphabet: Alphabet) -> Review {
-  // Every field whose place is unclear is flagged.
   claim every entry in entries {
-    every field in entry.fields {
-      if field.place is :unclear(_, _) { result.flags.any(flag => flag.line == field.line) }
-    }
+    is_reviewed(result, entries, alphabet, Secrets(entries, alphabet), entry)
+  }
+
+  // No line is left out for any other reason.
+  claim every line in result.left_out {
+    has_fault(entries, alphabet, Secrets(entries, alphabet), line)
   }
 
   entered = entered_spellings(entries, alphabet)
   secrets = Secrets(entries, alphabet)
   var found = Review {}
-  for entry in entries {
+  for done, entry in entries {
+    invariant every earlier in entries[..done] {
+      is_reviewed(found, entries, alphabet, secrets, earlier)
+    }
+
+    invariant every line in found.left_out { has_fault(entries, alphabet, secrets, line) }
+
+    spec before = found
     standings = restriction.standings(entry)
     found.check_entry(entry, alphabet)
     found.check_lessons(entry, standings)
-    for at, field in entry.fields {
-      if field.place is :unclear(_, _) { found.flag(field, unclear_message(entry, at)) }
-
-      if standings[at] != :restricted and secrets.used_in(field.text, alphabet) is some(line) {
-        found.leave_out(
-          field,
-          "uses the restricted word on line {line}; reword it, or restrict it too",
-        )
-      } else if field.tag.role == :reference and not field.text.is_empty() {
-        targets = entered.get(alphabet.phrase_key(field.text))
-        found.check_reference(field, standings[at], entry, targets)
-      }
+    found.check_fields(entry, standings, entered, secrets, alphabet)
+    prove every field in entry.fields {
+      is_broken(entered, alphabet, entry, field) == leads_nowhere(entries, alphabet, entry, field)
+    } by {
+      index_finds_broken_references(entered, entries, alphabet, entry, field)
     }
+
+    prove is_reviewed(found, entries, alphabet, secrets, entry)
+    prove every flag in before.flags { is_flagged(found.flags, flag.line) }
+    prove every line in before.left_out { found.left_out.has(line) }
   }
 
-  found.flags = problems.in_line_order(found.flags)
-  found
+  flags = problems.in_line_order(found.flags)
+  prove every flag in found.flags { is_flagged(flags, flag.line) }
+  Review { flags, left_out: take found.left_out }
 }
 
 fn Review.flag(edit self, field: Field, message: Str) {
+  claim only_adds_flags(old self, self) and is_flagged(@flags, field.line)
+
   @flags.push(Problem { line: field.line, message: "\\{field.tag.name} {message}" })
 }
 
@@ -54,7 +120,91 @@ fn Review.leave_out(edit self, field: Field, message: Str) {
   @left_out.add(field.line)
 }
 
+fn Review.check_fields(
+  edit self,
+  entry: Entry,
+  standings: [Standing],
+  entered: Map<Text, Set<Int>>,
+  secrets: Secrets,
+  alphabet: Alphabet,
+) {
+  require standings.size == entry.fields.size
+  claim (old @flags).is_prefix_of(@flags) and every line in old @left_out { @left_out.has(line) }
+  claim every field in entry.fields {
+    if field.place is :unclear(_, _) { is_flagged(@flags, field.line) }
+  }
+
+  claim every at, field in entry.fields {
+    if is_broken(entered, alphabet, entry, field)
+        or (standings[at] != :restricted and gives_away(secrets, alphabet, field)) {
+      @left_out.has(field.line)
+    }
+  }
+
+  claim every line in @left_out {
+    (old @left_out).has(line) or any field in entry.fields {
+      field.line == line
+        and (is_broken(entered, alphabet, entry, field) or gives_away(secrets, alphabet, field))
+    }
+  }
+
+  for at, field in entry.fields {
+    invariant (old @flags).is_prefix_of(@flags)
+      and every line in old @left_out { @left_out.has(line) }
+    invariant every other in entry.fields[..at] {
+      if other.place is :unclear(_, _) { is_flagged(@flags, other.line) }
+    }
+
+    invariant every i, other in entry.fields[..at] {
+      if is_broken(entered, alphabet, entry, other)
+          or (standings[i] != :restricted and gives_away(secrets, alphabet, other)) {
+        @left_out.has(other.line)
+      }
+    }
+
+    invariant every line in @left_out {
+      (old @left_out).has(line) or any other in entry.fields {
+        other.line == line
+          and (is_broken(entered, alphabet, entry, other) or gives_away(secrets, alphabet, other))
+      }
+    }
+
+    if field.place is :unclear(_, _) { @flag(field, unclear_message(entry, at)) }
+    if objection(entry, field, standings[at], entered, secrets, alphabet) is some(message) {
+      @leave_out(field, message)
+    }
+  }
+}
+
+// Says why the field has to stay out of the glossaries, if it does.
+fn objection(
+  entry: Entry,
+  field: Field,
+  standing: Standing,
+  entered: Map<Text, Set<Int>>,
+  secrets: Secrets,
+  alphabet: Alphabet,
+) -> Text? {
+  claim (result is not none)
+    == (is_broken(entered, alphabet, entry, field)
+      or (standing != :restricted and gives_away(secrets, alphabet, field)))
+
+  if standing != :restricted and secrets.used_in(field.text, alphabet) is some(line) {
+    return "uses the restricted word on line {line}; reword it, or restrict it too"
+  }
+
+  key = try target_key(field, alphabet)
+
+  // Flags are often printed along with a glossary, so they don't quote restricted text.
+  word = if standing == :restricted { "a word" } else { "“{field.text}”" }
+  lines = entered.get(key) else return "refers to {word}, but no entry has that headword or form"
+  if lines.size == 1 and lines.has(entry.headword().line) { return "refers to its own entry" }
+  none
+}
+
 fn Review.check_entry(edit self, entry: Entry, alphabet: Alphabet) {
+  claim only_adds_flags(old self, self)
+
   headword = entry.headword()
   if not entry.fields.any(field => field.tag.role == :meaning) { @flag(headword, "has no meaning") }
 
@@ -70,6 +220,8 @@ fn Review.check_entry(edit self, entry: Entry, alphabet: Alphabet) {
 // A word may be waiting for a lesson. But if only some of an entry's meanings have one, it was
 // probably meant for them all.
 fn Review.check_lessons(edit self, entry: Entry, standings: [Standing]) {
+  claim only_adds_flags(old self, self)
+
   taught_in = lessons.of_fields(entry)
   has_lesson = taught_in.any(named => named is not none)
   for at, field in entry.fields {
@@ -89,34 +241,49 @@ fn Review.check_lessons(edit self, entry: Entry, standings: [Standing]) {
   }
 }
 
+// What a headword or a form is looked up by.
+fn spelling_key(field: Field, alphabet: Alphabet) -> Text? {
+  claim (result is none) == (field.tag.role is not :headword | :form or field.text.is_empty())
+  claim if result is some(key) { key == alphabet.phrase_key(field.text) }
+
+  if field.is_spelling() { alphabet.phrase_key(field.text) } else { none }
+}
+
+// What a cross-reference looks up.
+fn target_key(field: Field, alphabet: Alphabet) -> Text? {
+  claim (result is none) == (field.tag.role != :reference or field.text.is_empty())
+  claim if result is some(key) { key == alphabet.phrase_key(field.text) }
+
+  if field.tag.role != :reference or field.text.is_empty() { return none }
+  alphabet.phrase_key(field.text)
+}
+
 // Maps each headword and form to the entries that have it, by the lines of their headwords.
 fn entered_spellings(entries: [Entry], alphabet: Alphabet) -> Map<Text, Set<Int>> {
+  claim is_index_of(result, entries, alphabet)
+
   var entered = Map<Text, Set<Int>>()
-  for entry in entries {
-    for field in entry.fields {
-      if field.is_spelling() {
-        entered.get_or_insert(alphabet.phrase_key(field.text), Set()).add(entry.headword().line)
+  for done, entry in entries {
+    invariant has_only_spellings(entered, entries, alphabet)
+    invariant every earlier in entries[..done] {
+      every field in earlier.fields { is_indexed(entered, alphabet, earlier, field) }
+    }
+
+    for at, field in entry.fields {
+      invariant has_only_spellings(entered, entries, alphabet)
+      invariant every earlier in entries[..done] {
+        every other in earlier.fields { is_indexed(entered, alphabet, earlier, other) }
+      }
+
+      invariant every other in entry.fields[..at] { is_indexed(entered, alphabet, entry, other) }
+
+      if spelling_key(field, alphabet) is some(key) {
+        entered.get_or_insert(key, Set()).add(entry.headword().line)
       }
     }
   }
 
   entered
-}
-
-fn Review.check_reference(
-  edit self,
-  field: Field,
-  standing: Standing,
-  entry: Entry,
-  targets: read Set<Int>?,
-) {
-  // Flags are often printed along with a glossary, so they don't quote restricted text.
-  word = if standing == :restricted { "a word" } else { "“{field.text}”" }
-  lines = targets
-    else return @leave_out(field, "refers to {word}, but no entry has that headword or form")
-  if lines.size == 1 and lines.has(entry.headword().line) {
-    @leave_out(field, "refers to its own entry")
-  }
 }
 
 fn unclear_message(entry: Entry, at: Size) -> Text {

@@ -57,7 +57,8 @@ test "a restricted reference is checked, but isn't quoted" {
     == [`3: \cf refers to a word, but no entry has that headword or form`]
 }
 
-test "a reference to its own entry is flagged, unless another is spelled alike" {
+test "a reference to its own entry is flagged and left out, unless another is spelled alike" {
+  expect review_of("lx Ꭰ; fm Ꭱ; cf {each("Ꭰ", "Ꭱ")}; ge a").left_out == Set.of([3])
   expect flags("lx Ꭰ; cf Ꭰ; ge a") == [`2: \cf refers to its own entry`]
   expect flags("lx Ꭰ; cf Ꭰ; ge a; lx Ꭰ; ge b") == []
 }
