@@ -1,7 +1,9 @@
 // Chooses what each lesson's glossary shows. Whatever prints a glossary gets only these rows.
-import ./entries { Entry }
+part proofs/glossary
+
+import ./entries { Entry, Field }
 import ./lessons { Lesson }
-import ./restriction { is_cleared }
+import ./restriction { is_cleared, is_within }
 import ./tags { Role }
 
 // One field, whose position in its entry is `at`. Each row comes before those that are under it.
@@ -12,24 +14,39 @@ pub type Article { pub readonly entry: Size, pub readonly rows: List<Row> }
 
 pub type Glossary { pub readonly lesson: Lesson, pub readonly articles: List<Article> }
 
-// The row is a field's exact text, and that field isn't restricted, unclear or beneath one that is.
-spec fn may_show(entry: Entry, row: Row) -> Bool {
-  row.at < entry.fields.size
-    and is_cleared(entry.fields, row.at)
-    and row.text == entry.fields[row.at].text
+// A review has left out neither the field nor any that it's beneath.
+spec fn is_kept(fields: [Field], left_out: Set<Int>, at: Int) -> Bool {
+  every above in 0..fields.size {
+    if is_within(fields, at, above) { not left_out.has(fields[above].line) }
+  }
 }
 
-spec fn shows_only_cleared(entries: [Entry], articles: [Article]) -> Bool {
+// The field isn't restricted, unclear or left out, and isn't beneath one that is.
+spec fn may_show(fields: [Field], left_out: Set<Int>, at: Int) -> Bool {
+  is_cleared(fields, at) and is_kept(fields, left_out, at)
+}
+
+// The row is a field that may be shown, with its exact text.
+spec fn is_true_to(entry: Entry, left_out: Set<Int>, row: Row) -> Bool {
+  row.at < entry.fields.size
+    and may_show(entry.fields, left_out, row.at)
+    and row.text == entry.fields[row.at].text
+    and row.line == entry.fields[row.at].line
+    and row.role == entry.fields[row.at].tag.role
+    and row.label == entry.fields[row.at].tag.label
+}
+
+pub spec fn shows_only_cleared(entries: [Entry], left_out: Set<Int>, articles: [Article]) -> Bool {
   every article in articles {
     article.entry < entries.size
-      and every row in article.rows { may_show(entries[article.entry], row) }
+      and every row in article.rows { is_true_to(entries[article.entry], left_out, row) }
   }
 }
 
 // Returns a glossary for each lesson that has something to show, earliest first. The articles keep
 // the order of the entries. `left_out` has the lines that a review kept back.
 pub fn for_each_lesson(entries: [Entry], left_out: Set<Int>) -> List<Glossary> {
-  claim every glossary in result { shows_only_cleared(entries, glossary.articles) }
+  claim every glossary in result { shows_only_cleared(entries, left_out, glossary.articles) }
 
   var glossaries = List<Glossary>()
   for (lesson, positions) in entries_by_lesson(entries) {
@@ -57,7 +74,7 @@ fn entries_by_lesson(entries: [Entry]) -> List<(Lesson, List<Size>)> {
 }
 
 fn rows_of(entry: Entry, lesson: Lesson, left_out: Set<Int>) -> List<Row> {
-  claim every row in result { may_show(entry, row) }
+  claim every row in result { is_true_to(entry, left_out, row) }
 
   is_allowed = allowed_fields(entry, left_out)
   is_wanted = fields_in_lesson(entry, lesson, is_allowed)
@@ -82,13 +99,15 @@ fn rows_of(entry: Entry, lesson: Lesson, left_out: Set<Int>) -> List<Row> {
 // A field that's left out takes all that's beneath it too.
 fn allowed_fields(entry: Entry, left_out: Set<Int>) -> List<Bool> {
   claim result.size == entry.fields.size
-  claim every at, is_allowed in result {
-    if is_allowed { is_cleared(entry.fields, at) }
-  }
+  claim every at, is_allowed in result { is_allowed == may_show(entry.fields, left_out, at) }
 
   standings = restriction.standings(entry)
   var allowed = List<Bool>()
   for at, field in entry.fields {
+    invariant allowed.size == at
+    invariant every i, is_allowed in allowed { is_allowed == may_show(entry.fields, left_out, i) }
+
+    proof kept_with_parent(entry.fields, left_out, at)
     is_parent_allowed = if field.place is :under(parent) { allowed[parent] } else { true }
     allowed.push(standings[at] == :public and not left_out.has(field.line) and is_parent_allowed)
   }

@@ -1,13 +1,17 @@
 // Puts together what's handed out for each lesson.
 import ./alphabet { Alphabet }
 import ./entries { Entry }
-import ./glossary { Glossary }
+import ./glossary { Glossary, shows_only_cleared }
 import ./vocabulary { Untaught, Vocabulary }
 
 pub data Handout { glossary: Glossary, untaught: List<Untaught> }
 
 // `left_out` has the lines that a review kept back.
 pub fn for_each_lesson(entries: [Entry], left_out: Set<Int>, alphabet: Alphabet) -> List<Handout> {
+  claim every handout in result {
+    shows_only_cleared(entries, left_out, handout.glossary.articles)
+  }
+
   glossaries = glossary.for_each_lesson(entries, left_out)
   vocabulary = Vocabulary(entries, glossaries, alphabet)
   var handouts = List<Handout>()

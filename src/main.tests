@@ -118,6 +118,28 @@ test "a page shows the writers' text, escaped, and the words that aren't taught 
   })
 }
 
+test "what a review left out is in no command's glossary, list of words or page" with scenarios {
+  words = "lx Ꭰ; ls 1; cf Ꭰ; cf Ꭱ; ge a; xv Ꭲ ᏅᏓ; xe hidden; lx! ᏅᏓ; ge b"
+  with_words(typed(words), () => {
+    flags = """
+      w:3: \\cf refers to its own entry
+      w:4: \\cf refers to “Ꭱ”, but no entry has that headword or form
+      w:6: \\xv uses the restricted word on line 8; reword it, or restrict it too
+
+      """
+    expect run_command("s w glossary")
+      == CommandResult { exit_code: 1, stdout: "Lesson 1\n========\n\nᎠ\n  • a\n", stderr: flags }
+    expect run_command("s w untaught") == CommandResult { exit_code: 1, stderr: flags }
+    expect run_command(publish_command)
+      == CommandResult { exit_code: 1, stdout: "Saved 1 page in o.\n", stderr: flags }
+
+    first_page = page(1)
+    write_file("w", typed("lx Ꭰ; ls 1; ge a"))
+    _ = run_command(publish_command)
+    expect first_page == page(1)
+  })
+}
+
 test "publishing again takes back what has been restricted since" with scenarios {
   with_words(typed("lx Ꭰ; ge a; xv hidden; ls 1; ge b; ls 2"), () => {
     _ = run_command(publish_command)

@@ -22,7 +22,7 @@ pub spec fn is_cleared(fields: [Field], at: Int) -> Bool {
 }
 
 // The field at `at` is the one at `above`, or is grouped beneath it at any depth.
-spec fn is_within(fields: [Field], at: Int, above: Int) -> Bool {
+pub spec fn is_within(fields: [Field], at: Int, above: Int) -> Bool {
   decreases max(at, 0)
 
   at == above
