@@ -1,4 +1,6 @@
 // Recovers the grouping of one entry from its flat lines and the declared hierarchy.
+part proofs/entries
+
 import ./lines { Line }
 import ./tags { Tag }
 
@@ -222,10 +224,19 @@ fn are_alike(a: Field, b: Field) -> Bool { a.tag.role == b.tag.role and a.place 
 
 pub data Step { at: Size, depth: Size }
 
+pub spec fn has_step(steps: [Step], at: Int) -> Bool {
+  any step in steps { step.at == at }
+}
+
 // Lists each field before those that are under it. An unclear field is shown under the headword.
 pub fn Entry.walk(self) -> List<Step> {
+  claim every at in 0..@fields.size { has_step(result, at) }
+
   var children = List.filled(@fields.size, List<Size>())
   for at, field in @fields {
+    invariant children.size == @fields.size
+    invariant every child in 1..at { children[shown_under(@fields[child])].has(child) }
+
     match field.place {
       :top => {}
       :under(parent) => children[parent].push(at)
@@ -235,9 +246,28 @@ pub fn Entry.walk(self) -> List<Step> {
 
   var steps = List<Step>(), waiting: List<Step> = [Step { at: 0, depth: 0 }]
   while waiting.pop() is some(step) {
+    invariant has_step(steps, 0) or has_step(waiting, 0)
+    invariant every done in steps {
+      done.at < children.size
+        and every child in children[done.at] { has_step(steps, child) or has_step(waiting, child) }
+    }
+
     steps.push(step)
-    for at in reverse children[step.at] { waiting.push(Step { at, depth: step.depth + 1 }) }
+    spec before = waiting
+    for i, at in reverse children[step.at] {
+      invariant before.is_prefix_of(waiting)
+      invariant every child in children[step.at][i..] { has_step(waiting, child) }
+
+      waiting.push(Step { at, depth: step.depth + 1 })
+    }
   }
+
+  prove every child in 1..@fields.size {
+    shown_under(@fields[child]) < child
+      and (not has_step(steps, shown_under(@fields[child])) or has_step(steps, child))
+  }
+
+  prove every at in 0..@fields.size { has_step(steps, at) } by { reaches_all(@fields, steps, at) }
 
   steps
 }
