@@ -12,6 +12,9 @@ pub fn for_each_lesson(entries: [Entry], left_out: Set<Int>, alphabet: Alphabet)
     shows_only_cleared(entries, left_out, handout.glossary.articles)
   }
 
+  // Each lesson's glossary is handed out just as it was made.
+  claim result.map(handout => handout.glossary) == glossary.for_each_lesson(entries, left_out)
+
   glossaries = glossary.for_each_lesson(entries, left_out)
   vocabulary = Vocabulary(entries, glossaries, alphabet)
   var handouts = List<Handout>()
