@@ -119,7 +119,7 @@ fn Alphabet.first_letter(self, characters: [Char]) -> (Int, Size)? {
 
 // Spellings sort as their keys do. A gap between words comes before every letter, and a character
 // that isn't in the order comes after them all.
-fn Alphabet.sort_key(self, spelling: Str) -> List<Int> {
+pub fn Alphabet.sort_key(self, spelling: Str) -> List<Int> {
   @spell(spelling).map(piece => match piece {
     :gap => 0
     :letter(rank) => rank
@@ -129,6 +129,19 @@ fn Alphabet.sort_key(self, spelling: Str) -> List<Int> {
 
 // Items whose spellings sort alike keep their order.
 pub fn Alphabet.sorted<T: Copy>(self, items: [T], spelling: fn(T) -> Text) -> List<T> {
+  claim result.size == items.size
+  claim every item in items {
+    any kept in result { identical(kept, item) }
+  }
+
+  claim every kept in result {
+    any item in items { identical(kept, item) }
+  }
+
+  claim every i in 1..result.size {
+    @sort_key(spelling(result[i - 1])) <= @sort_key(spelling(result[i]))
+  }
+
   rising_order(items.map(item => @sort_key(spelling(item)))).map(at => items[at])
 }
 

@@ -7,6 +7,13 @@ import ./setup { Setup }
 import ./tags { Hierarchy }
 
 pub fn read(file: [u8], setup: Setup) -> List<Entry> {
+  claim if succeeds {
+    every i in 1..result.size {
+      setup.alphabet.sort_key(result[i - 1].fields[0].text)
+        <= setup.alphabet.sort_key(result[i].fields[0].text)
+    }
+  }
+
   var entries = List<Entry>(), found = List<Problem>()
   for line in lines.read(file, has_comments: false, edit found) {
     add_line(edit entries, line, setup.hierarchy) catch mistake {
