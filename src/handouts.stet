@@ -2,7 +2,7 @@
 import ./alphabet { Alphabet }
 import ./entries { Entry }
 import ./glossary { Glossary, shows_only_cleared }
-import ./vocabulary { Untaught, Vocabulary }
+import ./vocabulary { Untaught, Vocabulary, is_from_example }
 
 pub data Handout { glossary: Glossary, untaught: List<Untaught> }
 
@@ -14,6 +14,11 @@ pub fn for_each_lesson(entries: [Entry], left_out: Set<Int>, alphabet: Alphabet)
 
   // Each lesson's glossary is handed out just as it was made.
   claim result.map(handout => handout.glossary) == glossary.for_each_lesson(entries, left_out)
+
+  // What it lists as not taught yet comes only from the examples that it shows.
+  claim every handout in result {
+    every untaught in handout.untaught { is_from_example(handout.glossary, alphabet, untaught) }
+  }
 
   glossaries = glossary.for_each_lesson(entries, left_out)
   vocabulary = Vocabulary(entries, glossaries, alphabet)

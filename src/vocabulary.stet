@@ -3,7 +3,7 @@
 import unicode
 import ./alphabet { Alphabet }
 import ./entries { Entry }
-import ./glossary { Glossary }
+import ./glossary { Glossary, Row }
 import ./lessons { Lesson }
 import ./phrases { Phrases }
 import ./restriction
@@ -34,10 +34,12 @@ pub fn Introduction.describe(self) -> Text {
 // `word` is spelled as in the first example that has it, which is on `line`.
 pub data Untaught { word: Text, line: Int, introduction: Introduction }
 
-pub type Vocabulary { alphabet: Alphabet, spellings: Phrases<Introduction> }
+pub type Vocabulary { pub readonly alphabet: Alphabet, spellings: Phrases<Introduction> }
 
 // A spelling is taught by the first glossary that shows it, so a restricted one never is.
 pub fn Vocabulary.new(entries: [Entry], glossaries: [Glossary], alphabet: Alphabet) -> Vocabulary {
+  claim identical(result.alphabet, alphabet)
+
   var vocabulary = Vocabulary { alphabet, spellings: Phrases() }
   for entry in entries {
     for at, standing in restriction.standings(entry) {
@@ -64,15 +66,39 @@ fn Vocabulary.enter(edit self, spelling: Str, introduction: Introduction) {
   }
 }
 
+// The word is one of those in an example that the glossary shows, and has that example's line.
+pub spec fn is_from_example(glossary: Glossary, alphabet: Alphabet, untaught: Untaught) -> Bool {
+  any article in glossary.articles {
+    any row in article.rows {
+      row.line == untaught.line
+        and example_words(row, alphabet) is some(words)
+        and any word in words { word == untaught.word }
+    }
+  }
+}
+
+fn example_words(row: Row, alphabet: Alphabet) -> List<Str>? {
+  claim (result is none) == (row.role != :example)
+  claim if result is some(words) { words == alphabet.words(row.text) }
+
+  if row.role == :example { alphabet.words(row.text) } else { none }
+}
+
 // Lists each word once, in the writers' order. Numbers aren't words.
 pub fn Vocabulary.untaught(self, glossary: Glossary) -> List<Untaught> {
+  claim every untaught in result { is_from_example(glossary, @alphabet, untaught) }
+
   var found = Map<(Text, Introduction), Untaught>()
   for article in glossary.articles {
-    for row in article.rows {
-      if row.role != :example { continue }
+    invariant every _, untaught in found { is_from_example(glossary, @alphabet, untaught) }
 
-      words = @alphabet.words(row.text)
+    for row in article.rows {
+      invariant every _, untaught in found { is_from_example(glossary, @alphabet, untaught) }
+
+      words = example_words(row, @alphabet) else continue
       for at, introduction in @introductions(words) {
+        invariant every _, untaught in found { is_from_example(glossary, @alphabet, untaught) }
+
         word = words[at]
         if not introduction.is_by(glossary.lesson) and word.chars.any(unicode.is_letter) {
           _ = found.get_or_insert((alphabet.key(word), introduction), Untaught {
