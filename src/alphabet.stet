@@ -17,6 +17,8 @@ pub fn key(spelling: Str) -> Text {
   unicode.nfc(unicode.name_key(visible))
 }
 
+pub fn keys_of(words: [Str]) -> List<Text> { words.map(word => key(word)) }
+
 pub fn Alphabet.new() -> Alphabet { Alphabet {} }
 
 pub fn Alphabet.is_empty(self) -> Bool { @ranks.is_empty() }
@@ -63,7 +65,7 @@ pub fn readings(text: Str) -> List<Text> {
 // has.
 pub fn Alphabet.phrase_key(self, spelling: Str) -> Text {
   words = @words(spelling)
-  if words.is_empty() { key(spelling) } else { words.map(word => key(word)).join(" ") }
+  if words.is_empty() { key(spelling) } else { keys_of(words).join(" ") }
 }
 
 fn Alphabet.is_between_letters(self, c: Char) -> Bool {

@@ -2,7 +2,7 @@
 import ./alphabet { Alphabet }
 import ./entries { Entry }
 import ./glossary { Glossary, shows_only_cleared }
-import ./vocabulary { Untaught, Vocabulary, is_from_example }
+import ./vocabulary { Untaught, Vocabulary, is_from_example, misses_no_word }
 
 pub data Handout { glossary: Glossary, untaught: List<Untaught> }
 
@@ -18,6 +18,16 @@ pub fn for_each_lesson(entries: [Entry], left_out: Set<Int>, alphabet: Alphabet)
   // What it lists as not taught yet comes only from the examples that it shows.
   claim every handout in result {
     every untaught in handout.untaught { is_from_example(handout.glossary, alphabet, untaught) }
+  }
+
+  // A word of those examples is only left off the list if it's been taught.
+  claim every handout in result {
+    misses_no_word(
+      handout.untaught,
+      glossary.for_each_lesson(entries, left_out),
+      alphabet,
+      handout.glossary,
+    )
   }
 
   glossaries = glossary.for_each_lesson(entries, left_out)

@@ -1,5 +1,5 @@
 // The restricted headwords and forms, which another field could give away by using them.
-import ./alphabet { Alphabet, readings }
+import ./alphabet { Alphabet, keys_of, readings }
 import ./entries { Entry }
 import ./phrases { Phrases }
 import ./restriction { Standing }
@@ -11,13 +11,13 @@ pub type Secrets { spellings: Phrases<Int> }
 pub fn Secrets.new(entries: [Entry], alphabet: Alphabet) -> Secrets {
   var allowed = Phrases<Int>()
   for (spelling, line) in spellings_with(:public, entries) {
-    allowed.put(alphabet.parts(spelling), line)
+    allowed.put(keys_of(alphabet.parts(spelling)), line)
   }
 
   var spellings = Phrases<Int>()
   for (spelling, line) in spellings_with(:restricted, entries) {
-    parts = alphabet.parts(spelling)
-    if allowed.get(parts) is none { spellings.put(parts, line) }
+    keys = keys_of(alphabet.parts(spelling))
+    if allowed.get(keys) is none { spellings.put(keys, line) }
   }
 
   Secrets { spellings }
@@ -40,7 +40,9 @@ fn spellings_with(wanted: Standing, entries: [Entry]) -> List<(Text, Int)> {
 // Returns the line of the first restricted spelling that the text uses.
 pub fn Secrets.used_in(self, text: Str, alphabet: Alphabet) -> Int? {
   for reading in readings(text) {
-    if @spellings.matches(alphabet.parts(reading)).first() is some(found) { return found.value }
+    if @spellings.matches(keys_of(alphabet.parts(reading))).first() is some(found) {
+      return found.value
+    }
   }
 
   none

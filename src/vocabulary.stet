@@ -1,7 +1,9 @@
 // Finds the words in a lesson's examples that haven't been taught yet. A word is known only if it's
 // a headword or a form that the writers entered. No stem or ending is ever guessed.
+part vocabulary_rules, proofs/vocabulary
+
 import unicode
-import ./alphabet { Alphabet }
+import ./alphabet { Alphabet, key, keys_of }
 import ./entries { Entry }
 import ./glossary { Glossary, Row }
 import ./lessons { Lesson }
@@ -34,24 +36,35 @@ pub fn Introduction.describe(self) -> Text {
 // `word` is spelled as in the first example that has it, which is on `line`.
 pub data Untaught { word: Text, line: Int, introduction: Introduction }
 
-pub type Vocabulary { pub readonly alphabet: Alphabet, spellings: Phrases<Introduction> }
+pub type Vocabulary {
+  pub readonly alphabet: Alphabet,
+  pub readonly glossaries: ProofOnly<List<Glossary>>,  // those that it was made from
+  spellings: Phrases<Introduction>,
+}
+  claim every keys, introduction in @spellings.values {
+    if introduction is :in_lesson(lesson) { is_shown_by(@glossaries, @alphabet, lesson, keys) }
+  }
 
 // A spelling is taught by the first glossary that shows it, so a restricted one never is.
 pub fn Vocabulary.new(entries: [Entry], glossaries: [Glossary], alphabet: Alphabet) -> Vocabulary {
-  claim identical(result.alphabet, alphabet)
+  claim identical(result.alphabet, alphabet) and identical(result.glossaries, glossaries)
 
-  var vocabulary = Vocabulary { alphabet, spellings: Phrases() }
+  var vocabulary = Vocabulary { alphabet, glossaries: proof_only(glossaries), spellings: Phrases() }
   for entry in entries {
     for at, standing in restriction.standings(entry) {
       field = entry.fields[at]
-      if standing == :public and field.is_spelling() { vocabulary.enter(field.text, :in_no_lesson) }
+      if standing == :public and field.is_spelling() {
+        vocabulary.enter(keys_of(alphabet.words(field.text)), :in_no_lesson)
+      }
     }
   }
 
   for glossary in glossaries {
     for article in glossary.articles {
       for row in article.rows {
-        if row.role is :headword | :form { vocabulary.enter(row.text, :in_lesson(glossary.lesson)) }
+        if spelling_keys(row, alphabet) is some(keys) {
+          vocabulary.enter(keys, :in_lesson(glossary.lesson))
+        }
       }
     }
   }
@@ -59,21 +72,20 @@ pub fn Vocabulary.new(entries: [Entry], glossaries: [Glossary], alphabet: Alphab
   vocabulary
 }
 
-fn Vocabulary.enter(edit self, spelling: Str, introduction: Introduction) {
-  words = @alphabet.words(spelling)
-  if introduction.is_before(@spellings.get(words) else :not_entered) {
-    @spellings.put(words, introduction)
-  }
+fn spelling_keys(row: Row, alphabet: Alphabet) -> List<Text>? {
+  claim (result is none) == (row.role is not :headword | :form)
+  claim if result is some(keys) { keys == keys_of(alphabet.words(row.text)) }
+
+  if row.role is :headword | :form { keys_of(alphabet.words(row.text)) } else { none }
 }
 
-// The word is one of those in an example that the glossary shows, and has that example's line.
-pub spec fn is_from_example(glossary: Glossary, alphabet: Alphabet, untaught: Untaught) -> Bool {
-  any article in glossary.articles {
-    any row in article.rows {
-      row.line == untaught.line
-        and example_words(row, alphabet) is some(words)
-        and any word in words { word == untaught.word }
-    }
+fn Vocabulary.enter(edit self, keys: [Text], introduction: Introduction) {
+  proved require if introduction is :in_lesson(lesson) {
+    is_shown_by(@glossaries, @alphabet, lesson, keys)
+  }
+
+  if introduction.is_before(@spellings.get(keys) else :not_entered) {
+    @spellings.put(keys, introduction)
   }
 }
 
@@ -84,40 +96,79 @@ fn example_words(row: Row, alphabet: Alphabet) -> List<Str>? {
   if row.role == :example { alphabet.words(row.text) } else { none }
 }
 
-// Lists each word once, in the writers' order. Numbers aren't words.
+// Numbers aren't words, so they aren't listed.
+fn listing_key(word: Str) -> Text? {
+  if word.chars.any(unicode.is_letter) { key(word) } else { none }
+}
+
+type Listing = Map<(Text, Introduction), Untaught>
+
+// Lists each word once, in the writers' order.
 pub fn Vocabulary.untaught(self, glossary: Glossary) -> List<Untaught> {
   claim every untaught in result { is_from_example(glossary, @alphabet, untaught) }
+  claim misses_no_word(result, @glossaries, @alphabet, glossary)
 
   var found = Map<(Text, Introduction), Untaught>()
-  for article in glossary.articles {
-    invariant every _, untaught in found { is_from_example(glossary, @alphabet, untaught) }
+  for done, article in glossary.articles {
+    invariant is_sound(found, glossary, @alphabet)
+    invariant every earlier in glossary.articles[..done] {
+      every row in earlier.rows { @accounts_for(found, row, glossary.lesson) }
+    }
 
-    for row in article.rows {
-      invariant every _, untaught in found { is_from_example(glossary, @alphabet, untaught) }
-
-      words = example_words(row, @alphabet) else continue
-      for at, introduction in @introductions(words) {
-        invariant every _, untaught in found { is_from_example(glossary, @alphabet, untaught) }
-
-        word = words[at]
-        if not introduction.is_by(glossary.lesson) and word.chars.any(unicode.is_letter) {
-          _ = found.get_or_insert((alphabet.key(word), introduction), Untaught {
-            word,
-            line: row.line,
-            introduction,
-          })
-        }
+    spec before = found
+    for at, row in article.rows {
+      invariant is_sound(found, glossary, @alphabet) and every slot, _ in before { found.has(slot) }
+      invariant every earlier in article.rows[..at] {
+        @accounts_for(found, earlier, glossary.lesson)
       }
+
+      @list_words(row, glossary.lesson, edit found)
     }
   }
 
-  @alphabet.sorted(found.values(), untaught => untaught.word)
+  listed = @alphabet.sorted(found.values(), untaught => untaught.word)
+  prove every slot, _ in found {
+    any untaught in listed { listing_key(untaught.word) == slot.0 }
+  }
+
+  listed
+}
+
+fn Vocabulary.list_words(self, row: Row, lesson: Lesson, edit found: Listing) {
+  claim @accounts_for(found, row, lesson) and every slot, _ in old found { found.has(slot) }
+  claim every slot, untaught in found {
+    (old found).get(slot) == untaught
+      or (untaught.line == row.line
+        and listing_key(untaught.word) == slot.0
+        and example_words(row, @alphabet) is some(words)
+        and any word in words { word == untaught.word })
+  }
+
+  words = example_words(row, @alphabet) else return
+  keys = keys_of(words)
+  for at, introduction in @introductions(keys) {
+    invariant every i, word in words[..at] { @knows(keys, i, lesson) or has_word(found, word) }
+
+    word = words[at]
+    if not introduction.is_by(lesson) and listing_key(word) is some(word_key) {
+      _ = found.get_or_insert((word_key, introduction), Untaught {
+        word,
+        line: row.line,
+        introduction,
+      })
+    }
+  }
 }
 
 // A word is introduced by the earliest spelling that covers it, which may be a longer phrase.
-fn Vocabulary.introductions(self, words: [Str]) -> List<Introduction> {
-  var earliest = List.filled(words.size, Introduction.not_entered)
-  for phrase in @spellings.matches(words) {
+fn Vocabulary.introductions(self, keys: [Text]) -> List<Introduction> {
+  claim result.size == keys.size
+  claim every at, introduction in result {
+    introduction == :not_entered or @covers(keys, at, introduction)
+  }
+
+  var earliest = List.filled(keys.size, Introduction.not_entered)
+  for phrase in @spellings.matches(keys) {
     for edit introduction in earliest[phrase.start..phrase.end] {
       if phrase.value.is_before(introduction) { introduction = phrase.value }
     }
