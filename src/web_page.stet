@@ -32,7 +32,8 @@ pub fn text(handout: Handout) -> Text {
 fn row_html(row: Row) -> Html {
   if row.text.is_empty() and row.role != :meaning { return "" }
 
-  label: Html = if row.label.is_empty() { "" } else { "<span class='label'>{row.label}:</span> " }
+  has_label = not row.label.is_empty() and not row.text.is_empty()
+  label: Html = if has_label { "<span class='label'>{row.label}:</span> " } else { "" }
   "<p class='{row.role.name}' style='margin-left: {row.depth}em'>{label}{row.text}</p>\n"
 }
 
