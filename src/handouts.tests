@@ -1,7 +1,10 @@
 // Tries the whole path, from a flat word list to the printed glossaries, on generated word lists.
+import ./drafts { Draft }
+import ./model { Model, Printed }
 import ./plain_text
 import ./review
 import ./samples { sample_setup }
+import ./setup
 import ./web_page
 import ./word_list
 
@@ -106,7 +109,7 @@ fn model_untaught(records: [Record], word: Word, lesson: Int) -> Text {
   "{word.text} (not in {if is_entered { "any lesson" } else { "the word list" }})\n"
 }
 
-fn model(records: [Record]) -> List<Text> {
+fn model_glossaries(records: [Record]) -> List<Text> {
   var glossaries = List<Text>()
   for lesson in 1..=3 {
     var articles = "", used = Set<Word>()
@@ -132,14 +135,70 @@ fn model(records: [Record]) -> List<Text> {
 }
 
 fn handouts_of(words: Str) -> List<Handout> {
-  setup = sample_setup()
-  entries = word_list.read(words, setup)
-  for_each_lesson(entries, review.review(entries, setup.alphabet).left_out, setup.alphabet)
+  declared = sample_setup()
+  entries = word_list.read(words, declared)
+  for_each_lesson(entries, review.review(entries, declared.alphabet).left_out, declared.alphabet)
 }
 
 test "the glossaries are those of the records that the writers had in mind" (slots: [Record?; 5]) {
   records = slots.filter_map(slot => slot)
-  expect handouts_of(flatten(records)).map(plain_text.glossary_text) == model(records)
+  expect handouts_of(flatten(records)).map(plain_text.glossary_text) == model_glossaries(records)
+}
+
+// Returns all that was printed and flagged.
+fn check_against_model(draft: Draft) -> Text {
+  declared = setup.read(draft.settings())
+  entries = word_list.read(draft.word_list(), declared)
+  found = review.review(entries, declared.alphabet)
+  printed = for_each_lesson(entries, found.left_out, declared.alphabet).map(handout => Printed {
+    glossary: plain_text.glossary_text(handout),
+    untaught: plain_text.untaught_text(handout),
+  })
+
+  expected = Model(draft)
+  flags = expected.flags()
+  lines = found.flags.map(flag => flag.line)
+  if printed != expected.printed() or lines != flags.map(flag => flag.0) {
+    Log.line("the draft was {(draft.settings() + draft.word_list()).replace("\n", "; ")}")
+  }
+
+  expect printed == expected.printed()
+  expect lines == flags.map(flag => flag.0)
+  for at, flag in found.flags { expect flag.message.contains(flags[at].1) }
+
+  printed.map(each => each.glossary).join("") + found.flags.map(flag => flag.message).join("\n")
+}
+
+test "in any hierarchy, a draft's glossaries and flags are the model's" (seed: u64) {
+  for offset in 0..10 { _ = check_against_model(Draft(seed +% u64(offset))) }
+}
+
+test "the drafts reach every kind of row and of flag" {
+  seen = List.filled_by(300, seed => check_against_model(Draft(u64(seed)))).join("\n")
+  wanted: List<Text> = [
+    "Use: ",
+    "Sense: ",
+    "Form: ",
+    "See also: ",
+    "Note: ",
+    "•\n",
+    "Lesson 0\n",
+    "Lesson 10\n",
+    "(taught in lesson",
+    "(not in any lesson)",
+    "(not in the word list)",
+    "could belong to the",
+    "could belong to any",
+    "is out of place",
+    "to belong to",
+    "uses the restricted word",
+    "but no entry has",
+    "refers to its own entry",
+    "has no meaning",
+    "has no lesson",
+    "should be a lesson's number",
+  ]
+  expect wanted.filter(text => not seen.contains(text)) == []
 }
 
 type AnyTag = lx | ge | xv | xe | fm | ph | nt | el

@@ -53,7 +53,7 @@ fn read_paragraph(line: Str) -> Text? {
     unescaped(label)
   }
 
-  indent = "  ".repeat(try depth.to_int())
+  indent = "  ".repeat(try u8.of(try depth.to_int()))
   if (try Role.from_name(role)) != :meaning { return "{indent}{shown}\n" }
   if shown.is_empty() { "{indent}•\n" } else { "{indent}• {shown}\n" }
 }

@@ -1,0 +1,252 @@
+// A slow, plain reading of README.md and NOTES.md. It says what a draft's glossaries and flags
+// should be, and calls none of the program's code.
+import ./drafts { Draft, Kind, Typed, Word }
+
+// One line of a draft. Lines are known by their positions, and `entry` is that of the headword.
+// `path` leads from the headword to this line. If its place is in doubt, `choices` has the earlier
+// lines that might be its parent.
+data Node { typed: Typed, entry: Int, path: List<Int>, choices: List<Int>?, is_marked: Bool }
+
+pub type Model { draft: Draft, nodes: List<Node> = [] }
+
+pub fn Model.new(draft: Draft) -> Model {
+  var model = Model { draft }
+  for at, typed in draft.lines {
+    (above, choices) = model.place(typed.kind)
+    path = above + [at]
+    is_marked = typed.is_marked or draft.restricted.has(typed.kind)
+    model.nodes.push(Node { typed, entry: path[0], path, choices, is_marked })
+  }
+
+  model
+}
+
+fn Model.kind(self, at: Int) -> Kind { @nodes[at].typed.kind }
+
+fn Model.may_hold(self, at: Int, kind: Kind) -> Bool { @draft.parents[kind].has(@kind(at)) }
+
+fn Model.may_be_beneath(self, kind: Kind, above: Kind) -> Bool {
+  @draft.parents[kind].any(parent => parent == above or @may_be_beneath(parent, above))
+}
+
+fn Model.lines(self) -> List<Int> { List.filled_by(@nodes.size, at => at) }
+
+// Returns the path to where the next line goes, and its choices if that's in doubt.
+fn Model.place(self, kind: Kind) -> (List<Int>, List<Int>?) {
+  if kind.role == :headword { return ([], none) }
+
+  open = @nodes[@nodes.size - 1].path
+  if open.last_where(at => @may_hold(at, kind)) is some(parent) {
+    return @place_under(parent, kind)
+  }
+
+  scope = open.last_where(at => @may_be_beneath(kind, @kind(at))) else return ([open[0]], some([]))
+  ended = @lines().filter(at => at > scope and @may_be_beneath(kind, @kind(at)))
+  if ended.last() is some(last)
+      and @may_hold(last, kind)
+      and @nodes[last].path == @nodes[scope].path + ended
+      and ended.all(at => @nodes[at].choices is none) {
+    return @place_under(last, kind)
+  }
+
+  (@nodes[scope].path, ended.filter(at => @may_hold(at, kind)))
+}
+
+fn Model.place_under(self, parent: Int, kind: Kind) -> (List<Int>, List<Int>?) {
+  in_a_row = @lines().filter(first => {
+    first <= parent
+      and @lines()[first..=parent].all(at => @may_hold(at, kind) and @are_alike(at, parent))
+  })
+
+  (@nodes[parent].path, if in_a_row.size > 1 { some(in_a_row) } else { none })
+}
+
+fn Model.are_alike(self, a: Int, b: Int) -> Bool {
+  @nodes[a].entry == @nodes[b].entry
+    and @kind(a).role == @kind(b).role
+    and @above(a) == @above(b)
+    and @nodes[a].choices == @nodes[b].choices
+}
+
+fn Model.above(self, at: Int) -> Int? { @nodes[at].path.get(@nodes[at].path.size - 2) }
+
+fn Model.children(self, parent: Int) -> List<Int> {
+  @lines().filter(at => @above(at) == parent and @nodes[at].choices is none)
+}
+
+// The line and all that's grouped beneath it.
+fn Model.branch(self, top: Int) -> List<Int> { [top] + @children(top).flat_map(at => @branch(at)) }
+
+fn Model.is_public(self, at: Int) -> Bool {
+  @nodes[at].path.all(step => not @nodes[step].is_marked and @nodes[step].choices is none)
+}
+
+fn Model.is_restricted(self, at: Int) -> Bool {
+  node = @nodes[at]
+  if node.is_marked { return true }
+  if node.choices is none { return @above(at) is some(parent) and @is_restricted(parent) }
+
+  @nodes.any(other => {
+    other.entry == node.entry and other.is_marked and @may_be_beneath(@kind(at), other.typed.kind)
+  })
+}
+
+// The lines that enter these words as a headword or a form.
+fn Model.entering(self, words: [Word]) -> List<Int> {
+  @lines().filter(at => @kind(at).role is :headword | :form and @nodes[at].typed.words == words)
+}
+
+// Every run of the words that includes the one at `at`.
+fn runs_through(words: [Word], at: Int) -> List<List<Word>> {
+  var runs = List<List<Word>>()
+  for start in 0..=at {
+    for end in at + 1..=words.size { runs.push(copy words[start..end]) }
+  }
+
+  runs
+}
+
+fn Model.is_left_out(self, at: Int) -> Bool {
+  words = @nodes[at].typed.words
+  for position in 0..words.size {
+    for run in runs_through(words, position) {
+      entered = @entering(run)
+      is_secret =
+        entered.any(line => @is_restricted(line)) and not entered.any(line => @is_public(line))
+      if is_secret and not @is_restricted(at) { return true }
+    }
+  }
+
+  @kind(at).role == :reference
+    and not words.is_empty()
+    and @entering(words).all(line => @nodes[line].entry == @nodes[at].entry)
+}
+
+fn Model.lessons(self, at: Int) -> List<Int>? {
+  own = @children(at).filter(child => @kind(child).role == :lesson).map(child => @nodes[child])
+  if own.is_empty() {
+    return if @nodes[at].choices is none { @lessons(try @above(at)) } else { none }
+  }
+
+  own.filter(node => not node.is_marked).flat_map(node => node.typed.lessons else [])
+}
+
+// Gives the number of each flag's line, and some words that its message has.
+pub fn Model.flags(self) -> List<(Int, Text)> {
+  var flags = List<(Int, Text)>()
+  for at, node in @nodes {
+    entry = @lines().filter(other => @nodes[other].entry == node.entry)
+    role = node.typed.kind.role
+    if role == :headword and not entry.any(other => @kind(other).role == :meaning) {
+      flags.push((at + 1, "has no meaning"))
+    }
+
+    if node.typed.lessons is none { flags.push((at + 1, "should be a lesson's number")) }
+    if role == :meaning
+        and @is_public(at)
+        and @lessons(at) is none
+        and entry.any(other => @lessons(other) is not none) {
+      flags.push((at + 1, "has no lesson"))
+    }
+
+    if node.choices is not none { flags.push((at + 1, "belong")) }
+    if @is_left_out(at) {
+      flags.push((at + 1, if role == :reference { " " } else { "restricted word" }))
+    }
+  }
+
+  flags
+}
+
+fn Model.has_text(self, top: Int) -> Bool {
+  @branch(top).any(at => {
+    @kind(at).role != :lesson
+      and not @nodes[at].typed.text.is_empty()
+      and @is_public(at)
+      and not @nodes[at].path.any(step => @is_left_out(step))
+  })
+}
+
+// The lines of a branch that a lesson's glossary shows, in order.
+fn Model.shown(self, top: Int, lesson: Int) -> List<Int> {
+  meanings = @branch(top).filter(at => @kind(at).role == :meaning)
+  is_shown = if meanings.is_empty() {
+    @kind(top).role != :headword and @has_text(top)
+  } else {
+    meanings.any(at => (@lessons(at) else []).has(lesson) and @has_text(at))
+  }
+
+  if is_shown { [top] + @children(top).flat_map(at => @shown(at, lesson)) } else { [] }
+}
+
+fn Model.sort_key(self, at: Int) -> List<Int> { @nodes[at].typed.words.map(word => Int(word)) }
+
+fn Model.glossary_lines(self, lesson: Int) -> List<Int> {
+  headwords = @lines().filter(at => @kind(at).role == :headword).sorted_by(at => @sort_key(at))
+  headwords.flat_map(at => @shown(at, lesson))
+}
+
+fn Model.row(self, at: Int) -> Text {
+  typed = @nodes[at].typed
+  indent = "  ".repeat(@nodes[at].path.size - 1)
+  label = if typed.kind.label.is_empty() { "" } else { "{typed.kind.label}: " }
+  match typed.kind.role {
+    :headword => "\n{typed.text}\n"
+    :meaning if typed.text.is_empty() => "{indent}•\n"
+    :meaning => "{indent}• {label}{typed.text}\n"
+    _ if typed.text.is_empty() => ""
+    else => "{indent}{label}{typed.text}\n"
+  }
+}
+
+// Says when the word at `at` is taught, or returns none if it has been by this lesson.
+fn Model.still_to_come(
+  self,
+  words: [Word],
+  at: Int,
+  lesson: Int,
+  shown: [(Int, List<Int>)],
+) -> Text? {
+  entered = runs_through(words, at).flat_map(run => @entering(run))
+  for (first, lines) in shown {
+    if entered.any(line => lines.has(line)) {
+      return if first <= lesson { none } else { "taught in lesson {first}" }
+    }
+  }
+
+  if entered.any(line => @is_public(line)) { "not in any lesson" } else { "not in the word list" }
+}
+
+// A glossary as it's printed, and its untaught words as they're listed for the writers.
+pub data Printed { glossary: Text, untaught: Text }
+
+pub fn Model.printed(self) -> List<Printed> {
+  shown = [0, 2, 10].map(lesson => (lesson, @glossary_lines(lesson)))
+  var all = List<Printed>()
+  for (lesson, lines) in shown {
+    if lines.is_empty() { continue }
+
+    var found = Map<(Word, Text), (Int, Text)>()
+    for line in lines.filter(at => @kind(at).role == :example) {
+      typed = @nodes[line].typed
+      for at, word in typed.words {
+        when = @still_to_come(typed.words, at, lesson, shown) else continue
+        spelling = typed.text.cut('<').0.words().list()[at]
+        _ = found.get_or_insert((word, when), (line + 1, "{spelling} ({when})\n"))
+      }
+    }
+
+    listed = found.entry_list().sorted_by(entry => Int(entry.key.0)).map(entry => entry.value)
+    title = "Lesson {lesson}"
+    ending = if listed.is_empty() { "" } else { "\nNot taught yet\n--------------\n" }
+    all.push(Printed {
+      glossary: "{title}\n{"=".repeat(title.size)}\n"
+        + lines.map(at => @row(at)).join("")
+        + ending
+        + listed.map(each => each.1).join(""),
+      untaught: listed.map(each => "{title}, line {each.0}: {each.1}").join(""),
+    })
+  }
+
+  all
+}
