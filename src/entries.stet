@@ -104,6 +104,7 @@ fn field_of(line: Line, tag: Frozen<Tag>, place: Place) -> Field {
 pub fn Entry.new(line: Line, tag: Frozen<Tag>) -> Entry {
   claim result.fields.size == 1 and result.fields[0].text == line.text
   claim result.fields[0].is_marked == (line.is_marked or tag.is_restricted)
+  claim result.fields[0].line == line.number and result.fields[0].tag == tag
 
   Entry { fields: [field_of(line, tag, :top)] }
 }
@@ -111,10 +112,11 @@ pub fn Entry.new(line: Line, tag: Frozen<Tag>) -> Entry {
 pub fn Entry.headword(self) -> read Field { @fields[0] }
 
 pub fn Entry.add(edit self, line: Line, tag: Frozen<Tag>) {
-  // The line is kept with its text and its mark, and no earlier field changes.
+  // The line is kept with its text, mark, number and tag, and no earlier field changes.
   claim @fields.size == (old @fields).size + 1 and @fields[..@fields.size - 1] == old @fields
   claim @fields[@fields.size - 1].text == line.text
   claim @fields[@fields.size - 1].is_marked == (line.is_marked or tag.is_restricted)
+  claim @fields[@fields.size - 1].line == line.number and @fields[@fields.size - 1].tag == tag
 
   @fields.push(field_of(line, tag, @place_for(tag)))
 }

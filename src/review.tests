@@ -92,6 +92,11 @@ test "a zero-width space in a restricted spelling doesn't let that word through"
   expect review_of("lx! Ꮕ\u{200b}Ꮣ; ge b; lx Ꭰ; ge a; xv Ꭰ {use}").left_out == Set.of([5])
 }
 
+test "a restricted spelling is found however many parts it has" {
+  spelling = each("Ꭱ-Ꭲ", "Ꭱ'Ꭲ", "-Ꭱ", "Ꭱ Ꭲ Ꭳ Ꭴ Ꭵ", "Ꭱ, Ꭲ?")
+  expect review_of("lx! {spelling}; ge b; lx Ꭰ; ge a; xv Ꭰ {spelling} Ꭰ").left_out == Set.of([5])
+}
+
 test "a restricted phrase is only found whole, and a restricted field may use it" {
   expect flags("lx! Ꭱ Ꭲ; ge b; lx Ꭰ; ge a; xv Ꭲ Ꭱ; xe ᎡᎢ; xv! Ꭱ Ꭲ; cf! Ꭱ Ꭲ") == []
   expect review_of("lx! Ꭱ Ꭲ; ge b; lx Ꭰ; ge a; xv Ꭰ Ꭱ Ꭲ").left_out == Set.of([5])

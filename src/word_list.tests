@@ -1,5 +1,5 @@
 import ./problems { Unreadable }
-import ./samples { entries_of }
+import ./samples { entries_of, sample_setup }
 
 fn problems_of(short: Str) -> List<(Int, Text)> {
   _ = entries_of(short) catch Unreadable(e) {
@@ -25,9 +25,14 @@ test "every mistake is reported, in the order of the lines" {
 }
 
 test "two fields on one line are refused" {
-  joined = each(`ge a \ge! b`, `ge a\el b`, `ge a \gee! b`, `ge a \xv`)
+  joined =
+    each(`ge a \ge! b`, `ge a\el b`, `ge a \gee! b`, `ge a \xv`, `ge he\she \el b`, `lx Ꭱ \ge! b`)
   expect problems_of("lx Ꭰ; {joined}")
     == [(2, "this line has a second tag; begin a new line with it")]
+}
+
+test "a marked meaning can't be commented out, which would give its example to the one above" {
+  expect read("\\lx Ꭰ\n\\ge a\n# \\ge! b\n\\xv 1", sample_setup()) fails Unreadable { .. }
 }
 
 test "other backslashes are text" { expect problems_of(`lx Ꭰ; ge he\she \`) == [] }
