@@ -1,3 +1,6 @@
+import random
+import ./samples
+
 fn alphabet_of(order: Str) -> Alphabet {
   var alphabet = Alphabet()
   for place in order.words() { alphabet.add(place.split('=').list()) }
@@ -30,6 +33,43 @@ test "a character that isn't in the order sorts last, and can be found" {
   expect alphabet_of("Ꮉ Ꭰ").first_unknown("ᎠᎹ, Ꭰ-Ꮉ?") is none
 }
 
+test "characters that aren't in the order still keep like spellings together" {
+  expect sorted("Ꭰ", ["Ꭰy", "Ꭰx", "Ꭰy"]) == ["Ꭰx", "Ꭰy", "Ꭰy"]
+}
+
+// None of these can be read as two others, or as part of one letter and part of the next.
+const letters: List<Text> = ["Ꭰ", "Ᏽ", "tla", "t", "e\u{301}", "e", "ʔ", ":"]
+
+type Spelling = List<List<u8>> where it.size > 0 and it.all(word => word.size > 0)
+
+test "spellings sort letter by letter, in whatever order the letters are given" (
+  seed: u64,
+  spellings: List<Spelling>,
+) {
+  var order = copy letters, rng = random.new(seed)
+  rng.shuffle(edit order)
+
+  // A spelling is the positions of its letters in that order, word by word.
+  positions = spellings.map(spelling => spelling.map(word => word.map(n => Int(n) % order.size)))
+  typed = positions.map(spelling => spell_out(spelling, order))
+  expect sorted(order.join(" "), typed)
+    == positions.sorted().map(spelling => spell_out(spelling, order))
+}
+
+fn spell_out(spelling: [List<Int>], order: [Text]) -> Text {
+  spelling.map(word => word.map(at => order[at]).join("")).join(" ")
+}
+
+test "every letter of the sample has its own place, however late in a spelling it comes" {
+  rows =
+    samples.settings.utf8_lossy().lines().filter_map(line => line.strip_prefix(`\order `)).join(" ")
+  start = each("", "ᎠᎹᎠᎹᎠᎹᎠᎹ", "Ꭰ Ꮉ Ꭰ Ꮉ ")
+  in_order = rows.words().map(letter => "{start}{letter}")
+  expect in_order.size == 86
+  expect samples.sample_setup().alphabet.sorted(in_order.reversed(), spelling => spelling)
+    == in_order
+}
+
 test "a letter can't have two places" {
   expect alphabet_of("Ꭰ Ꮉ Ꭰ") fails RepeatedLetter { letter: "Ꭰ" }
   expect alphabet_of("Ꭰ=ꭰ Ꮉ").ranks.size == 2
@@ -38,6 +78,25 @@ test "a letter can't have two places" {
 test "capitals and the way that an accent was typed don't count, but accents do" {
   expect key("Ꭰꮉ") == key("ᎠᎹ") and key("A\u{301}ma") == key("áma")
   expect key("áma") != key("ama")
+}
+
+test "a mark of tone or length makes a different spelling" {
+  spellings: List<Text> = [
+    "ama",
+    "a²ma",
+    "a³ma",
+    "a2ma",
+    "àma",
+    "a\u{323}ma",
+    "a:ma",
+    "aʔma",
+    "a'ma",
+  ]
+  expect Set.of(spellings.map(spelling => key(spelling))).size == spellings.size
+}
+
+test "a letter with an accent isn't read as the plain letter and something else" {
+  expect alphabet_of("a m").first_unknown(each("áma", "a\u{301}ma")) == 'á'
 }
 
 test "words are split at spaces and punctuation" {
@@ -51,4 +110,14 @@ test "punctuation that the writers use as a letter stays in its word" {
 
 test "every word is a piece of the text, as it was typed" (text: Text) {
   expect alphabet_of("a '").words(text).all(word => not word.is_empty() and text.contains(word))
+}
+
+test "splitting a text into words loses none of its letters or accents" (text: Text) {
+  typed = "Ꭰ\u{323} {text} a\u{301}"
+  expect written_part(alphabet_of("a").words(typed).join("")) == written_part(typed)
+}
+
+fn written_part(text: Str) -> List<Char> {
+  text.char_list()
+    .filter(c => not c.is_space() and not unicode.is_punctuation_or_symbol(c) and c != '\u{200b}')
 }

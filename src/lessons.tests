@@ -12,6 +12,7 @@ fn of_meanings(short: Str) -> List<List<Lesson>?> {
 
 test "a lesson field holds whole numbers" {
   expect parse("0, 12 3") == [0, 12, 3] and parse("") == []
+  expect parse("1,\u{a0}2\t3") == [1, 2, 3]
   expect parse(each("one", "-1", "1.5", "1-3", "2a", "9223372036854775808")) is none
 }
 

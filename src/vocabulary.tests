@@ -25,6 +25,11 @@ test "only an entered form counts, and not a word that contains it or is part of
     == ["Ꭰ: not in the word list", "ᎠᎹᏯ: not in the word list", "Ᏹ: not in the word list"]
 }
 
+test "a word with a tone mark, a hyphen or an apostrophe isn't taught by the plain one" {
+  word = each("Ꭰ²Ꮉ", "Ꭰ2Ꮉ", "Ꭰ\u{301}Ꮉ", "ᎠᎹ\u{301}", "Ꭰ-Ꮉ", "Ꭰ'Ꮉ")
+  expect untaught_in("lx ᎠᎹ; ls 1; ge a; xv ᎠᎹ {word}") == ["{word}: not in the word list"]
+}
+
 test "a form under a meaning is taught with that meaning" {
   expect untaught_in("lx Ꭰ; ge a; xv Ꭱ; ls 1; ge b; fm Ꭱ; ls 2") == ["Ꭱ: taught in lesson 2"]
 }
@@ -36,4 +41,8 @@ test "a phrase teaches its words only where they're together" {
 
 test "a restricted meaning teaches nothing, and a restricted example adds nothing" {
   expect untaught_in("lx Ꭰ; ls 1; ge a; xv Ꭱ; xv! Ꭲ; lx Ꭱ; ls 1; ge! b") == ["Ꭱ: not in any lesson"]
+}
+
+test "the list doesn't let on that a restricted word was entered" {
+  expect untaught_in("lx Ꭰ; ls 1; ge a; xv Ꭱ; lx! Ꭱ; ls 1; ge b") == ["Ꭱ: not in the word list"]
 }
