@@ -152,6 +152,30 @@ test "publishing again takes back what has been restricted since" with scenarios
   })
 }
 
+test "restricting everything takes back every page" with scenarios {
+  with_words(typed("lx Ꭰ; ls 0, 9, 10, 200; ge a"), () => {
+    expect run_command(publish_command) == CommandResult { stdout: "Saved 4 pages in o.\n" }
+
+    write_file("w", typed("lx! Ꭰ; ls 0, 9, 10, 200; ge a"))
+    expect run_command(publish_command).stdout.ends_with("Saved 0 pages in o.\n")
+    expect [0, 9, 10, 200].all(lesson => read_file("o/lesson-{lesson}.html") is none)
+  })
+}
+
+test "a teacher's own web page, or an empty file, isn't taken for one of these pages"
+    with scenarios {
+  with_words(typed("lx Ꭰ; ls 1; ge a"), () => {
+    _ = run_command(publish_command)
+    theirs = each("", "<!doctype html>\n<h1>Lesson 1</h1>\n", "Copied from: {page(1)}")
+    write_file("o/lesson-2.html", theirs)
+    expect run_command(publish_command) == CommandResult { stdout: "Saved 1 page in o.\n" }
+
+    write_file("o/lesson-1.html", theirs)
+    expect run_command(publish_command).exit_code == 2
+    expect page(1) == theirs and page(2) == theirs
+  })
+}
+
 test "a file that someone else made is never replaced or removed" with scenarios {
   with_words(typed("lx Ꭰ; ls 1; ge a"), () => {
     _ = run_command(publish_command)

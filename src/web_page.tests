@@ -123,6 +123,20 @@ test "a page has every kind of field" {
     """
 }
 
+test "a very long entry and a long list of untaught words are printed and published whole" {
+  var words = "\\lx Ꭰ\n\\ls 1\n", rows = "", untaught = ""
+  for number in 0..500 {
+    word = "Ꭱ{number.zero_pad(3)}"
+    words.add("\\ge meaning {number}\n\\xv {word}\n")
+    rows.add("  • meaning {number}\n    {word}\n")
+    untaught.add("{word} (not in the word list)\n")
+  }
+
+  expected = "Lesson 1\n========\n\nᎠ\n{rows}\nNot taught yet\n--------------\n{untaught}"
+  handout = handouts_of(samples.settings, words)[0]
+  expect plain_text.glossary_text(handout) == expected and read_back(text(handout)) == expected
+}
+
 test "a page shows any text just as it was typed" (middle: Text) {
   // A backslash or a control character could make it something other than one field.
   spelling = "Ꭰ"

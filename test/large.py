@@ -3,6 +3,7 @@
 import os
 import pathlib
 import random
+import re
 import subprocess
 
 ENTRIES, LESSONS = 50_000, 200
@@ -56,3 +57,11 @@ assert len(run("untaught").splitlines()) == sum(lesson(used_by(n)) > lesson(n) f
 assert run("publish", "--out", "pages") == f"Saved {LESSONS} pages in pages.\n"
 pages = "".join(page.read_text(encoding="utf-8") for page in pathlib.Path("pages").iterdir())
 assert pages.count("<article>") == ENTRIES and "secret" not in pages
+
+# Each lesson's page has the words of its printed glossary, in the same order.
+for number, printed in enumerate(glossaries.split("Lesson ")[1:], start=1):
+    page = pathlib.Path(f"pages/lesson-{number}.html").read_text(encoding="utf-8")
+    shown = re.sub("<[^>]*>", " ", page.split("</style>")[1])
+    assert shown.split() == ["Lesson", *re.sub("[•=-]", "", printed).split()]
+
+assert glossaries.count("See also: ") == ENTRIES
