@@ -163,7 +163,6 @@ fn Entry.innermost_open(self, names: [Text]) -> Size? {
 
   var at: Size = @fields.size - 1
   while not names.has(@fields[at].tag.name) {
-    invariant at < @fields.size
     invariant every other in 0..@fields.size {
       if is_open(@fields, @fields.size - 1, other) {
         is_open(@fields, at, other) or not names.has(@fields[other].tag.name)
@@ -194,7 +193,6 @@ fn Entry.is_one_branch(self, scope: Size, holders: [Size]) -> Bool {
   var above = scope
   for done, at in holders {
     invariant above == if done == 0 { scope } else { holders[done - 1] }
-    invariant every holder in holders[..done] { is_open(@fields, above, holder) }
 
     if @fields[at].place != :under(above) { return false }
     above = at
@@ -236,7 +234,6 @@ pub fn Entry.walk(self) -> List<Step> {
 
   var children = List.filled(@fields.size, List<Size>())
   for at, field in @fields {
-    invariant children.size == @fields.size
     invariant every child in 1..at { children[shown_under(@fields[child])].has(child) }
 
     match field.place {

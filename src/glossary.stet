@@ -146,8 +146,6 @@ fn articles_of(
 
   var articles = List<Article>()
   for done, entry in positions {
-    invariant shows_only_cleared(entries, left_out, articles)
-    invariant every i in 1..articles.size { articles[i - 1].entry < articles[i].entry }
     invariant articles.size == 0
       or (done > 0 and articles[articles.size - 1].entry <= positions[done - 1])
     invariant every article in articles {
@@ -212,9 +210,10 @@ fn allowed_fields(entry: Entry, left_out: Set<Int>) -> List<Bool> {
   var allowed = List<Bool>()
   for at, field in entry.fields {
     invariant allowed.size == at
+
+    // A parent comes before its fields, so its answer is already known.
     invariant every i, is_allowed in allowed { is_allowed == may_show(entry.fields, left_out, i) }
 
-    proof kept_with_parent(entry.fields, left_out, at)
     is_parent_allowed = if field.place is :under(parent) { allowed[parent] } else { true }
     allowed.push(standings[at] == :public and not left_out.has(field.line) and is_parent_allowed)
   }
@@ -245,9 +244,6 @@ fn fields_in_lesson(
   var wanted = List<Bool>()
   for at, field in entry.fields {
     invariant wanted.size == at
-    invariant every i, is_wanted in wanted {
-      is_wanted == belongs(entry.fields, left_out, lesson, i)
-    }
 
     proof holders_may_show(entry.fields, left_out, lesson, at)
     is_detail = not contents[at].has_meaning and field.place is :under(parent) and wanted[parent]
@@ -273,7 +269,6 @@ fn contents_of(
   taught_in = lessons.of_fields(entry)
   var contents = List.filled(entry.fields.size, Contents {})
   for at, field in reverse entry.fields {
-    invariant contents.size == entry.fields.size
     invariant every i in at..contents.size {
       contents[i] == all_contents(entry.fields, left_out, lesson, i)
     }

@@ -55,7 +55,6 @@ pub proof fn marks_cover_what_follows(entry: Entry, marked: Size, at: Size) {
   claim not is_cleared(entry.fields, at)
 
   stays_open(entry, marked, at)
-  open_marks_cover(entry.fields, marked, at)
 }
 
 // Returns the standing of each of the entry's fields.

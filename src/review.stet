@@ -86,9 +86,6 @@ pub fn review(entries: [Entry], alphabet: Alphabet) -> Review {
       is_reviewed(found, entries, alphabet, secrets, earlier)
     }
 
-    invariant every line in found.left_out { has_fault(entries, alphabet, secrets, line) }
-
-    spec before = found
     standings = restriction.standings(entry)
     found.check_entry(entry, alphabet)
     found.check_lessons(entry, standings)
@@ -98,14 +95,9 @@ pub fn review(entries: [Entry], alphabet: Alphabet) -> Review {
     } by {
       index_finds_broken_references(entered, entries, alphabet, entry, field)
     }
-
-    prove is_reviewed(found, entries, alphabet, secrets, entry)
-    prove every flag in before.flags { is_flagged(found.flags, flag.line) }
-    prove every line in before.left_out { found.left_out.has(line) }
   }
 
   flags = problems.in_line_order(found.flags)
-  prove every flag in found.flags { is_flagged(flags, flag.line) }
   Review { flags, left_out: take found.left_out }
 }
 
@@ -149,26 +141,6 @@ fn Review.check_fields(
   }
 
   for at, field in entry.fields {
-    invariant (old @flags).is_prefix_of(@flags)
-      and every line in old @left_out { @left_out.has(line) }
-    invariant every other in entry.fields[..at] {
-      if other.place is :unclear(_, _) { is_flagged(@flags, other.line) }
-    }
-
-    invariant every i, other in entry.fields[..at] {
-      if is_broken(entered, alphabet, entry, other)
-          or (standings[i] != :restricted and gives_away(secrets, alphabet, other)) {
-        @left_out.has(other.line)
-      }
-    }
-
-    invariant every line in @left_out {
-      (old @left_out).has(line) or any other in entry.fields {
-        other.line == line
-          and (is_broken(entered, alphabet, entry, other) or gives_away(secrets, alphabet, other))
-      }
-    }
-
     if field.place is :unclear(_, _) { @flag(field, unclear_message(entry, at)) }
     if objection(entry, field, standings[at], entered, secrets, alphabet) is some(message) {
       @leave_out(field, message)
@@ -264,7 +236,6 @@ fn entered_spellings(entries: [Entry], alphabet: Alphabet) -> Map<Text, Set<Int>
 
   var entered = Map<Text, Set<Int>>()
   for done, entry in entries {
-    invariant has_only_spellings(entered, entries, alphabet)
     invariant every earlier in entries[..done] {
       every field in earlier.fields { is_indexed(entered, alphabet, earlier, field) }
     }

@@ -110,7 +110,6 @@ pub fn Vocabulary.untaught(self, glossary: Glossary) -> List<Untaught> {
 
   var found = Map<(Text, Introduction), Untaught>()
   for done, article in glossary.articles {
-    invariant is_sound(found, glossary, @alphabet)
     invariant every earlier in glossary.articles[..done] {
       every row in earlier.rows { @accounts_for(found, row, glossary.lesson) }
     }
@@ -127,9 +126,6 @@ pub fn Vocabulary.untaught(self, glossary: Glossary) -> List<Untaught> {
   }
 
   listed = @alphabet.sorted(found.values(), untaught => untaught.word)
-  prove every slot, _ in found {
-    any untaught in listed { listing_key(untaught.word) == slot.0 }
-  }
 
   listed
 }

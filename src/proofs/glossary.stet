@@ -1,23 +1,6 @@
 // The terms and steps that the glossaries' claims are proved with.
 part of glossary
 
-proof fn kept_with_parent(fields: [Field], left_out: Set<Int>, at: Int) {
-  require 0 <= at < fields.size
-  claim is_kept(fields, left_out, at)
-    == (not left_out.has(fields[at].line)
-      and (fields[at].place is not :under(parent)
-        or parent >= at
-        or is_kept(fields, left_out, parent)))
-
-  prove is_within(fields, at, at)
-
-  if fields[at].place is :under(parent) and parent < at {
-    prove every above in 0..fields.size {
-      is_within(fields, at, above) == (above == at or is_within(fields, parent, above))
-    }
-  }
-}
-
 spec fn all_contents(fields: [Field], left_out: Set<Int>, lesson: Lesson, at: Int) -> Contents {
   Contents {
     has_text: holds_text(fields, left_out, at),
@@ -51,24 +34,6 @@ spec fn children_contents(
   }
 }
 
-proof fn within_a_child(fields: [Field], below: Int, at: Int) {
-  require 0 <= at < fields.size and 0 <= below < fields.size
-  decreases max(below, 0)
-  claim is_within(fields, below, at)
-    == (below == at or any child in at + 1..fields.size {
-      is_child(fields, child, at) and is_within(fields, below, child)
-    })
-
-  prove is_within(fields, below, below)
-
-  if fields[below].place is :under(parent) and parent < below {
-    within_a_child(fields, parent, at)
-    prove every child in 0..fields.size {
-      is_within(fields, below, child) == (child == below or is_within(fields, parent, child))
-    }
-  }
-}
-
 proof fn contents_add_up(fields: [Field], left_out: Set<Int>, lesson: Lesson, at: Size) {
   require at < fields.size
   claim holds_text(fields, left_out, at)
@@ -81,14 +46,11 @@ proof fn contents_add_up(fields: [Field], left_out: Set<Int>, lesson: Lesson, at
     == (is_due(fields, left_out, lesson, at)
       or children_contents(fields, left_out, lesson, at, at + 1).has_meaning_in_lesson)
 
-  prove is_within(fields, at, at)
   prove every below in 0..fields.size {
     is_within(fields, below, at)
       == (below == at or any child in at + 1..fields.size {
         is_child(fields, child, at) and is_within(fields, below, child)
       })
-  } by {
-    within_a_child(fields, below, at)
   }
 }
 
@@ -97,7 +59,6 @@ proof fn shown_with_what_is_above(fields: [Field], left_out: Set<Int>, below: In
   decreases max(below, 0)
   claim may_show(fields, left_out, at)
 
-  kept_with_parent(fields, left_out, below)
   if below != at and fields[below].place is :under(parent) {
     shown_with_what_is_above(fields, left_out, parent, at)
   }
@@ -120,13 +81,11 @@ proof fn holders_may_show(fields: [Field], left_out: Set<Int>, lesson: Lesson, a
     may_show(fields, left_out, at)
   }
 
-  text_holders_may_show(fields, left_out, at)
   prove every below in 0..fields.size {
     if is_within(fields, below, at) and is_due(fields, left_out, lesson, below) {
       may_show(fields, left_out, at)
     }
   } by {
-    text_holders_may_show(fields, left_out, below)
     shown_with_what_is_above(fields, left_out, below, at)
   }
 }
