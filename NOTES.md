@@ -6,6 +6,7 @@
 3. **When could an example belong to two meanings?** Here, when it follows meanings that are listed with nothing between them, when it comes before the meanings, or when a line of the whole entry has cut it off from them. Any other example belongs to the meaning above it.
 4. **Are capitals a different spelling?** Here they aren't, so a word that begins a sentence matches its entry. Accents and tone marks do count.
 5. **Are lessons always numbered?** Here they're whole numbers, taught in rising order.
+6. **Should a restricted meaning's mark reach past a line of the whole entry?** Here it only does for a field that has to be under a meaning. So in `\ge!`, `\ph`, `\nt`, the note goes to the headword and is printed, with no flag. The same goes for a form or a cross-reference, even after an example that was flagged as cut off from several meanings.
 
 ## Rules that must always hold
 1. Nothing that we restricted, and nothing beneath it, ever shows in a glossary.
@@ -20,7 +21,7 @@
 - A field is never wrapped onto a second line, and the word list has no comments. The settings may have comment lines, which begin with `#`.
 - Blank lines, indentation and the spaces around a field's text mean nothing.
 - The rule for an unclear example holds for every tag, so a translation after two examples in a row, or a lesson after two meanings in a row, is flagged and left out too.
-- A field that's cut off from its parent goes back to it if there's no other choice. One that comes before its parent is always flagged.
+- A field that's cut off from its parent goes back to it if there's no other choice. One that comes before its parent is always flagged, and so is one that's only declared for another kind of headword.
 - A field that may be under the headword goes there once another line of the whole entry has ended the meaning, even if that meaning was restricted.
 - Restricting all of an entry's meanings keeps it out of the glossaries, but doesn't make its headword a restricted word.
 - A meaning's own lessons replace its headword's. A lesson field may list several, as in `1, 4`. One that's empty or restricted names none, and one that isn't a number names none and is flagged.
@@ -30,6 +31,6 @@
 - Entries that are spelled alike stay separate, in the order that they were typed.
 - In sorting, the longest letter that fits is read, a space comes first, and punctuation that isn't in the order doesn't count. Any other character that isn't in the order sorts last, and is flagged in a headword.
 - Words end at spaces and punctuation, except for a hyphen, an apostrophe inside a word, and punctuation that's in the order. Invisible characters don't count when they're compared, and nor does the way that an accent was typed.
-- A zero-width space ends a word too, but a restricted word is still recognized with one inside it.
+- A zero-width space ends a word too, but a restricted word is still recognized with one inside it, unless another is all that parts it from the next word.
 - A headword or a form is taught by the first glossary that shows it. A phrase teaches its words only where they stand together. Numbers aren't listed as untaught.
 - Publishing changes nothing if a page would replace a file that wordkeeper didn't make. Edits to one of its own pages are lost, unless the page is given another name.

@@ -61,20 +61,28 @@ Start from [sample/settings.txt](sample/settings.txt). The tags' names are up to
 [NOTES.md](NOTES.md) has the finer rules, and the open questions.
 
 ## What's proved, and what's tested
-Proved, for every input:
-- Each row that's chosen for a glossary has the exact text of a field, and that field isn't marked as
-  restricted, isn't of unclear place, and isn't beneath one that is. Reading the lines and their
-  marks from the file, and laying the rows out as text or HTML, are only tested.
-- A field is only grouped under an earlier one that the hierarchy allows, and never under the last
-  of several meanings in a row. Every field whose place was found to be unclear gets a flag. That the
-  nearest parent is chosen, and that the other unclear cases are found, is only tested.
-- Sorting puts the sort keys in rising order, and loses none. Making those keys from the writers'
-  letters, and keeping that order in a glossary, are only tested.
-- Only publishing changes files. It replaces or removes one only after its check for wordkeeper's
-  own pages has passed for that name. The check itself is only tested.
+The proofs hold for every input. They start from a word list's lines, once those have been read, and
+stop at the rows and the list of words that make up a glossary. Reading the lines, their marks and
+the settings, handing each step's answer to the next, and laying out text or HTML are only tested.
+So is how a text is split into words and how two spellings are compared, which the proofs about
+words and cross-references take as given.
 
-Only tested: that a glossary has all of its lesson's meanings, the list of untaught words, and
-leaving out a field that uses a restricted word, all against a model on generated word lists. The
-cross-references and the other flags are tested by examples. Publishing is tested with two runs at
-once, and with crashes and disk failures. Each command is run on 50,000 entries, which takes it
-one or two seconds.
+| Rule | Proved | Only tested |
+|-|-|-|
+| Grouping | A field is only grouped under an earlier one that the hierarchy allows. If any such field is open, it's the nearest, marked or not. A field only goes back to one that has been ended if there's no rival. | That a field which was cut off does go back when it can. |
+| Restrictions | No row is a field that's marked, unclear or left out by the review, or is beneath one that is. A mark covers the lines after it, as far as each may go directly under it or under the line before. A field that could be shown is left out if a restricted word is found in it. | Finding the restricted words. Hiding restricted text in an outline. |
+| Spellings | A row has its field's exact text. | That it's printed and published unchanged. |
+| Unclear examples | A field is never grouped under the last of several meanings in a row. Each field that isn't grouped has a flag on its line. | What the flag says. |
+| Whole glossaries | Each lesson has a glossary with every one of its meanings that may be shown and has something to print. With them come the fields that they're inside and the details of those, and nothing else. | Reading a lesson's number. The order and indentation of an entry's rows, and that none is repeated. |
+| Order | The entries are sorted by their headwords' sort keys, a glossary keeps that order, and the lessons rise. | Making those keys from the writers' letters, and the order of ties. |
+| Not taught yet | Each listed word is from an example that the glossary shows. Any other word of those examples, apart from a number, is a headword or a form that this glossary or an earlier one shows, or stands in a phrase that is. | That a taught word isn't listed, what's said of each word, and telling a number from a word. |
+| Cross-references | One that leads nowhere, or only to its own entry, is flagged and left out. The review leaves out no other line, except for using a restricted word, and flags each one that it does. | What the flag says. |
+| Files | Only publishing changes files. It replaces or removes one only after its check for wordkeeper's own pages has passed for that name. | That check, and that pages which are out of date are taken back. |
+
+No rule rests on a check at run time. It isn't proved that the program never crashes.
+
+The glossaries, untaught words and flags are compared with a model, on generated hierarchies and
+word lists that have every kind of field and of mistake in placing one. Each page is read back and
+compared with the printed glossary, though no test draws it in a browser. Sorting is compared with a
+model in shuffled orders. Publishing is tested with two runs at once, and with crashes and disk
+failures. Each command is run on 50,000 entries, which takes it one or two seconds.
