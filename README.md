@@ -61,15 +61,15 @@ Start from [sample/settings.txt](sample/settings.txt). The tags' names are up to
 [NOTES.md](NOTES.md) has the finer rules, and the open questions.
 
 ## What's proved, and what's tested
-The proofs hold for every input. They start from a word list's lines, once those have been read, and
-stop at the rows and the list of words that make up a glossary. Reading the lines, their marks and
-the settings, handing each step's answer to the next, and laying out text or HTML are only tested.
-So is how a text is split into words and how two spellings are compared, which the proofs about
-words and cross-references take as given.
+The proofs hold for every input on which the program finishes. They start from the lines of each
+entry, and stop at the rows and the list of words that make up a glossary. Reading the settings, the
+lines and their marks, giving each line to its entry, handing each step's answer to the next, and
+laying out text or HTML are only tested. So is how a text is split into words and how two spellings
+are compared, which the proofs about words and cross-references take as given.
 
 | Rule | Proved | Only tested |
 |-|-|-|
-| Grouping | A field is only grouped under an earlier one that the hierarchy allows. If any such field is open, it's the nearest, marked or not. A field only goes back to one that has been ended if there's no rival. | That a field which was cut off does go back when it can. |
+| Grouping | A field is only grouped under an earlier one that the hierarchy allows. If any such field is open, it's the nearest, marked or not. A field only goes back to one that has been ended if there's no other choice. | That a field which was cut off does go back when it can. |
 | Restrictions | No row is a field that's marked, unclear or left out by the review, or is beneath one that is. A mark covers the lines after it, as far as each may go directly under it or under the line before. A field that could be shown is left out if a restricted word is found in it. | Finding the restricted words. Hiding restricted text in an outline. |
 | Spellings | A row has its field's exact text. | That it's printed and published unchanged. |
 | Unclear examples | A field is never grouped under the last of several meanings in a row. Each field that isn't grouped has a flag on its line. | What the flag says. |
