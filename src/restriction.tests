@@ -29,3 +29,10 @@ test "an unclear example is held back, and is restricted if either meaning is" {
   expect initials("lx Ꭰ; ge! a; ge b; xv 1; xe 1") == "p r p r r"
   expect initials("lx Ꭰ; xv 1; ge a; ge! b") == "p r p r"
 }
+
+test "a field that's cut off from a marked one doesn't escape to the field above them both" {
+  expect initials("lx Ꭰ; ge! a; ph; {each("nt", "fm", "cf")}") == "p r p r"
+  expect initials("lx Ꭰ; ge a; xv! 1; xe 1; ls 1; nt") == "p p r r p r"
+  expect initials("lx Ꭰ; ge! a; ge b; ph; nt") == "p r p p r"
+  expect initials("lx Ꭰ; ge a; xv; ge! b; ph; xv 1; fm") == "p p p r p r r"
+}
