@@ -23,6 +23,9 @@ pub type Entry { pub readonly fields: List<Field> }
   claim every at, field in @fields { is_well_placed(@fields[..at], field.tag, field.place) }
   claim every at, field in @fields { goes_to_nearest(@fields[..at], field.tag, field.place) }
   claim every at, field in @fields { goes_back_safely(@fields[..at], field.tag, field.place) }
+  claim every at, field in @fields {
+    passes_no_mark(@fields[..at], field.tag, field.is_marked, field.place)
+  }
 
 // A field is only ever grouped under an earlier one that the hierarchy allows, and never under the
 // last of several that were listed together.
@@ -85,6 +88,18 @@ spec fn goes_back_safely(earlier: [Field], tag: Tag, place: Place) -> Bool {
           is_open(earlier, earlier.size - 1, scope) and tag.ancestors.has(earlier[scope].tag.name)
         }
       }
+    }
+  } else {
+    true
+  }
+}
+
+// A field that could be printed never passes over a marked one that might hold it, whether or not
+// that one has been ended.
+spec fn passes_no_mark(earlier: [Field], tag: Tag, is_marked: Bool, place: Place) -> Bool {
+  if place is :under(parent) and not is_marked and tag.role != :lesson {
+    every passed in parent + 1..earlier.size {
+      not (earlier[passed].is_marked and tag.parents.has(earlier[passed].tag.name))
     }
   } else {
     true

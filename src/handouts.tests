@@ -219,7 +219,7 @@ test "in any jumble of lines, marked text and what follows a marked meaning stay
     if is_restricted(mark)
         or tag == :el
         or is_in_marked_entry
-        or (is_after_marked_meaning and tag is :xv | :xe) {
+        or (is_after_marked_meaning and tag is not :ph) {
       hidden.push("w{id}w")
     }
   }

@@ -57,6 +57,19 @@ pub proof fn marks_cover_what_follows(entry: Entry, marked: Size, at: Size) {
   stays_open(entry, marked, at)
 }
 
+// A line isn't cleared if the nearest line above that could hold it is marked, whatever comes in
+// between. A lesson field is let off, since its text is never printed.
+pub proof fn marks_reach_past_other_lines(entry: Entry, marked: Size, at: Size) {
+  require marked < at < entry.fields.size and entry.fields[marked].is_marked
+  require entry.fields[at].tag.role != :lesson
+  require entry.fields[at].tag.parents.has(entry.fields[marked].tag.name)
+  require every between in marked + 1..at {
+    not entry.fields[at].tag.parents.has(entry.fields[between].tag.name)
+  }
+
+  claim not is_cleared(entry.fields, at)
+}
+
 // Returns the standing of each of the entry's fields.
 pub fn standings(entry: Entry) -> List<Standing> {
   claim result.size == entry.fields.size
