@@ -6,7 +6,7 @@
 3. **When could an example belong to two meanings?** Here, when it follows meanings that are listed with nothing between them, when it comes before the meanings, or when a line of the whole entry has cut it off from them. Any other example belongs to the meaning above it.
 4. **Are capitals a different spelling?** Here they aren't, so a word that begins a sentence matches its entry. Accents and tone marks do count.
 5. **Are lessons always numbered?** Here they're whole numbers, taught in rising order.
-6. **Should a restricted meaning's mark reach past a line of the whole entry?** Here it only does for a field that has to be under a meaning. So in `\ge!`, `\ph`, `\nt`, the note goes to the headword and is printed, with no flag. The same goes for a form or a cross-reference, even after an example that was flagged as cut off from several meanings.
+6. **Should a restricted field's mark reach past a line that ends it?** The safer reading is taken. In `\ge!`, `\ph`, `\nt`, the note could be the meaning's or the headword's, so it's flagged and left out until it's moved or marked. So is a note after `\xv!` and the meaning's `\ls`. The alternative is to print it under the headword or the meaning, with no flag.
 
 ## Rules that must always hold
 1. Nothing that we restricted, and nothing beneath it, ever shows in a glossary.
@@ -22,7 +22,7 @@
 - Blank lines, indentation and the spaces around a field's text mean nothing.
 - The rule for an unclear example holds for every tag, so a translation after two examples in a row, or a lesson after two meanings in a row, is flagged and left out too.
 - A field that's cut off from its parent goes back to it if there's no other choice. One that comes before its parent is always flagged, and so is one that's only declared for another kind of headword.
-- A field that may be under the headword goes there once another line of the whole entry has ended the meaning, even if that meaning was restricted.
+- A field that may be under the headword goes there once another line of the whole entry has ended the meaning, and that goes for an example too, if the settings allow one there. It's flagged instead if it might be beneath an earlier mark (question 6), unless it's a lesson or is marked itself.
 - Restricting all of an entry's meanings keeps it out of the glossaries, but doesn't make its headword a restricted word.
 - A meaning's own lessons replace its headword's. A lesson field may list several, as in `1, 4`. One that's empty or restricted names none, and one that isn't a number names none and is flagged.
 - A meaning with no lesson is in no glossary. It's only flagged if another meaning of its entry has one.

@@ -40,7 +40,8 @@ by a later one. So this `\ls` belongs to "water". Put it before the meanings to 
 
 An example after two meanings in a row could belong to either, so it's flagged and stays out of the
 glossaries. Move it below its meaning, or if it belongs to the second, put an empty `\xv` below the
-first. Check the `outline` to see what a `!` covers.
+first. A note or other field that a line has cut off from a restricted one is flagged and stays out
+too. Check the `outline` to see what a `!` covers.
 
 ## The settings
 Start from [sample/settings.txt](sample/settings.txt). The tags' names are up to the writers.
@@ -69,10 +70,10 @@ are compared, which the proofs about words and cross-references take as given.
 
 | Rule | Proved | Only tested |
 |-|-|-|
-| Grouping | A field is only grouped under an earlier one that the hierarchy allows. If any such field is open, it's the nearest, marked or not. A field only goes back to one that has been ended if there's no other choice. | That a field which was cut off does go back when it can. |
-| Restrictions | No row is a field that's marked, unclear or left out by the review, or is beneath one that is. A mark covers the lines after it, as far as each may go directly under it or under the line before. A field that could be shown is left out if a restricted word is found in it. | Finding the restricted words. Hiding restricted text in an outline. |
+| Grouping | A field is only grouped under an earlier one that the hierarchy allows. If any such field is open, it's the nearest, marked or not, unless that one ends a list or the field might be beneath a later mark. A field only goes back to one that has been ended if there's no other choice. | That a field which was cut off does go back when it can. |
+| Restrictions | No row is a field that's marked, unclear or left out by the review, or is beneath one that is. A mark covers the lines after it, as far as each may go directly under it or under the line before. It also covers a line, other than a lesson, if it's on the nearest line above that could hold that one. A field that could be shown is left out if a restricted word is found in it. | Finding the restricted words. Hiding restricted text in an outline. |
 | Spellings | A row has its field's exact text. | That it's printed and published unchanged. |
-| Unclear examples | A field is never grouped under the last of several meanings in a row. Each field that isn't grouped has a flag on its line. | What the flag says. |
+| Unclear examples | A field is never grouped under the last of several meanings in a row that could each hold it. Each field that isn't grouped has a flag on its line. | What the flag says. |
 | Whole glossaries | Each lesson has a glossary with every one of its meanings that may be shown and has something to print. With them come the fields that they're inside and the details of those, and nothing else. | Reading a lesson's number. The order and indentation of an entry's rows, and that none is repeated. |
 | Order | The entries are sorted by their headwords' sort keys, a glossary keeps that order, and the lessons rise. | Making those keys from the writers' letters, and the order of ties. |
 | Not taught yet | Each listed word is from an example that the glossary shows. Any other word of those examples, apart from a number, is a headword or a form that this glossary or an earlier one shows, or stands in a phrase that is. | That a taught word isn't listed, what's said of each word, and telling a number from a word. |

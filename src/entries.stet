@@ -21,7 +21,10 @@ pub fn Field.is_spelling(self) -> Bool { @tag.role is :headword | :form and not 
 pub type Entry { pub readonly fields: List<Field> }
   claim @fields.size > 0
   claim every at, field in @fields { is_well_placed(@fields[..at], field.tag, field.place) }
-  claim every at, field in @fields { goes_to_nearest(@fields[..at], field.tag, field.place) }
+  claim every at, field in @fields {
+    goes_to_nearest(@fields[..at], field.tag, field.is_marked, field.place)
+  }
+
   claim every at, field in @fields { goes_back_safely(@fields[..at], field.tag, field.place) }
   claim every at, field in @fields {
     passes_no_mark(@fields[..at], field.tag, field.is_marked, field.place)
@@ -64,15 +67,17 @@ spec fn is_open_parent(earlier: [Field], tag: Tag, at: Int) -> Bool {
 }
 
 // If any open field may be the parent, the nearest of them is, whether or not it's marked. The only
-// doubt is when that one ends a list.
-spec fn goes_to_nearest(earlier: [Field], tag: Tag, place: Place) -> Bool {
+// doubt is when that one ends a list, or when going to it might take the field out from a mark.
+spec fn goes_to_nearest(earlier: [Field], tag: Tag, is_marked: Bool, place: Place) -> Bool {
   every at in 0..earlier.size {
     if is_open_parent(earlier, tag, at) {
       match place {
         :top => false
         :under(parent) => at <= parent and is_open_parent(earlier, tag, parent)
-        :unclear(near, _) =>
-          at <= near and is_open_parent(earlier, tag, near) and ends_a_list(earlier, tag, near)
+        :unclear(near, _) => at <= near
+          and is_open_parent(earlier, tag, near)
+          and (ends_a_list(earlier, tag, near)
+            or (could_be_printed(tag, is_marked) and might_leave_mark(earlier, tag, near)))
       }
     }
   }
@@ -133,15 +138,23 @@ pub fn Entry.add(edit self, line: Line, tag: Frozen<Tag>) {
   claim @fields[@fields.size - 1].is_marked == (line.is_marked or tag.is_restricted)
   claim @fields[@fields.size - 1].line == line.number and @fields[@fields.size - 1].tag == tag
 
-  @fields.push(field_of(line, tag, @place_for(tag)))
+  @fields.push(field_of(line, tag, @place_for(tag, line.is_marked or tag.is_restricted)))
 }
 
-fn Entry.place_for(self, tag: Tag) -> Place {
+fn Entry.place_for(self, tag: Tag, is_marked: Bool) -> Place {
   claim is_well_placed(@fields, tag, result)
-  claim goes_to_nearest(@fields, tag, result)
+  claim goes_to_nearest(@fields, tag, is_marked, result)
   claim goes_back_safely(@fields, tag, result)
+  claim passes_no_mark(@fields, tag, is_marked, result)
 
-  if @innermost_open(tag.parents) is some(parent) { return @place_under(parent, tag) }
+  if @innermost_open(tag.parents) is some(parent) {
+    if could_be_printed(tag, is_marked) and might_leave_mark(@fields, tag, parent) {
+      since = List.filled_by(@fields.size - parent, offset => Size(parent + offset))
+      return :unclear(parent, since.filter(at => @can_hold(at, tag)))
+    }
+
+    return @place_under(parent, tag)
+  }
 
   // No possible parent is open, as when a line of the whole entry has ended a meaning. Look back
   // for one, but no further than the innermost open field that this one has to be inside. There's
@@ -161,6 +174,16 @@ fn Entry.place_for(self, tag: Tag) -> Place {
   }
 
   :unclear(scope, holders.filter(at => @can_hold(at, tag)))
+}
+
+fn could_be_printed(tag: Tag, is_marked: Bool) -> Bool { not is_marked and tag.role != :lesson }
+
+// Since the open parent, there has been another field that could hold this one, and a mark that it
+// might be beneath. The line that ended them may just have been typed out of turn.
+fn might_leave_mark(earlier: [Field], tag: Tag, parent: Size) -> Bool {
+  since = earlier[parent + 1..]
+  since.any(field => field.is_marked and tag.ancestors.has(field.tag.name))
+    and since.any(field => tag.parents.has(field.tag.name))
 }
 
 // The open fields are the latest one and all that it's inside. Returns the innermost of them that

@@ -12,9 +12,9 @@ pub type Model { draft: Draft, nodes: List<Node> = [] }
 pub fn Model.new(draft: Draft) -> Model {
   var model = Model { draft }
   for at, typed in draft.lines {
-    (above, choices) = model.place(typed.kind)
-    path = above + [at]
     is_marked = typed.is_marked or draft.restricted.has(typed.kind)
+    (above, choices) = model.place(typed.kind, is_marked)
+    path = above + [at]
     model.nodes.push(Node { typed, entry: path[0], path, choices, is_marked })
   }
 
@@ -32,11 +32,20 @@ fn Model.may_be_beneath(self, kind: Kind, above: Kind) -> Bool {
 fn Model.lines(self) -> List<Int> { List.filled_by(@nodes.size, at => at) }
 
 // Returns the path to where the next line goes, and its choices if that's in doubt.
-fn Model.place(self, kind: Kind) -> (List<Int>, List<Int>?) {
+fn Model.place(self, kind: Kind, is_marked: Bool) -> (List<Int>, List<Int>?) {
   if kind.role == :headword { return ([], none) }
 
   open = @nodes[@nodes.size - 1].path
   if open.last_where(at => @may_hold(at, kind)) is some(parent) {
+    holders = @lines().filter(at => at >= parent and @may_hold(at, kind))
+    marks = @lines().filter(at => at > parent and @nodes[at].is_marked)
+    if holders.size > 1
+        and marks.any(at => @may_be_beneath(kind, @kind(at)))
+        and not is_marked
+        and kind.role != :lesson {
+      return (@nodes[parent].path, holders)
+    }
+
     return @place_under(parent, kind)
   }
 

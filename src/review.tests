@@ -115,3 +115,15 @@ test "a meaning that was passed over for a lesson is flagged, unless that's inte
   expect flags("lx Ꭰ; ge a; xv; ge b; ls 2") is [flag] and flag.starts_with(`2: \ge has no lesson`)
   expect flags("lx Ꭰ; {each("ge a; ls", "ge! a; xv", "ls 1; ge a; xv")}; ge b; ls 2") == []
 }
+
+test "a note that's cut off from a restricted meaning is flagged, until it's moved or marked" {
+  expect flags("lx Ꭰ; ge! a; ph; nt 1") is [flag]
+    and flag.starts_with(`4: \nt could belong to the \lx on line 1 or the \ge on line 2;`)
+
+  mended = each("nt 1; ge! a; ph", "ge! a; nt 1; ph", "ge! a; ph; nt! 1", "ge! a; ph; el 1")
+  expect flags("lx Ꭰ; {mended}") == []
+}
+
+test "a lesson may end an entry that has a restricted meaning" {
+  expect flags("lx Ꭰ; ge a; xv; ge! b; ph; ls 1") == []
+}
