@@ -1,4 +1,6 @@
 import ./samples { entries_of, sample_setup }
+import ./setup
+import ./word_list
 
 fn review_of(short: Str) -> Review { review(entries_of(short), sample_setup().alphabet) }
 
@@ -126,4 +128,15 @@ test "a note that's cut off from a restricted meaning is flagged, until it's mov
 
 test "a lesson may end an entry that has a restricted meaning" {
   expect flags("lx Ꭰ; ge a; xv; ge! b; ph; ls 1") == []
+}
+
+// The order also has some punctuation, as for a glottal stop or a long vowel.
+fn left_out_with_punctuation(short: Str) -> Set<Int> {
+  declared = setup.read(concat([samples.settings, samples.typed("order ? ' Ꭰ:")]))
+  review(word_list.read(samples.typed(short), declared), declared.alphabet).left_out
+}
+
+test "a restricted word is found where it isn't sure that a word ends" {
+  use = each("Ꭰ\u{200b}Ꮕ\u{200b}Ꮣ", "Ꭰ ᏅᏓ?", "'ᏅᏓ'", "ᏅᏓ: Ꭰ", "ᏅᏓ's")
+  expect left_out_with_punctuation("lx! ᏅᏓ; ge b; lx Ꭰ; ge a; xv {use}") == Set.of([5])
 }
