@@ -1,3 +1,4 @@
+import random
 import ./samples { entries_of, sample_setup }
 import ./setup
 import ./word_list
@@ -139,4 +140,31 @@ fn left_out_with_punctuation(short: Str) -> Set<Int> {
 test "a restricted word is found where it isn't sure that a word ends" {
   use = each("Ꭰ\u{200b}Ꮕ\u{200b}Ꮣ", "Ꭰ ᏅᏓ?", "'ᏅᏓ'", "ᏅᏓ: Ꭰ", "ᏅᏓ's")
   expect left_out_with_punctuation("lx! ᏅᏓ; ge b; lx Ꭰ; ge a; xv {use}") == Set.of([5])
+}
+
+// What a reader could take for the end of a word, and what a reader can't see.
+const word_ends: List<Text> = [" ", "\u{a0}", "\u{200b}", ", ", "—", "-", "’", "?", "'", ":", "?' "]
+const unseen: List<Text> = ["", "", "\u{200b}", "\u{ad}", "\u{200e}"]
+
+fn with_unseen(spelling: Str, edit rng: random.Rng) -> Text {
+  var out = ""
+  for c in spelling.chars { out.add("{c}{unseen[rng.below(unseen.size)]}") }
+  out
+}
+
+test "a restricted spelling is found wherever a reader could see it as a word" (seed: u64) {
+  var rng = random.new(seed)
+  spelling = each("ᏅᏓ", "Ꮕ?Ꮣ", "ᏅᏓᎠ:", "ᏅᏓ ᎡᎢ", "Ꮕ-Ꮣ", "Ꮕa\u{301}")
+  entered = with_unseen(spelling, edit rng)
+  used = with_unseen(spelling, edit rng)
+  before = word_ends[rng.below(word_ends.size)]
+  after = word_ends[rng.below(word_ends.size)]
+  start = "lx! {entered}; ge b; lx Ꭰ; ge a; xv"
+  expect left_out_with_punctuation("{start} Ꭰ{before}{used}{after}Ꭰ") == Set.of([5])
+
+  // With another letter at either end, it's a different word.
+  expect left_out_with_punctuation("{start} Ꭳ{used}{after}Ꭰ").is_empty()
+  if not spelling.ends_with(":") {
+    expect left_out_with_punctuation("{start} Ꭰ{before}{spelling}Ꭳ").is_empty()
+  }
 }
