@@ -2,7 +2,7 @@
 
 ## Open questions for the owner
 1. **How do the writers mark a field as restricted?** The spec doesn't say. Here it's a `!` on the tag, as in `\ge!`, or a tag that's declared `restricted`. A mark on a line of its own was ruled out, because the program would have to infer which field it meant.
-2. **What if an unrestricted line uses a restricted word?** The safer reading is taken: that line is flagged and left out too. Only the restricted headwords and forms as they were entered are recognized, so an inflection that nobody entered gets through. So does a spelling that's also entered without a restriction, since two words can be spelled alike.
+2. **What if an unrestricted line uses a restricted word?** The safer reading is taken: that line is flagged and left out too. Only the restricted headwords and forms as they were entered are recognized, so an inflection that nobody entered gets through, as does a spelling that's all punctuation or symbols, or has ’ where the order has '. So does a spelling that's also entered without a restriction, since two words can be spelled alike.
 3. **When could an example belong to two meanings?** Here, when it follows meanings that are listed with nothing between them, when it comes before the meanings, or when a line of the whole entry has cut it off from them. Any other example belongs to the meaning above it.
 4. **Are capitals a different spelling?** Here they aren't, so a word that begins a sentence matches its entry. Accents and tone marks do count.
 5. **Are lessons always numbered?** Here they're whole numbers, taught in rising order.
@@ -31,6 +31,6 @@
 - Entries that are spelled alike stay separate, in the order that they were typed.
 - In sorting, the longest letter that fits is read, a space comes first, and punctuation that isn't in the order doesn't count. Any other character that isn't in the order sorts last, and is flagged in a headword.
 - Words end at spaces and punctuation, except for a hyphen, an apostrophe inside a word, and punctuation that's in the order. Invisible characters don't count when they're compared, and nor does the way that an accent was typed.
-- A zero-width space ends a word too, but a restricted word is still recognized with one inside it, unless another is all that parts it from the next word.
+- A zero-width space ends a word too, but a restricted word is recognized with any number inside it. It's also recognized beside punctuation that's in the order, such as `?`, unless that makes a word which was entered without a restriction.
 - A headword or a form is taught by the first glossary that shows it. A phrase teaches its words only where they stand together. Numbers aren't listed as untaught.
 - Publishing changes nothing if a page would replace a file that wordkeeper didn't make. Edits to one of its own pages are lost, unless the page is given another name.

@@ -12,9 +12,10 @@ pub data RepeatedLetter { letter: Text }
 
 // What a spelling is compared by. It's never printed. Capitals and invisible characters don't
 // count, and nor does whether an accented letter was typed as one character or as two.
-pub fn key(spelling: Str) -> Text {
-  visible = unicode.split_where(spelling, unicode.is_default_ignorable).join("")
-  unicode.nfc(unicode.name_key(visible))
+pub fn key(spelling: Str) -> Text { unicode.nfc(unicode.name_key(visible(spelling))) }
+
+pub fn visible(text: Str) -> Text {
+  unicode.split_where(text, unicode.is_default_ignorable).join("")
 }
 
 pub fn keys_of(words: [Str]) -> List<Text> { words.map(word => key(word)) }
@@ -40,7 +41,7 @@ pub fn Alphabet.add(edit self, letters: [Str]) {
 // is an apostrophe inside one, and any punctuation that the writers use in their letters.
 pub fn Alphabet.words(self, text: Str) -> List<Str> {
   var words = List<Str>()
-  for run in unicode.split_where(text, c => @is_separator(c) and not is_apostrophe(c)) {
+  for run in unicode.split_where(text, c => @ends_word(c)) {
     word = unicode.trim_where(run, c => @is_separator(c))
     if not word.chars.all(is_hyphen) { words.push(word) }
   }
@@ -54,11 +55,36 @@ pub fn Alphabet.parts(self, text: Str) -> List<Str> {
   unicode.split_where(text, c => @is_between_letters(c)).filter(part => not key(part).is_empty())
 }
 
-// A zero-width space may be between two words, or may have been pasted into the middle of one.
-// Returns the text, and if it has any such spaces, the text without them too.
-pub fn readings(text: Str) -> List<Text> {
-  space = "{zero_width_space}"
-  if text.contains(space) { [text, text.replace(space, "")] } else { [text] }
+// Some of a text, from byte `start` up to `end`, inside which no word could end. If it isn't apart
+// from the fragment before, a word may end between them or may not.
+pub data Fragment { start: Size, end: Size, is_apart: Bool }
+
+// Splits text wherever a reader might take a word to end. A zero-width space may have been pasted
+// into the middle of a word, and a ? that's in the order may still be a question mark.
+pub fn Alphabet.fragments(self, text: Str) -> List<Fragment> {
+  var fragments = List<Fragment>(), is_apart = true, is_ended = true
+  for (start, c) in unicode.char_indices(text) {
+    if @is_between_letters(c) {
+      is_ended = true
+      if c != zero_width_space { is_apart = true }
+    } else if not unicode.is_default_ignorable(c) {
+      is_punctuation = unicode.is_punctuation_or_symbol(c)
+      if is_ended or is_punctuation { fragments.push(Fragment { start, end: start, is_apart }) }
+
+      fragments[fragments.size - 1].end = start + c.utf8_size()
+      is_apart = false
+      is_ended = is_punctuation
+    }
+  }
+
+  fragments
+}
+
+// Returns the text from `start` up to `end`, with the rest of any word that's cut at either side.
+pub fn Alphabet.whole_words(self, text: Str, start: Size, end: Size) -> Str {
+  (_, before) = unicode.split_suffix_where(text[..start], c => not @ends_word(c))
+  (after, _) = unicode.split_prefix_where(text[end..], c => not @ends_word(c))
+  text[start - before.size..end + after.size]
 }
 
 // What a spelling of one or more words is compared by. Punctuation only counts if that's all it
@@ -75,6 +101,8 @@ fn Alphabet.is_between_letters(self, c: Char) -> Bool {
 }
 
 fn Alphabet.is_separator(self, c: Char) -> Bool { @is_between_letters(c) and not is_hyphen(c) }
+
+fn Alphabet.ends_word(self, c: Char) -> Bool { @is_separator(c) and not is_apostrophe(c) }
 
 const zero_width_space: Char = '\u{200b}'
 

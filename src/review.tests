@@ -168,3 +168,17 @@ test "a restricted spelling is found wherever a reader could see it as a word" (
     expect left_out_with_punctuation("{start} Ꭰ{before}{spelling}Ꭳ").is_empty()
   }
 }
+
+test "punctuation in the order is taken for a letter if that makes an unrestricted word" {
+  word = each("ᏅᏓ?", "ᏅᏓ'Ꭱ", "?ᏅᏓ")
+  start = "lx! ᏅᏓ; ge b; lx {word}; ge a; xv Ꭰ {word}."
+  expect left_out_with_punctuation("{start}; xv ᏅᏓ; xv Ꭰ-{word}") == Set.of([6, 7])
+}
+
+test "an unrestricted compound doesn't let a restricted word through" {
+  expect review_of("lx! ᏅᏓ; ge b; lx Ꭰ; fm {each("Ꭰ-ᏅᏓ", "ᏅᏓ's")}; ge a").left_out == Set.of([4])
+}
+
+test "a restricted placeholder isn't a word" {
+  expect left_out_with_punctuation("lx Ꭰ; fm! {each("?", "-")}; ge a; xv Ꭰ?Ꭱ - Ꭰ?").is_empty()
+}

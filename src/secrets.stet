@@ -1,49 +1,108 @@
 // The restricted headwords and forms, which another field could give away by using them.
-import ./alphabet { Alphabet, keys_of, readings }
-import ./entries { Entry }
-import ./phrases { Phrases }
+import unicode
+import ./alphabet { Alphabet, Fragment, key, keys_of, visible }
+import ./entries { Entry, Field }
 import ./restriction { Standing }
 
-// Each spelling's value is a line on which it's restricted.
-pub type Secrets { spellings: Phrases<Int> }
+// A place in a spelling's letters where a word may end, and whether it's sure to.
+type Breaks = Map<Size, Bool>
+
+data Secret { line: Int, breaks: Breaks }
+
+pub type Secrets {
+  by_letters: Map<Text, List<Secret>> = Map(),
+  most_letters: Size = 0,     // in bytes
+  public: Set<Text> = Set(),  // The phrase key of each spelling that has no restriction.
+}
 
 // A spelling that's also entered with no restriction is a different word, which may be shown.
 pub fn Secrets.new(entries: [Entry], alphabet: Alphabet) -> Secrets {
-  var allowed = Phrases<Int>()
-  for (spelling, line) in spellings_with(:public, entries) {
-    allowed.put(keys_of(alphabet.parts(spelling)), line)
+  var secrets = Secrets {}, allowed = Set<List<Text>>()
+  for field in spellings_with(:public, entries) {
+    secrets.public.add(alphabet.phrase_key(field.text))
+    allowed.add(keys_of(alphabet.parts(field.text)))
   }
 
-  var spellings = Phrases<Int>()
-  for (spelling, line) in spellings_with(:restricted, entries) {
-    keys = keys_of(alphabet.parts(spelling))
-    if allowed.get(keys) is none { spellings.put(keys, line) }
+  for field in spellings_with(:restricted, entries) {
+    if not allowed.has(keys_of(alphabet.parts(visible(field.text)))) {
+      secrets.add(field, alphabet)
+    }
   }
 
-  Secrets { spellings }
+  secrets
 }
 
-fn spellings_with(wanted: Standing, entries: [Entry]) -> List<(Text, Int)> {
-  var found = List<(Text, Int)>()
+fn spellings_with(wanted: Standing, entries: [Entry]) -> List<Field> {
+  var found = List<Field>()
   for entry in entries {
     for at, standing in restriction.standings(entry) {
       field = entry.fields[at]
-      if standing == wanted and field.is_spelling() {
-        for spelling in take readings(field.text) { found.push((spelling, field.line)) }
-      }
+      if standing == wanted and field.is_spelling() { found.push(field) }
     }
   }
 
   found
 }
 
+fn Secrets.add(edit self, field: Field, alphabet: Alphabet) {
+  // A placeholder such as ? is no word, even if the order has it as a letter.
+  if field.text.chars.all(c => c.is_space() or unicode.is_punctuation_or_symbol(c)) { return }
+
+  fragments = alphabet.fragments(field.text)
+  keys = letters_of(field.text, fragments)
+  letters = keys.join("")
+  @most_letters = max(@most_letters, letters.size)
+  secret = Secret { line: field.line, breaks: breaks_between(fragments, keys) }
+  @by_letters.get_or_insert(letters, []).push(secret)
+}
+
+// Accents are kept apart from their letters, so that the keys can be joined.
+fn letters_of(text: Str, fragments: [Fragment]) -> List<Text> {
+  fragments.map(fragment => unicode.nfd(key(text[fragment.start..fragment.end])))
+}
+
+fn breaks_between(fragments: [Fragment], keys: [Text]) -> Breaks {
+  var breaks = Map<Size, Bool>(), at: Size = 0
+  for i in 1..fragments.size {
+    at += keys[i - 1].size
+    breaks[at] = fragments[i].is_apart
+  }
+
+  breaks
+}
+
+// Wherever a word is sure to end in one of them, it may in the other.
+fn could_agree(a: Breaks, b: Breaks) -> Bool {
+  a.all((at, is_sure) => not is_sure or b.has(at))
+    and b.all((at, is_sure) => not is_sure or a.has(at))
+}
+
 // Returns the line of the first restricted spelling that the text uses.
 pub fn Secrets.used_in(self, text: Str, alphabet: Alphabet) -> Int? {
-  for reading in readings(text) {
-    if @spellings.matches(keys_of(alphabet.parts(reading))).first() is some(found) {
-      return found.value
+  fragments = alphabet.fragments(text)
+  keys = letters_of(text, fragments)
+  for first in 0..fragments.size {
+    var letters = ""
+    for last in first..fragments.size {
+      letters.add(keys[last])
+      if letters.size > @most_letters { break }
+
+      alike = @by_letters.get(letters) else continue
+      breaks = breaks_between(fragments[first..=last], keys[first..=last])
+      secret = alike.first_where(each => could_agree(each.breaks, breaks)) else continue
+      if not @is_other_word(text, fragments[first].start, fragments[last].end, alphabet) {
+        return secret.line
+      }
     }
   }
 
   none
+}
+
+// Whether the letters that were found belong to an unrestricted spelling, as "ama" does to "ama:"
+// if the order has "a:". A compound that has them as one of its parts doesn't count.
+fn Secrets.is_other_word(self, text: Str, start: Size, end: Size, alphabet: Alphabet) -> Bool {
+  words = alphabet.whole_words(text, start, end)
+  @public.has(alphabet.phrase_key(words))
+    and alphabet.parts(words).size == alphabet.parts(text[start..end]).size
 }
