@@ -182,3 +182,8 @@ test "an unrestricted compound doesn't let a restricted word through" {
 test "a restricted placeholder isn't a word" {
   expect left_out_with_punctuation("lx Ꭰ; fm! {each("?", "-")}; ge a; xv Ꭰ?Ꭱ - Ꭰ?").is_empty()
 }
+
+test "an unrestricted stem doesn't lift the restriction from a word with the same letters" {
+  expect review_of("lx! ᏅᏓ; ge b; lx -ᏅᏓ-; ge c; lx Ꭰ; cf ᏅᏓ; ge a; xv Ꭰ ᏅᏓ").left_out
+    == Set.of([6, 8])
+}
