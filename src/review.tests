@@ -187,3 +187,12 @@ test "an unrestricted stem doesn't lift the restriction from a word with the sam
   expect review_of("lx! ᏅᏓ; ge b; lx -ᏅᏓ-; ge c; lx Ꭰ; cf ᏅᏓ; ge a; xv Ꭰ ᏅᏓ").left_out
     == Set.of([6, 8])
 }
+
+const lookalikes: List<Text> = ["Ꭱ Ꭲ", "Ꭱ-Ꭲ", "Ꭱ'Ꭲ", "-Ꭱ Ꭲ", "Ꭱ Ꭲ-", "-Ꭱ-Ꭲ-", "ᎡᎢ", "-ᎡᎢ", "ᎡᎢ-"]
+
+test "of two spellings that are nearly alike, only the unrestricted one may be used" {
+  restricted = lookalikes[each(0..lookalikes.size)]
+  public = lookalikes[each(0..lookalikes.size)]
+  short = "lx! {restricted}; ge b; lx {public}; ge a; xv Ꭰ {public}.; xv Ꭰ {restricted}."
+  expect review_of(short).left_out == if restricted == public { Set() } else { Set.of([6]) }
+}
