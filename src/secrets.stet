@@ -1,6 +1,6 @@
 // The restricted headwords and forms, which another field could give away by using them.
 import unicode
-import ./alphabet { Alphabet, Fragment, key, keys_of, visible }
+import ./alphabet { Alphabet, Fragment, key, visible }
 import ./entries { Entry, Field }
 import ./restriction { Standing }
 
@@ -11,20 +11,16 @@ data Secret { line: Int, breaks: Breaks }
 
 pub type Secrets {
   by_letters: Map<Text, List<Secret>> = Map(),
-  most_letters: Size = 0,     // in bytes
-  public: Set<Text> = Set(),  // The phrase key of each spelling that has no restriction.
+  most_letters: Size = 0,  // in bytes
+  public: Set<Text>,       // The phrase key of each spelling that has no restriction.
 }
 
 // A spelling that's also entered with no restriction is a different word, which may be shown.
 pub fn Secrets.new(entries: [Entry], alphabet: Alphabet) -> Secrets {
-  var secrets = Secrets {}, allowed = Set<List<Text>>()
-  for field in spellings_with(:public, entries) {
-    secrets.public.add(alphabet.phrase_key(field.text))
-    allowed.add(keys_of(alphabet.parts(field.text)))
-  }
-
+  public = Set.of(spellings_with(:public, entries).map(field => alphabet.phrase_key(field.text)))
+  var secrets = Secrets { public }
   for field in spellings_with(:restricted, entries) {
-    if not allowed.has(keys_of(alphabet.parts(visible(field.text)))) {
+    if not secrets.public.has(alphabet.phrase_key(visible(field.text))) {
       secrets.add(field, alphabet)
     }
   }
@@ -100,7 +96,7 @@ pub fn Secrets.used_in(self, text: Str, alphabet: Alphabet) -> Int? {
 }
 
 // Whether the letters that were found belong to an unrestricted spelling, as "ama" does to "ama:"
-// if the order has "a:". A compound that has them as one of its parts doesn't count.
+// if the order has "a:", or to the stem "-ama-". A compound with other parts doesn't count.
 fn Secrets.is_other_word(self, text: Str, start: Size, end: Size, alphabet: Alphabet) -> Bool {
   words = alphabet.whole_words(text, start, end)
   @public.has(alphabet.phrase_key(words))
