@@ -243,3 +243,21 @@ test "any text is printed just as it was typed" (text: Text) {
   expect handouts.map(plain_text.glossary_text)
     == ["Lesson 1\n========\n\n{typed}\n  • {typed}\n    {typed}\n"]
 }
+
+// All that the writers are told and the class is shown, or none if the word list is refused.
+fn outcome(words: Str) -> Text? {
+  declared = sample_setup()
+  entries = word_list.read(words, declared) catch _ { return none }
+  found = review.review(entries, declared.alphabet)
+  handouts = for_each_lesson(entries, found.left_out, declared.alphabet)
+  handouts.map(plain_text.glossary_text).join("")
+    + found.flags.map(flag => "{flag.line}: {flag.message}\n").join("")
+}
+
+test "an invisible character isn't a word, or a headword, and doesn't hide a second tag" {
+  short =
+    each("lx ᎠᎹ ~; ls 1; ge a; xv ᎠᎹ; lx Ꭰ; ls 1; cf ᎠᎹ; ge b", "lx ~; ge a", `lx Ꭰ; ge a \el~ b`)
+  words = samples.typed(short)
+  expect outcome(words.replace("~", "\u{200e}"))?.replace(" \u{200e}", "")
+    == outcome(words.replace("~", ""))
+}
