@@ -1,4 +1,5 @@
 // Tries the whole path, from a flat word list to the printed glossaries, on generated word lists.
+import ./alphabet
 import ./drafts { Draft }
 import ./model { Model, Printed }
 import ./plain_text
@@ -261,3 +262,35 @@ test "an invisible character isn't a word, or a headword, and doesn't hide a sec
   expect outcome(words.replace("~", "\u{200e}"))?.replace(" \u{200e}", "")
     == outcome(words.replace("~", ""))
 }
+
+// Words, punctuation and tags that are typed together in any order, often with no space.
+table Scrap | text: Str {
+  a         | "Ꭰ"
+  ma        | "Ꮉ"
+  space     | " "
+  stop      | "."
+  hyphen    | "-"
+  quote     | "'"
+  mark      | "!"
+  backslash | `\`
+  tag       | "el"
+}
+
+test "invisible characters in a field's text change nothing that can be seen" (
+  scraps: [Scrap?; 5],
+) {
+  invisible = each("\u{200e}", "\u{ad}", "\u{fe0f}")
+  text = scraps.map(scrap => "{invisible}{scrap?.text else ""}").join("")
+  words = samples.typed(
+    each(
+      "lx {text}; ls 1; ge a; xv Ꭰ Ꮉ; lx Ꭱ; ls 1; cf Ꭰ; ge b",
+      "lx Ꭰ; ls 1; ge {text}",
+      "lx Ꭰ; ls 1; ge a; xv {text}",
+      "lx Ꭰ; ge a; lx Ꭱ; ls 1; cf {text}; ge b",
+    )
+  )
+  expect outcome(words).map(seen) == outcome(words.replace(invisible, "")).map(seen)
+}
+
+// The spaces beside an invisible character are kept with a field's text, so they're not compared.
+fn seen(text: Str) -> Text { alphabet.visible(text).replace(" ", "") }
