@@ -19,7 +19,7 @@
 ## Other rules
 - A mistake that could hide a restriction stops the run, and nothing is made: a line with no tag, an undeclared tag, two tags on a line, a `!` that's apart from its tag, a control character, an empty headword, or a field before the first headword. Pages that were published earlier then stay as they were.
 - A field is never wrapped onto a second line, and the word list has no comments. The settings may have comment lines, which begin with `#`.
-- Blank lines, indentation and the spaces around a field's text mean nothing.
+- Blank lines, indentation and the spaces around a field's text mean nothing. A field with only invisible characters is empty.
 - The rule for an unclear example holds for every tag, so a translation after two examples in a row, or a lesson after two meanings in a row, is flagged and left out too.
 - A field that's cut off from its parent goes back to it if there's no other choice. One that comes before its parent is always flagged, and so is one that's only declared for another kind of headword.
 - A field that may be under the headword goes there once another line of the whole entry has ended the meaning, and that goes for an example too, if the settings allow one there. It's flagged instead if it might be beneath an earlier mark (question 6), unless it's a lesson or is marked itself.

@@ -42,8 +42,8 @@ pub fn Alphabet.add(edit self, letters: [Str]) {
 pub fn Alphabet.words(self, text: Str) -> List<Str> {
   var words = List<Str>()
   for run in unicode.split_where(text, c => @ends_word(c)) {
-    word = unicode.trim_where(run, c => @is_separator(c))
-    if not word.chars.all(is_hyphen) { words.push(word) }
+    word = unicode.trim_where(run, c => @is_separator(c) or unicode.is_default_ignorable(c))
+    if not word.chars.all(c => is_hyphen(c) or unicode.is_default_ignorable(c)) { words.push(word) }
   }
 
   words

@@ -118,6 +118,9 @@ test "splitting a text into words loses none of its letters or accents" (text: T
 }
 
 fn written_part(text: Str) -> List<Char> {
-  text.char_list()
-    .filter(c => not c.is_space() and not unicode.is_punctuation_or_symbol(c) and c != '\u{200b}')
+  text.char_list().filter(
+    c => not c.is_space()
+      and not unicode.is_punctuation_or_symbol(c)
+      and not unicode.is_default_ignorable(c)
+  )
 }

@@ -41,9 +41,10 @@ fn parse(number: Int, line: Str) -> Line {
 
   is_marked = after_tag.starts_with("!")
   text = unicode.trim(after_tag.trim_prefix("!"))
-  if not is_marked and text.chars.first_where(is_visible) == '!' { fail Mistake.loose_mark }
+  first_visible = text.chars.first_where(is_visible)
+  if not is_marked and first_visible == '!' { fail Mistake.loose_mark }
 
-  Line { number, tag, is_marked, text }
+  Line { number, tag, is_marked, text: if first_visible is none { "" } else { text } }
 }
 
 pub fn is_tag_character(c: Char) -> Bool { not c.is_space() and c != '!' }

@@ -1,5 +1,6 @@
 // Reads the writers' word list into entries, in the order of their own letters.
 import unicode
+import ./alphabet { visible }
 import ./entries { Entry }
 import ./lines { Line }
 import ./problems { Problem }
@@ -47,7 +48,8 @@ fn add_line(edit entries: List<Entry>, line: Line, hierarchy: Hierarchy) {
 // If two lines were joined by accident, the second would be printed as part of the first, even if
 // it was restricted.
 fn has_second_tag(text: Str, hierarchy: Hierarchy) -> Bool {
-  text.split('\\').list()[1..].any(after_backslash => {
+  seen = visible(text)
+  seen.split('\\').list()[1..].any(after_backslash => {
     (name, rest) = unicode.split_prefix_where(after_backslash, lines.is_tag_character)
     hierarchy.find(name) is not none or rest.starts_with("!")
   })
