@@ -26,7 +26,7 @@
 - Restricting all of an entry's meanings keeps it out of the glossaries, but doesn't make its headword a restricted word.
 - A meaning's own lessons replace its headword's. A lesson field may list several, as in `1, 4`. One that's empty or restricted names none, and one that isn't a number names none and is flagged.
 - A meaning with no lesson is in no glossary. It's only flagged if another meaning of its entry has one.
-- A glossary shows its lesson's meanings with what's beneath them, and the other fields of their entries. Empty fields are left out. A lesson with nothing to show has no glossary.
+- A glossary shows its lesson's meanings with what's beneath them, and the other fields of their entries. Empty fields are left out, but one with something beneath it is shown as a dash, or as a bare bullet if it's a meaning. A lesson with nothing to show has no glossary.
 - A cross-reference names one headword or form, in any lesson. If it leads nowhere, or only to its own entry, it's flagged and left out. Its punctuation only counts if it has no words.
 - Entries that are spelled alike stay separate, in the order that they were typed.
 - In sorting, the longest letter that fits is read, a space comes first, and punctuation that isn't in the order doesn't count. Any other character that isn't in the order sorts last, and is flagged in a headword.

@@ -84,6 +84,6 @@ No rule rests on a check at run time. It isn't proved that the program never cra
 
 The glossaries, untaught words and flags are compared with a model, on generated hierarchies and
 word lists that have every kind of field and of mistake in placing one. Each page is read back and
-compared with the printed glossary, though no test draws it in a browser. Sorting is compared with a
+compared with the printed glossary, whose indentation is compared with the grouping, though no test draws it in a browser. Sorting is compared with a
 model in shuffled orders. Publishing is tested with two runs at once, and with crashes and disk
 failures. Each command is run on 50,000 entries, which takes it one or two seconds.

@@ -203,7 +203,7 @@ fn Model.row(self, at: Int) -> Text {
     :headword => "\n{typed.text}\n"
     :meaning if typed.text.is_empty() => "{indent}•\n"
     :meaning => "{indent}• {label}{typed.text}\n"
-    _ if typed.text.is_empty() => ""
+    _ if typed.text.is_empty() => "{indent}—\n"
     else => "{indent}{label}{typed.text}\n"
   }
 }

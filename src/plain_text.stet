@@ -28,11 +28,12 @@ pub fn untaught_text(handout: Handout) -> Text {
 
 fn heading(title: Str, underline: Str) -> Text { "{title}\n{underline.repeat(title.size)}\n" }
 
-// An empty field is only in a glossary for the sake of those beneath it.
+// An empty field is only in a glossary for the sake of those beneath it. It still takes a line, or
+// they'd seem to be under the field before.
 fn row_text(row: Row) -> Text {
   indent = "  ".repeat(row.depth)
   if row.text.is_empty() {
-    return if row.role == :meaning { "{indent}•\n" } else { "" }
+    return if row.role == :meaning { "{indent}•\n" } else { "{indent}—\n" }
   }
 
   bullet = if row.role == :meaning { "• " } else { "" }

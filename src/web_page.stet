@@ -28,13 +28,13 @@ pub fn text(handout: Handout) -> Text {
   "{signature}{page.text()}\n"
 }
 
-// An empty field is only in a glossary for the sake of those beneath it.
+// An empty field is only in a glossary for the sake of those beneath it. A meaning has its bullet,
+// and any other gets a dash.
 fn row_html(row: Row) -> Html {
-  if row.text.is_empty() and row.role != :meaning { return "" }
-
+  shown: Str = if row.text.is_empty() and row.role != :meaning { "—" } else { row.text }
   has_label = not row.label.is_empty() and not row.text.is_empty()
   label: Html = if has_label { "<span class='label'>{row.label}:</span> " } else { "" }
-  "<p class='{row.role.name}' style='margin-left: {row.depth}em'>{label}{row.text}</p>\n"
+  "<p class='{row.role.name}' style='margin-left: {row.depth}em'>{label}{shown}</p>\n"
 }
 
 fn untaught_html(words: [Untaught]) -> Html {

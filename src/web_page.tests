@@ -112,6 +112,7 @@ test "a page has every kind of field" {
           I drink.
           Note: cold
       •
+        —
           ice
 
     Not taught yet
