@@ -124,3 +124,7 @@ fn written_part(text: Str) -> List<Char> {
       and not unicode.is_default_ignorable(c)
   )
 }
+
+test "punctuation inside a spelling doesn't sort as a space" {
+  expect sorted("Ꭰ Ꮉ Ᏹ", ["Ꭰ(Ᏹ)", "ᎠᎹ", "Ꭰ:Ᏹ", "Ꭰ, Ᏹ"]) == ["Ꭰ, Ᏹ", "ᎠᎹ", "Ꭰ(Ᏹ)", "Ꭰ:Ᏹ"]
+}
