@@ -128,3 +128,17 @@ fn written_part(text: Str) -> List<Char> {
 test "punctuation inside a spelling doesn't sort as a space" {
   expect sorted("Ꭰ Ꮉ Ᏹ", ["Ꭰ(Ᏹ)", "ᎠᎹ", "Ꭰ:Ᏹ", "Ꭰ, Ᏹ"]) == ["Ꭰ, Ᏹ", "ᎠᎹ", "Ꭰ(Ᏹ)", "Ꭰ:Ᏹ"]
 }
+
+test "punctuation that isn't in the order changes no spelling's place" (spelling: List<(u8, u8?)>) {
+  marks: List<Text> = ["(", ")", ".", ",", "/", "=", "—", "?", "“", "-", "'"]
+  pieces: List<Text> = ["Ꭰ", "Ᏽ", "tla", "e\u{301}", ":", " "]
+  var plain = "", punctuated = ""
+  for (piece, mark) in spelling {
+    plain.add(pieces[Int(piece) % pieces.size])
+    punctuated.add(pieces[Int(piece) % pieces.size])
+    if mark is some(n) { punctuated.add(marks[Int(n) % marks.size]) }
+  }
+
+  alphabet = alphabet_of(letters.join(" "))
+  expect alphabet.sort_key(punctuated) == alphabet.sort_key(plain)
+}
