@@ -116,10 +116,10 @@ type Piece = gap | letter(rank: Int) | unknown(Char)
 fn Alphabet.spell(self, spelling: Str) -> List<Piece> {
   var pieces = List<Piece>()
   spelling_key = key(spelling)
-  for word in @words(spelling_key) {
-    if not pieces.is_empty() { pieces.push(:gap) }
+  for between_spaces in unicode.words(spelling_key) {
+    characters = @words(between_spaces).join("").char_list()
+    if not pieces.is_empty() and not characters.is_empty() { pieces.push(:gap) }
 
-    characters = word.char_list()
     var at = 0
     while at < characters.size {
       if @first_letter(characters[at..]) is some((rank, length)) {
