@@ -208,3 +208,13 @@ test "whatever fails, a page is the old one or the new one" with scenarios {
     check_all_or_nothing(publish_command)
   })
 }
+
+test "a page that a teacher renamed to lesson-01.html is kept" with scenarios {
+  with_words(typed("lx Ꭰ; ls 1; ge a"), () => {
+    _ = run_command(publish_command)
+    edited = page(1) + "<p>My own exercises</p>\n"
+    write_file("o/lesson-01.html", edited)
+    expect run_command(publish_command) == CommandResult { stdout: "Saved 1 page in o.\n" }
+    expect read_file("o/lesson-01.html") == edited
+  })
+}
