@@ -218,3 +218,15 @@ test "a page that a teacher renamed to lesson-01.html is kept" with scenarios {
     expect read_file("o/lesson-01.html") == edited
   })
 }
+
+test "a copy of a page is only taken back under a name that publishing could have made"
+    with scenarios {
+  with_words(typed("lx Ꭰ; ls 1; ge a"), () => {
+    number = each("", "0", "+", "-", " ") + each("0", "7", "10") + each("", " ", ".0")
+    name = "o/lesson-{number}.html"
+    _ = run_command(publish_command)
+    write_file(name, page(1))
+    _ = run_command(publish_command)
+    expect (read_file(name) is none) == (number is "0" | "7" | "10")
+  })
+}
