@@ -33,4 +33,4 @@
 - Words end at spaces and punctuation, except for a hyphen, an apostrophe inside a word, and punctuation that's in the order. Invisible characters don't count when they're compared, and nor does the way that an accent was typed.
 - A zero-width space ends a word too, but a restricted word is recognized with any number inside it. It's also recognized beside punctuation that's in the order, such as `?`, unless that makes a word which was entered without a restriction.
 - A headword or a form is taught by the first glossary that shows it. A phrase teaches its words only where they stand together. Numbers aren't listed as untaught.
-- Publishing changes nothing if a page would replace a file that wordkeeper didn't make. Edits to one of its own pages are lost, unless the page is given another name.
+- Publishing changes nothing if a page would replace a file that wordkeeper didn't make. Edits to one of its own pages are lost, unless the page is given a name that no lesson's page could have, such as `lesson-1-mine.html`. Such a copy is never taken back.

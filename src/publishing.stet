@@ -24,8 +24,7 @@ pub fn publish(path: Path, handouts: [Handout]) -> Published {
 
   folder = io.Folder.open_or_create(path)
   _lock = folder.lock()
-  pages =
-    Map.of(handouts, handout => ("lesson-{handout.glossary.lesson}.html", web_page.text(handout)))
+  pages = Map.of(handouts, handout => (page_name(handout.glossary.lesson), web_page.text(handout)))
   for name, _ in pages {
     if not may_replace(folder, name) { fail InTheWay { name } }
   }
@@ -42,9 +41,12 @@ pub fn publish(path: Path, handouts: [Handout]) -> Published {
   Published { written: pages.size, removed }
 }
 
+fn page_name(lesson: Int) -> Text { "lesson-{lesson}.html" }
+
 fn is_page_name(name: Str) -> Bool {
   name.strip_prefix("lesson-")?.strip_suffix(".html") is some(number)
-    and number.parse_digits(10) is not none
+    and number.parse_digits(10) is some(lesson)
+    and name == page_name(lesson)
 }
 
 fn may_replace(folder: io.Folder, name: Str) -> Bool {
