@@ -230,3 +230,9 @@ test "a copy of a page is only taken back under a name that publishing could hav
     expect (read_file(name) is none) == (number is "0" | "7" | "10")
   })
 }
+
+test "a lesson that has nothing to show because of a flag comes with that flag" with scenarios {
+  with_words(typed("lx Ꭰ; ge a; ge b; ls 3"), () => {
+    expect run_command("s w glossary --lesson 3").stderr.starts_with(`w:4: \ls could belong to`)
+  })
+}
