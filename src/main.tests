@@ -236,3 +236,22 @@ test "a lesson that has nothing to show because of a flag comes with that flag" 
     expect run_command("s w glossary --lesson 3").stderr.starts_with(`w:4: \ls could belong to`)
   })
 }
+
+test "however a command ends, it first lists what check does" with scenarios {
+  with_words(typed("lx Ꭰ; ls 1; ge a; ge b; xv Ꭰ; cf Ꭱ"), () => {
+    write_file("lesson-1.html", "mine")
+    (command, exit_code) = each(
+      ("outline", 1),
+      ("glossary", 1),
+      ("untaught", 1),
+      ("publish --out o", 1),
+      ("glossary --lesson 3", 2),
+      ("untaught --lesson 3", 2),
+      ("publish --out .", 2),
+      ("publish --out w", 2),
+    )
+    flags = run_command("s w check").stdout
+    ended = run_command("s w {command}")
+    expect not flags.is_empty() and ended.stderr.starts_with(flags) and ended.exit_code == exit_code
+  })
+}
