@@ -1,13 +1,15 @@
 // The command line. This is the only module that reads the writers' files, or prints.
 import cli
 import io
+import ./alphabet { Alphabet }
+import ./entries { Entry }
 import ./handouts { Handout }
 import ./lessons { Lesson }
 import ./outline
 import ./plain_text
 import ./problems { Problem, Unreadable }
 import ./publishing { InTheWay }
-import ./review
+import ./review { Review }
 import ./setup
 import ./word_list
 
@@ -74,30 +76,38 @@ fn run(options: Options) -> u8 {
   }
 
   found = review.review(entries, declared.alphabet)
+  carry_out(options, entries, found, declared.alphabet) catch e {
+    report_flags(options, found.flags)  // They may be the reason that it stopped.
+    fail e
+  }
+
+  report_flags(options, found.flags)
+  if found.flags.is_empty() { 0 } else { exit_flagged }
+}
+
+fn carry_out(options: Options, entries: [Entry], found: Review, alphabet: Alphabet) {
   match options.command {
     :check => print(describe(options.words, found.flags))
     :outline(wanted) => print(outline.text(entries, wanted.show_restricted))
     :glossary(choice) => {
-      all = handouts.for_each_lesson(entries, found.left_out, declared.alphabet)
+      all = handouts.for_each_lesson(entries, found.left_out, alphabet)
       print(choose(all, choice).map(plain_text.glossary_text).join("\n"))
     }
     :untaught(choice) => {
-      all = handouts.for_each_lesson(entries, found.left_out, declared.alphabet)
+      all = handouts.for_each_lesson(entries, found.left_out, alphabet)
       print(choose(all, choice).map(plain_text.untaught_text).join(""))
     }
     :publish(destination) => {
-      publish(destination.out, handouts.for_each_lesson(entries, found.left_out, declared.alphabet))
+      publish(destination.out, handouts.for_each_lesson(entries, found.left_out, alphabet))
     }
   }
+}
 
-  if found.flags.is_empty() { return 0 }
-
-  // For `check`, the flags were the output.
-  if options.command is not :check {
-    io.print_error(describe(options.words, found.flags).trim_end())
+// For `check`, the flags are the output.
+fn report_flags(options: Options, flags: [Problem]) {
+  if options.command is not :check and not flags.is_empty() {
+    io.print_error(describe(options.words, flags).trim_end())
   }
-
-  exit_flagged
 }
 
 fn choose(all: [Handout], choice: Choice) -> [Handout] {
