@@ -3,10 +3,14 @@
 ## Open questions for the owner
 1. **How do the writers mark a field as restricted?** The spec doesn't say. Here it's a `!` on the tag, as in `\ge!`, or a tag that's declared `restricted`. A mark on a line of its own was ruled out, because the program would have to infer which field it meant.
 2. **What if an unrestricted line uses a restricted word?** The safer reading is taken: that line is flagged and left out too. Only the restricted headwords and forms as they were entered are recognized, so an inflection that nobody entered gets through, as does a spelling that's all punctuation or symbols, or has ’ where the order has '. So does a spelling that's also entered without a restriction, since two words can be spelled alike. Hyphens count there, so an unrestricted stem doesn't lift the restriction from a word.
-3. **When could an example belong to two meanings?** Here, when it follows meanings that are listed with nothing between them, when it comes before the meanings, or when a line of the whole entry has cut it off from them. Any other example belongs to the meaning above it.
+3. **When could an example belong to two meanings?** Here, when it follows meanings that are listed with nothing between them, when it comes before the meanings, or when a line of the whole entry has cut it off from them. Any other example belongs to the meaning above it. If the settings allow an example under the headword, those last two kinds go there instead.
 4. **Are capitals a different spelling?** Here they aren't, so a word that begins a sentence matches its entry. Accents and tone marks do count.
 5. **Are lessons always numbered?** Here they're whole numbers, taught in rising order.
 6. **Should a restricted field's mark reach past a line that ends it?** The safer reading is taken. In `\ge!`, `\ph`, `\nt`, the note could be the meaning's or the headword's, so it's flagged and left out until it's moved or marked. So is a note after `\xv!` and the meaning's `\ls`. The alternative is to print it under the headword or the meaning, with no flag.
+7. **Is a word restricted when all of its meanings are?** Here it isn't. Its entry stays out of the glossaries, but another entry's example or cross-reference may print the word, with no flag. Only `\lx!` prevents that. The alternative is to treat it as a restricted word.
+8. **Should a run that's refused take back the earlier pages?** Here a mistake in the word list, or someone else's file in a page's place, leaves the pages as they were, even if they show what has been restricted since. The run exits with 2. The alternative is to remove them, so that a typo leaves the teachers with none.
+9. **Should an entry whose meanings are all empty be flagged?** Here it's taken as unfinished, so it's in no glossary and has no flag, even if it has a lesson.
+10. **Is a backslash inside a field ever text?** Here it is, as in `he\she`, unless it begins a declared tag or one with a `!`. So a restricted tag that's both misspelled and joined to the line before is printed. The alternative is to refuse every backslash there.
 
 ## Rules that must always hold
 1. Nothing that we restricted, and nothing beneath it, ever shows in a glossary.
@@ -17,13 +21,12 @@
 6. A cross-reference that leads nowhere is reported.
 
 ## Other rules
-- A mistake that could hide a restriction stops the run, and nothing is made: a line with no tag, an undeclared tag, two tags on a line, a `!` that's apart from its tag, a control character, an empty headword, or a field before the first headword. Pages that were published earlier then stay as they were.
+- A mistake that could hide a restriction stops the run, and nothing is made: a line with no tag, an undeclared tag, two tags on a line, a `!` that's apart from its tag, a control character, an empty headword, or a field before the first headword.
 - A field is never wrapped onto a second line, and the word list has no comments. The settings may have comment lines, which begin with `#`.
 - Blank lines, indentation and the spaces around a field's text mean nothing. A field with only invisible characters is empty.
 - The rule for an unclear example holds for every tag, so a translation after two examples in a row, or a lesson after two meanings in a row, is flagged and left out too.
 - A field that's cut off from its parent goes back to it if there's no other choice. One that comes before its parent is always flagged, and so is one that's only declared for another kind of headword.
-- A field that may be under the headword goes there once another line of the whole entry has ended the meaning, and that goes for an example too, if the settings allow one there. It's flagged instead if it might be beneath an earlier mark (question 6), unless it's a lesson or is marked itself.
-- Restricting all of an entry's meanings keeps it out of the glossaries, but doesn't make its headword a restricted word.
+- A field that may be under the headword goes there once another line of the whole entry has ended the meaning. It's flagged instead if it might be beneath an earlier mark (question 6), unless it's a lesson or is marked itself.
 - A meaning's own lessons replace its headword's. A lesson field may list several, as in `1, 4`. One that's empty or restricted names none, and one that isn't a number names none and is flagged.
 - A meaning with no lesson is in no glossary. It's only flagged if another meaning of its entry has one.
 - A glossary shows its lesson's meanings with what's beneath them, and the other fields of their entries. Empty fields are left out, but one with something beneath it is shown as a dash, or as a bare bullet if it's a meaning. A lesson with nothing to show has no glossary.
@@ -32,5 +35,5 @@
 - In sorting, the longest letter that fits is read, a space comes first, and punctuation that isn't in the order doesn't count, except that a hyphen or an apostrophe keeps `t-la` from being read as `tla`. Any other character that isn't in the order sorts last, and is flagged in a headword.
 - Words end at spaces and punctuation, except for a hyphen, an apostrophe inside a word, and punctuation that's in the order. Invisible characters don't count when they're compared, and nor does the way that an accent was typed.
 - A zero-width space ends a word too, but a restricted word is recognized with any number inside it. It's also recognized beside punctuation that's in the order, such as `?`, unless that makes a word which was entered without a restriction.
-- A headword or a form is taught by the first glossary that shows it. A phrase teaches its words only where they stand together. Numbers aren't listed as untaught.
+- A headword or a form is taught by the first glossary that shows it. A phrase teaches its words only where they stand together, whatever punctuation is between them. Numbers aren't listed as untaught.
 - Publishing changes nothing if a page would replace a file that wordkeeper didn't make. Edits to one of its own pages are lost, unless the page is given a name that no lesson's page could have, such as `lesson-1-mine.html`. Such a copy is never taken back.

@@ -70,8 +70,8 @@ are compared, which the proofs about words and cross-references take as given.
 
 | Rule | Proved | Only tested |
 |-|-|-|
-| Grouping | A field is only grouped under an earlier one that the hierarchy allows. If any such field is open, it's the nearest, marked or not, unless that one ends a list or the field might be beneath a later mark. A field only goes back to one that has been ended if there's no other choice. | That a field which was cut off does go back when it can. |
-| Restrictions | No row is a field that's marked, unclear or left out by the review, or is beneath one that is. A mark covers the lines after it, as far as each may go directly under it or under the line before. It also covers a line, other than a lesson, if it's on the nearest line above that could hold that one. A field that could be shown is left out if a restricted word is found in it. | Finding the restricted words. Hiding restricted text in an outline. |
+| Grouping | A field is only grouped under an earlier one that the hierarchy allows. If any such field is open, it's the nearest, marked or not, unless that one ends a list or there's a doubt about a mark. A field only goes back to one that has been ended if there's no other choice. | That a field which was cut off does go back when it can. That a mark raises no needless doubt. |
+| Restrictions | No row is a field that's marked, unclear or left out by the review, or is beneath one that is. A mark covers the lines after it, as far as each may go directly under it or under the line before. Apart from a lesson, a field isn't shown if the nearest line above that could hold it is marked, whatever comes in between. A field that could be shown is left out if a restricted word is found in it. | Holding back a field that's cut off from a line which is only beneath a mark, or from several of which an earlier one is marked. Finding the restricted words. Hiding restricted text in an outline. |
 | Spellings | A row has its field's exact text. | That it's printed and published unchanged. |
 | Unclear examples | A field is never grouped under the last of several meanings in a row that could each hold it. Each field that isn't grouped has a flag on its line. | What the flag says. |
 | Whole glossaries | Each lesson has a glossary with every one of its meanings that may be shown and has something to print. With them come the fields that they're inside and the details of those, and nothing else. | Reading a lesson's number. The order and indentation of an entry's rows, and that none is repeated. |
@@ -84,6 +84,7 @@ No rule rests on a check at run time. It isn't proved that the program never cra
 
 The glossaries, untaught words and flags are compared with a model, on generated hierarchies and
 word lists that have every kind of field and of mistake in placing one. Each page is read back and
-compared with the printed glossary, whose indentation is compared with the grouping, though no test draws it in a browser. Sorting is compared with a
-model in shuffled orders. Publishing is tested with two runs at once, and with crashes and disk
-failures. Each command is run on 50,000 entries, which takes it one or two seconds.
+compared with the printed glossary, whose indentation is compared with the grouping, though no test
+draws it in a browser. Sorting is compared with a model in shuffled orders. Publishing is tested
+with two runs at once, and with crashes and disk failures. Each command is run on 50,000 entries,
+which takes it one or two seconds.
