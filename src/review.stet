@@ -236,10 +236,6 @@ fn entered_spellings(entries: [Entry], alphabet: Alphabet) -> Map<Text, Set<Int>
 
   var entered = Map<Text, Set<Int>>()
   for done, entry in entries {
-    invariant every earlier in entries[..done] {
-      every field in earlier.fields { is_indexed(entered, alphabet, earlier, field) }
-    }
-
     for at, field in entry.fields {
       invariant has_only_spellings(entered, entries, alphabet)
       invariant every earlier in entries[..done] {
