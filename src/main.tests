@@ -255,3 +255,19 @@ test "however a command ends, it first lists what check does" with scenarios {
     expect not flags.is_empty() and ended.stderr.starts_with(flags) and ended.exit_code == exit_code
   })
 }
+
+test "a mistyped restricted line that's joined to the one before stops the run" with scenarios {
+  (short, line) = each((`ge water \EL the elders' story`, 3), (`ge water; xv ᎠᎹ.; xe he\she`, 5))
+  with_words(typed("lx ᎠᎹ; ls 1; {short}"), () => {
+    expect run_command("s w {each("glossary", "publish --out o")}") == CommandResult {
+      exit_code: 2,
+      stderr: """
+        w:{line}: a field can't hold a backslash; remove it, or if it begins a tag, begin a new line
+        wordkeeper: nothing was made, since w has to be corrected first
+
+        """,
+    }
+
+    expect read_file("o/lesson-1.html") is none
+  })
+}
