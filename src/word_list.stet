@@ -15,6 +15,11 @@ pub fn read(file: [u8], setup: Setup) -> List<Entry> {
     }
   }
 
+  // No field holds a line that was joined to it, however that line's tag was typed.
+  claim if succeeds {
+    every entry in result { has_no_backslash(entry) }
+  }
+
   var entries = List<Entry>(), found = List<Problem>()
   for line in lines.read(file, has_comments: false, edit found) {
     add_line(edit entries, line, setup.hierarchy) catch mistake {
@@ -24,6 +29,10 @@ pub fn read(file: [u8], setup: Setup) -> List<Entry> {
 
   problems.refuse_if_any(found)
   setup.alphabet.sorted(entries, entry => entry.headword().text)
+}
+
+spec fn has_no_backslash(entry: Entry) -> Bool {
+  every field in entry.fields { not field.text.has('\\') }
 }
 
 data Mistake { message: Text }

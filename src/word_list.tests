@@ -36,3 +36,9 @@ test "a marked meaning can't be commented out, which would give its example to t
 }
 
 test "other backslashes are text" { expect problems_of(`lx Ꭰ; ge he\she \`) == [] }
+
+test "a line that's joined to another is refused, whatever its tag has become" (tag: Text) {
+  first = each("lx Ꭱ", "ge a", "ge! a", "xv", "ls 1", "cf Ꭰ", "el a")
+  joined = "{first}{each("", " ")}\\{tag.replace("\n", "").replace(";", "")} b"
+  expect problems_of("lx Ꭰ; ge a; {joined}; ge c") is [(3, _)]
+}
