@@ -10,7 +10,6 @@
 7. **Is a word restricted when all of its meanings are?** Here it isn't. Its entry stays out of the glossaries, but another entry's example or cross-reference may print the word, with no flag. Only `\lx!` prevents that. The alternative is to treat it as a restricted word.
 8. **Should a run that's refused take back the earlier pages?** Here a mistake in the word list, or someone else's file in a page's place, leaves the pages as they were, even if they show what has been restricted since. The run exits with 2. The alternative is to remove them, so that a typo leaves the teachers with none.
 9. **Should an entry whose meanings are all empty be flagged?** Here it's taken as unfinished, so it's in no glossary and has no flag, even if it has a lesson.
-10. **Is a backslash inside a field ever text?** Here it is, as in `he\she`, unless it begins a declared tag or one with a `!`. So a restricted tag that's both misspelled and joined to the line before is printed. The alternative is to refuse every backslash there.
 
 ## Rules that must always hold
 1. Nothing that we restricted, and nothing beneath it, ever shows in a glossary.
@@ -19,10 +18,11 @@
 4. Each lesson's glossary has all of that lesson's meanings, in our own syllabary order.
 5. A word counts as taught only if we entered that very form, in this lesson or an earlier one.
 6. A cross-reference that leads nowhere is reported.
+7. No line of the word list that was joined to another is ever printed, so long as it kept its backslash.
 
 ## Other rules
-- A mistake that could hide a restriction stops the run, and nothing is made: a line with no tag, an undeclared tag, two tags on a line, a `!` that's apart from its tag, a control character, an empty headword, or a field before the first headword.
-- A field is never wrapped onto a second line, and the word list has no comments. The settings may have comment lines, which begin with `#`.
+- A mistake that could hide a restriction stops the run, and nothing is made: a line with no tag, an undeclared tag, a second tag or any other backslash in a field's text, a `!` that's apart from its tag, a control character, an empty headword, or a field before the first headword.
+- A field is never wrapped onto a second line, and the word list has no comments. The settings may have comment lines, which begin with `#`, and backslashes after a line's tag.
 - Blank lines, indentation and the spaces around a field's text mean nothing. A field with only invisible characters is empty.
 - The rule for an unclear example holds for every tag, so a translation after two examples in a row, or a lesson after two meanings in a row, is flagged and left out too.
 - A field that's cut off from its parent goes back to it if there's no other choice. One that comes before its parent is always flagged, and so is one that's only declared for another kind of headword.

@@ -25,7 +25,8 @@ It exits with 0 if all is well, with 1 if it did its work but flagged something,
 couldn't do its work. The sample only shows the format, and no speaker has checked its Cherokee.
 
 ## The word list
-Each line is one field, in UTF-8. A `!` on a tag restricts that field and everything beneath it.
+Each line is one field, in UTF-8, and its text can't hold a backslash. A `!` on a tag restricts that
+field and everything beneath it.
 
     \lx ᎠᎹ
     \ge water
@@ -72,6 +73,7 @@ are compared, which the proofs about words and cross-references take as given.
 |-|-|-|
 | Grouping | A field is only grouped under an earlier one that the hierarchy allows. If any such field is open, it's the nearest, marked or not, unless that one ends a list or there's a doubt about a mark. A field only goes back to one that has been ended if there's no other choice. | That a field which was cut off does go back when it can. That a mark raises no needless doubt. |
 | Restrictions | No row is a field that's marked, unclear or left out by the review, or is beneath one that is. A mark covers the lines after it, as far as each may go directly under it or under the line before. Apart from a lesson, a field isn't shown if the nearest line above that could hold it is marked, whatever comes in between. A field that could be shown is left out if a restricted word is found in it. | Holding back a field that's cut off from a line which is only beneath a mark, or from several of which an earlier one is marked. Finding the restricted words. Hiding restricted text in an outline. |
+| Joined lines | If a word list is accepted, no field's text has a backslash. | That one with no mistakes is accepted whole. What a refusal says, and that nothing is made. |
 | Spellings | A row has its field's exact text. | That it's printed and published unchanged. |
 | Unclear examples | A field is never grouped under the last of several meanings in a row that could each hold it. Each field that isn't grouped has a flag on its line. | What the flag says. |
 | Whole glossaries | Each lesson has a glossary with every one of its meanings that may be shown and has something to print. With them come the fields that they're inside and the details of those, and nothing else. | Reading a lesson's number. The order and indentation of an entry's rows, and that none is repeated. |

@@ -22,6 +22,8 @@ pub fn read(file: [u8], setup: Setup) -> List<Entry> {
 
   var entries = List<Entry>(), found = List<Problem>()
   for line in lines.read(file, has_comments: false, edit found) {
+    invariant not found.is_empty() or every entry in entries { has_no_backslash(entry) }
+
     add_line(edit entries, line, setup.hierarchy) catch mistake {
       found.push(Problem { line: line.number, message: mistake.message })
     }
@@ -49,13 +51,19 @@ fn add_line(edit entries: List<Entry>, line: Line, hierarchy: Hierarchy) {
     entry.add(line, tag)
   }
 
-  if has_second_tag(line.text, hierarchy) {
-    fail Mistake { message: "this line has a second tag; begin a new line with it" }
+  // If two lines were joined by accident, the second would be printed as part of the first, even if
+  // it was restricted. Its tag may have been mistyped too, so any backslash could begin one.
+  if line.text.has('\\') {
+    fail Mistake {
+      message: if has_second_tag(line.text, hierarchy) {
+        "this line has a second tag; begin a new line with it"
+      } else {
+        "a field can't hold a backslash; remove it, or if it begins a tag, begin a new line"
+      },
+    }
   }
 }
 
-// If two lines were joined by accident, the second would be printed as part of the first, even if
-// it was restricted.
 fn has_second_tag(text: Str, hierarchy: Hierarchy) -> Bool {
   seen = visible(text)
   seen.split('\\').list()[1..].any(after_backslash => {

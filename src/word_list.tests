@@ -35,7 +35,10 @@ test "a marked meaning can't be commented out, which would give its example to t
   expect read("\\lx Ꭰ\n\\ge a\n# \\ge! b\n\\xv 1", sample_setup()) fails Unreadable { .. }
 }
 
-test "other backslashes are text" { expect problems_of(`lx Ꭰ; ge he\she \`) == [] }
+test "any other backslash in a field is refused too" {
+  expect problems_of(`lx Ꭰ; ge he\she \`)
+    == [(2, "a field can't hold a backslash; remove it, or if it begins a tag, begin a new line")]
+}
 
 test "a line that's joined to another is refused, whatever its tag has become" (tag: Text) {
   first = each("lx Ꭱ", "ge a", "ge! a", "xv", "ls 1", "cf Ꭰ", "el a")
