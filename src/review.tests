@@ -196,3 +196,12 @@ test "of two spellings that are nearly alike, only the unrestricted one may be u
   short = "lx! {restricted}; ge b; lx {public}; ge a; xv Ꭰ {public}.; xv Ꭰ {restricted}."
   expect review_of(short).left_out == if restricted == public { Set() } else { Set.of([6]) }
 }
+
+test "an entry whose meanings were never filled in is flagged, once" {
+  template = "lx ᏅᏓ; ls 1; ge"
+  blank_example = "lx ᎠᎹ; ge; xv; ls 1"
+  filled_in = "lx ᎩᏟ; ls 1; ge; xv ᎩᏟ.; lx ᎠᎹᏯ; ls 1; ge! hidden; ge"
+  expect flags("{template}; {blank_example}; {filled_in}")
+    == [`1: \lx has no meaning`, `4: \lx has no meaning`]
+  expect flags("lx Ꭰ; ls 1; nt a; ge; ge; ph b") == [`1: \lx has no meaning`]
+}
