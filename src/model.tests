@@ -140,13 +140,19 @@ fn Model.lessons(self, at: Int) -> List<Int>? {
   own.filter(node => not node.is_marked).flat_map(node => node.typed.lessons else [])
 }
 
+// Restricted text counts, and so does text that's left out.
+fn Model.is_filled_in(self, meaning: Int) -> Bool {
+  @branch(meaning).any(at => @kind(at).role != :lesson and not @nodes[at].typed.text.is_empty())
+}
+
 // Gives the number of each flag's line, and some words that its message has.
 pub fn Model.flags(self) -> List<(Int, Text)> {
   var flags = List<(Int, Text)>()
   for at, node in @nodes {
     entry = @lines().filter(other => @nodes[other].entry == node.entry)
     role = node.typed.kind.role
-    if role == :headword and not entry.any(other => @kind(other).role == :meaning) {
+    meanings = entry.filter(other => @kind(other).role == :meaning)
+    if role == :headword and not meanings.any(meaning => @is_filled_in(meaning)) {
       flags.push((at + 1, "has no meaning"))
     }
 

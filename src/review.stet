@@ -5,7 +5,7 @@ import ./alphabet { Alphabet }
 import ./entries { Entry, Field }
 import ./lessons
 import ./problems { Problem }
-import ./restriction { Standing, is_cleared }
+import ./restriction { Standing, is_cleared, is_within }
 import ./secrets { Secrets }
 
 pub type Review {
@@ -68,9 +68,23 @@ spec fn has_fault(entries: [Entry], alphabet: Alphabet, secrets: Secrets, line: 
   }
 }
 
+// One of the entry's meanings has text, on its own line or on one beneath it that isn't a lesson.
+spec fn has_written_meaning(entry: Entry) -> Bool {
+  any at, field in entry.fields {
+    not field.text.is_empty() and field.tag.role != :lesson and any above, meaning in entry.fields {
+      meaning.tag.role == :meaning and is_within(entry.fields, at, above)
+    }
+  }
+}
+
 pub fn review(entries: [Entry], alphabet: Alphabet) -> Review {
   claim every entry in entries {
     is_reviewed(result, entries, alphabet, Secrets(entries, alphabet), entry)
+  }
+
+  // No word drops out of its lessons unnoticed because its meanings were never filled in.
+  claim every entry in entries {
+    has_written_meaning(entry) or is_flagged(result.flags, entry.fields[0].line)
   }
 
   // No line is left out for any other reason.

@@ -205,3 +205,32 @@ test "an entry whose meanings were never filled in is flagged, once" {
     == [`1: \lx has no meaning`, `4: \lx has no meaning`]
   expect flags("lx Ꭰ; ls 1; nt a; ge; ge; ph b") == [`1: \lx has no meaning`]
 }
+
+// Few of the model's drafts have so many empty lines.
+test "an entry has no meaning just when nothing is written in or beneath its meanings" {
+  lines: List<Text> = ["ge", "ge a", "ge! a", "xv", "xv a", "xv! a", "xe a", "ls 1", "ph a", "nt a"]
+  start = "{each("lx", "lx!")} Ꭰ; {lines[each(0..lines.size)]}; {lines[each(0..lines.size)]}"
+  declared = sample_setup()
+  for last in lines {
+    words = "{start}; {last}"
+    entries = word_list.read(samples.typed(words), declared)
+    found = review(entries, declared.alphabet).flags
+    expect found.count(flag => flag == Problem { line: 1, message: `\lx has no meaning` })
+      == if is_anything_written(entries[0]) { 0 } else { 1 }
+  }
+}
+
+// Reads the outline, where a meaning has the lines that are indented below it.
+fn is_anything_written(entry: Entry) -> Bool {
+  var is_in_meaning = false
+  for step in entry.walk() {
+    field = entry.fields[step.at]
+    if step.depth == 1 {
+      is_in_meaning = field.tag.name == "ge" and field.place == :under(0)
+    }
+
+    if is_in_meaning and field.text == "a" { return true }
+  }
+
+  false
+}
