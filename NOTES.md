@@ -9,7 +9,6 @@
 6. **Should a restricted field's mark reach past a line that ends it?** The safer reading is taken. In `\ge!`, `\ph`, `\nt`, the note could be the meaning's or the headword's, so it's flagged and left out until it's moved or marked. So is a note after `\xv!` and the meaning's `\ls`. The alternative is to print it under the headword or the meaning, with no flag.
 7. **Is a word restricted when all of its meanings are?** Here it isn't. Its entry stays out of the glossaries, but another entry's example or cross-reference may print the word, with no flag. Only `\lx!` prevents that. The alternative is to treat it as a restricted word.
 8. **Should a run that's refused take back the earlier pages?** Here a mistake in the word list, or someone else's file in a page's place, leaves the pages as they were, even if they show what has been restricted since. The run exits with 2. The alternative is to remove them, so that a typo leaves the teachers with none.
-9. **Should an entry whose meanings are all empty be flagged?** Here it's taken as unfinished, so it's in no glossary and has no flag, even if it has a lesson.
 
 ## Rules that must always hold
 1. Nothing that we restricted, and nothing beneath it, ever shows in a glossary.
@@ -19,6 +18,7 @@
 5. A word counts as taught only if we entered that very form, in this lesson or an earlier one.
 6. A cross-reference that leads nowhere is reported.
 7. No line of the word list that was joined to another is ever printed, so long as it kept its backslash.
+8. An entry with nothing written for its meanings is always flagged.
 
 ## Other rules
 - A mistake that could hide a restriction stops the run, and nothing is made: a line with no tag, an undeclared tag, a second tag or any other backslash in a field's text, a `!` that's apart from its tag, a control character, an empty headword, or a field before the first headword.
@@ -28,6 +28,7 @@
 - A field that's cut off from its parent goes back to it if there's no other choice. One that comes before its parent is always flagged, and so is one that's only declared for another kind of headword.
 - A field that may be under the headword goes there once another line of the whole entry has ended the meaning. It's flagged instead if it might be beneath an earlier mark (question 6), unless it's a lesson or is marked itself.
 - A meaning's own lessons replace its headword's. A lesson field may list several, as in `1, 4`. One that's empty or restricted names none, and one that isn't a number names none and is flagged.
+- A headword is flagged once with "has no meaning" if none of its meanings has any text, on its own line or on one beneath it other than a lesson. Restricted text counts. An example whose place is unclear is beneath no meaning, so it doesn't.
 - A meaning with no lesson is in no glossary. It's only flagged if another meaning of its entry has one.
 - A glossary shows its lesson's meanings with what's beneath them, and the other fields of their entries. Empty fields are left out, but one with something beneath it is shown as a dash, or as a bare bullet if it's a meaning. A lesson with nothing to show has no glossary.
 - A cross-reference names one headword or form, in any lesson. If it leads nowhere, or only to its own entry, it's flagged and left out. Its punctuation only counts if it has no words.

@@ -76,6 +76,7 @@ are compared, which the proofs about words and cross-references take as given.
 | Joined lines | If a word list is accepted, no field's text has a backslash. | That one with no mistakes is accepted whole. What a refusal says, and that nothing is made. |
 | Spellings | A row has its field's exact text. | That it's printed and published unchanged. |
 | Unclear examples | A field is never grouped under the last of several meanings in a row that could each hold it. Each field that isn't grouped has a flag on its line. | What the flag says. |
+| Empty meanings | If none of an entry's meanings has any text, on its own line or on one beneath it other than a lesson, there's a flag on the headword's line. | What the flag says, that it's given once, and that no other entry gets it. |
 | Whole glossaries | Each lesson has a glossary with every one of its meanings that may be shown and has something to print. With them come the fields that they're inside and the details of those, and nothing else. | Reading a lesson's number. The order and indentation of an entry's rows, and that none is repeated. |
 | Order | The entries are sorted by their headwords' sort keys, a glossary keeps that order, and the lessons rise. | Making those keys from the writers' letters, and the order of ties. |
 | Not taught yet | Each listed word is from an example that the glossary shows. Any other word of those examples, apart from a number, is a headword or a form that this glossary or an earlier one shows, or stands in a phrase that is. | That a taught word isn't listed, what's said of each word, and telling a number from a word. |

@@ -71,10 +71,12 @@ spec fn has_fault(entries: [Entry], alphabet: Alphabet, secrets: Secrets, line: 
 // One of the entry's meanings has text, on its own line or on one beneath it that isn't a lesson.
 spec fn has_written_meaning(entry: Entry) -> Bool {
   any at, field in entry.fields {
-    not field.text.is_empty() and field.tag.role != :lesson and any above, meaning in entry.fields {
-      meaning.tag.role == :meaning and is_within(entry.fields, at, above)
-    }
+    not field.text.is_empty() and field.tag.role != :lesson and is_in_meaning(entry.fields, at)
   }
+}
+
+spec fn is_in_meaning(fields: [Field], at: Int) -> Bool {
+  any above, field in fields { field.tag.role == :meaning and is_within(fields, at, above) }
 }
 
 pub fn review(entries: [Entry], alphabet: Alphabet) -> Review {
@@ -98,6 +100,10 @@ pub fn review(entries: [Entry], alphabet: Alphabet) -> Review {
   for done, entry in entries {
     invariant every earlier in entries[..done] {
       is_reviewed(found, entries, alphabet, secrets, earlier)
+    }
+
+    invariant every earlier in entries[..done] {
+      has_written_meaning(earlier) or is_flagged(found.flags, earlier.fields[0].line)
     }
 
     standings = restriction.standings(entry)
@@ -190,9 +196,10 @@ fn objection(
 
 fn Review.check_entry(edit self, entry: Entry, alphabet: Alphabet) {
   claim only_adds_flags(old self, self)
+  claim has_written_meaning(entry) or is_flagged(@flags, entry.fields[0].line)
 
   headword = entry.headword()
-  if not entry.fields.any(field => field.tag.role == :meaning) { @flag(headword, "has no meaning") }
+  if not has_meaning(entry) { @flag(headword, "has no meaning") }
 
   // The code shows up a Latin letter that was typed for one that looks like it, such as D for Ꭰ.
   if alphabet.first_unknown(headword.text) is some(c) {
@@ -201,6 +208,24 @@ fn Review.check_entry(edit self, entry: Entry, alphabet: Alphabet) {
       "has “{c}” (U+{Int(c).hex(4).upper_ascii()}), which isn't in the order of the letters",
     )
   }
+}
+
+// An empty meaning doesn't count, since it may be from a template that nobody filled in.
+fn has_meaning(entry: Entry) -> Bool {
+  claim result == has_written_meaning(entry)
+
+  var in_meaning = List<Bool>()
+  for at, field in entry.fields {
+    invariant in_meaning.size == at
+    invariant every i, is_in in in_meaning { is_in == is_in_meaning(entry.fields, i) }
+
+    in_meaning.push(
+      field.tag.role == :meaning or (field.place is :under(parent) and in_meaning[parent])
+    )
+    if in_meaning[at] and field.tag.role != :lesson and not field.text.is_empty() { return true }
+  }
+
+  false
 }
 
 // A word may be waiting for a lesson. But if only some of an entry's meanings have one, it was
