@@ -271,3 +271,49 @@ test "a mistyped restricted line that's joined to the one before stops the run" 
     expect read_file("o/lesson-1.html") is none
   })
 }
+
+// The sample's settings, with more letters at the end of the order.
+fn add_letters(order: Str) {
+  write_file("s", concat([samples.settings, typed("order {order}")]))
+}
+
+test "a restricted word with a curled apostrophe is flagged and left out" with scenarios {
+  words = "lx! a'ma; ge hidden; lx da; ls 1; ge open; xv da a’ma.; xe One.; xv da.; xe Two."
+  with_words(typed(words), () => {
+    add_letters("a d m '")
+    expect run_command("s w glossary") == CommandResult {
+      exit_code: 1,
+      stdout: "Lesson 1\n========\n\nda\n  • open\n    da.\n      Two.\n",
+      stderr: "w:6: \\xv uses the restricted word on line 1; reword it, or restrict it too\n",
+    }
+  })
+}
+
+test "a restricted word with ʼ is found with another apostrophe, but not with none" with scenarios {
+  start = "lx! aʼma; ge hidden; lx! ʼada; ge hidden too; lx da; ls 1; ge open"
+  with_words(typed("{start}; xv da a'ma.; xe One.; xv ‘ada da.; xe Two.; xv da ama."), () => {
+    add_letters("a d m ʼ")
+    expect run_command("s w check") == CommandResult {
+      exit_code: 1,
+      stdout: """
+        w:8: \\xv uses the restricted word on line 1; reword it, or restrict it too
+        w:10: \\xv uses the restricted word on line 3; reword it, or restrict it too
+
+        """,
+    }
+  })
+}
+
+test "another apostrophe makes another spelling in teaching, references and sorting"
+    with scenarios {
+  with_words(typed("lx a'ma; ls 1; ge open; xv a’ma a'ma."), () => {
+    add_letters("a d m '")
+    expect run_command("s w untaught")
+      == CommandResult { stdout: "Lesson 1, line 4: a’ma (not in the word list)\n" }
+
+    write_file("w", typed("lx a'da; ge x; lx a’ma; cf a’da; ge y"))
+    ended = run_command("s w outline")
+    expect ended.stdout.starts_with(`     3  \lx a’ma`)
+    expect ended.stderr == "w:4: \\cf refers to “a’da”, but no entry has that headword or form\n"
+  })
+}
