@@ -55,3 +55,79 @@ test "whatever unrestricted words a text has, its first restricted one is found"
   expect lines_used("?", short, texts)
     == lists.map(list => list.first_where(use => use.is_restricted).map(use => Int(use) + 1))
 }
+
+const apostrophes: List<Text> = ["'", "‘", "’", "ʼ"]
+
+fn each_apostrophe() -> Text { apostrophes[each(0..apostrophes.size)] }
+
+fn each_order() -> Str { each("", "'", "‘", "’", "ʼ", "' ʼ", "Ꭰ'") }
+
+// Every way to type the pattern, with an apostrophe for each ~.
+fn typings(pattern: Str) -> List<Text> {
+  (start, some(rest)) = pattern.cut('~') else return [pattern]
+  apostrophes.flat_map(mark => typings(rest).map(end => "{start}{mark}{end}"))
+}
+
+test "a restricted word is found whichever apostrophes it, its use and the order have" {
+  word = each("ᎠᎹ", "Ꭰ~Ꮉ", "~ᎠᎹ", "ᎠᎹ~", "~Ꭰ~Ꮉ", "Ꭰ~ Ꮉ", "Ꭰ~-Ꮉ")
+  order = each_order()
+  texts = typings("Ꭱ {word}.") + typings("~{word}~") + typings("{word}~s")
+  for entered in typings(word) {
+    expect lines_used(order, "lx! {entered}", texts) == texts.map(_ => some(1))
+  }
+}
+
+test "only the very spelling that's entered without a restriction may be used" {
+  word = each("Ꭰ~Ꮉ", "~ᎠᎹ", "ᎠᎹ~", "Ꭰ~Ꮉ~Ꮿ", "Ꭰ~Ꮉ Ꮿ")
+  order = each_order()
+  restricted = word.replace("~", each_apostrophe())
+  used = typings(word)
+  for public in used {
+    expect lines_used(order, "lx! {restricted}; lx {public}", used.map(text => "Ꭱ {text}."))
+      == used.map(text => if text == public { none } else { some(1) })
+  }
+}
+
+test "an apostrophe at the edge of a word tells an unrestricted one from a restricted one" {
+  marked = typings(each("~ᎠᎹ", "ᎠᎹ~"))
+  order = each_order()
+  for entered in marked {
+    expect lines_used(order, "lx! {entered}; lx ᎠᎹ", marked) == marked.map(_ => some(1))
+    expect lines_used(order, "lx! {entered}; lx ᎠᎹ", ["ᎠᎹ"]) == [none]
+    expect lines_used(order, "lx! ᎠᎹ; lx {entered}", marked)
+      == marked.map(text => if text == entered { none } else { some(1) })
+    expect lines_used(order, "lx! ᎠᎹ; lx {entered}", ["ᎠᎹ"]) == [1]
+  }
+}
+
+test "an unrestricted word may be used in quotes, whatever apostrophe it has" {
+  (restricted, public) = each(
+    ("Ꭰ'Ꮉ", "Ꭰ’Ꮉ"),
+    ("Ꭰ'Ꮉ", "ᎠʼᎹ"),
+    ("Ꭰ'Ꮉ", "Ꭰ'Ꮉ"),
+    ("Ꭰ'Ꮉ", "-Ꭰ’Ꮉ-"),
+    ("ᎠᎹ", "-ᎠᎹ-"),
+    ("ᎠᎹ", "ᎠᎹʼ"),
+  )
+  texts: List<Text> = ["‘{public}’", "It’s “{public}”."]
+  expect lines_used(each("'", "ʼ", ""), "lx! {restricted}; lx {public}", texts) == [none, none]
+}
+
+test "an apostrophe that's punctuation may stand for a gap in a restricted spelling" {
+  texts = typings("Ꭰ~Ꮉ") + typings("~Ꭰ~ Ꮉ")
+  expect lines_used("", "lx! {each("Ꭰ Ꮉ", "Ꭰ-Ꮉ", "Ꭰ'Ꮉ")}", texts) == texts.map(_ => some(1))
+  expect lines_used(each("'", "ʼ"), "lx! {each("Ꭰ Ꮉ", "Ꭰ’Ꮉ")}", ["Ꭰ Ꮉ", "Ꭰ’Ꮉ", "‘Ꭰ’ Ꮉ"])
+    == [1, 1, 1]
+}
+
+test "an apostrophe that's a letter can't be left out of a restricted word, or put into one" {
+  letter = each_apostrophe()
+  short = "lx! Ꭰ{letter}Ꮉ; lx! {letter}Ꮿ; lx! ᏅᏓ"
+  texts = typings("Ꭱ~ ᎠᎹ, Ꭰ Ꮉ, Ꮿ, Ꮕ~Ꮣ")
+  expect lines_used(letter, short, texts).all(line => line is none)
+}
+
+test "a restricted apostrophe by itself doesn't hold back the words that have one" {
+  short = "lx Ꭱ; fm! {each_apostrophe()}"
+  expect lines_used(each_order(), short, typings("~Ꭰ~Ꮉ~")).all(line => line is none)
+}
