@@ -2,7 +2,7 @@
 
 ## Open questions for the owner
 1. **How do the writers mark a field as restricted?** The spec doesn't say. Here it's a `!` on the tag, as in `\ge!`, or a tag that's declared `restricted`. A mark on a line of its own was ruled out, because the program would have to infer which field it meant.
-2. **What if an unrestricted line uses a restricted word?** The safer reading is taken: that line is flagged and left out too. Only the restricted headwords and forms as they were entered are recognized, so an inflection that nobody entered gets through, as does a spelling that's all punctuation or symbols, or has ’ where the order has '. So does a spelling that's also entered without a restriction, since two words can be spelled alike. Hyphens count there, so an unrestricted stem doesn't lift the restriction from a word.
+2. **What if an unrestricted line uses a restricted word?** The safer reading is taken: that line is flagged and left out too. Only the restricted headwords and forms as they were entered are recognized, so an inflection that nobody entered gets through, as does a spelling that's all punctuation or symbols. So does a spelling that's also entered without a restriction, since two words can be spelled alike. Hyphens count there, so an unrestricted stem doesn't lift the restriction from a word.
 3. **When could an example belong to two meanings?** Here, when it follows meanings that are listed with nothing between them, when it comes before the meanings, or when a line of the whole entry has cut it off from them. Any other example belongs to the meaning above it. If the settings allow an example under the headword, those last two kinds go there instead.
 4. **Are capitals a different spelling?** Here they aren't, so a word that begins a sentence matches its entry. Accents and tone marks do count.
 5. **Are lessons always numbered?** Here they're whole numbers, taught in rising order.
@@ -19,6 +19,7 @@
 6. A cross-reference that leads nowhere is reported.
 7. No line of the word list that was joined to another is ever printed, so long as it kept its backslash.
 8. An entry with nothing written for its meanings is always flagged.
+9. A restricted word stays out of the glossaries, whichever apostrophe it's typed with.
 
 ## Other rules
 - A mistake that could hide a restriction stops the run, and nothing is made: a line with no tag, an undeclared tag, a second tag or any other backslash in a field's text, a `!` that's apart from its tag, a control character, an empty headword, or a field before the first headword.
@@ -36,5 +37,7 @@
 - In sorting, the longest letter that fits is read, a space comes first, and punctuation that isn't in the order doesn't count, except that a hyphen or an apostrophe keeps `t-la` from being read as `tla`. Any other character that isn't in the order sorts last, and is flagged in a headword.
 - Words end at spaces and punctuation, except for a hyphen, an apostrophe inside a word, and punctuation that's in the order. Invisible characters don't count when they're compared, and nor does the way that an accent was typed.
 - A zero-width space ends a word too, but a restricted word is recognized with any number inside it. It's also recognized beside punctuation that's in the order, such as `?`, unless that makes a word which was entered without a restriction.
+- In looking for restricted words, `'`, `‘`, `’` and `ʼ` count as one mark, anywhere in a word, whichever of them the order has, if any. An unrestricted word is only let through with the very apostrophes that it was entered with. So if `ada'` is restricted, `‘ada’` is flagged even though `ada` isn't. Teaching, cross-references and sorting tell the four apart.
+- A restricted word is also recognized with `'`, `‘` or `’` taken for a gap, unless that mark is in the order. So is one with `ʼ` in the line, if the order has none of the four.
 - A headword or a form is taught by the first glossary that shows it. A phrase teaches its words only where they stand together, whatever punctuation is between them. Numbers aren't listed as untaught.
 - Publishing changes nothing if a page would replace a file that wordkeeper didn't make. Edits to one of its own pages are lost, unless the page is given a name that no lesson's page could have, such as `lesson-1-mine.html`. Such a copy is never taken back.

@@ -72,7 +72,7 @@ are compared, which the proofs about words and cross-references take as given.
 | Rule | Proved | Only tested |
 |-|-|-|
 | Grouping | A field is only grouped under an earlier one that the hierarchy allows. If any such field is open, it's the nearest, marked or not, unless that one ends a list or there's a doubt about a mark. A field only goes back to one that has been ended if there's no other choice. | That a field which was cut off does go back when it can. That a mark raises no needless doubt. |
-| Restrictions | No row is a field that's marked, unclear or left out by the review, or is beneath one that is. A mark covers the lines after it, as far as each may go directly under it or under the line before. Apart from a lesson, a field isn't shown if the nearest line above that could hold it is marked, whatever comes in between. A field that could be shown is left out if a restricted word is found in it. | Holding back a field that's cut off from a line which is only beneath a mark, or from several of which an earlier one is marked. Finding the restricted words. Hiding restricted text in an outline. |
+| Restrictions | No row is a field that's marked, unclear or left out by the review, or is beneath one that is. A mark covers the lines after it, as far as each may go directly under it or under the line before. Apart from a lesson, a field isn't shown if the nearest line above that could hold it is marked, whatever comes in between. A field that could be shown is left out if a restricted word is found in it. | Holding back a field that's cut off from a line which is only beneath a mark, or from several of which an earlier one is marked. Finding the restricted words, whichever apostrophe they're typed with. Hiding restricted text in an outline. |
 | Joined lines | If a word list is accepted, no field's text has a backslash. | That one with no mistakes is accepted whole. What a refusal says, and that nothing is made. |
 | Spellings | A row has its field's exact text. | That it's printed and published unchanged. |
 | Unclear examples | A field is never grouped under the last of several meanings in a row that could each hold it. Each field that isn't grouped has a flag on its line. | What the flag says. |

@@ -6,7 +6,12 @@ pub type Alphabet {
   ranks: Map<Text, Int> = Map(),  // Each letter's key, and its place in the order, from 1.
   characters: Set<Char> = Set(),  // All the characters that the letters are written with.
   longest_letter: Size = 0,       // in characters
+  pub readonly apostrophes: Apostrophes = :as_typed,
 }
+
+// How the marks that get typed for an apostrophe are read. As typed, each is a different character,
+// and ʼ is always a letter. Only the search for restricted words reads them in the other ways.
+pub type Apostrophes = as_typed | as_letters | as_gaps
 
 pub data RepeatedLetter { letter: Text }
 
@@ -23,6 +28,12 @@ pub fn keys_of(words: [Str]) -> List<Text> { words.map(word => key(word)) }
 pub fn Alphabet.new() -> Alphabet { Alphabet {} }
 
 pub fn Alphabet.is_empty(self) -> Bool { @ranks.is_empty() }
+
+pub fn Alphabet.with_apostrophes(self, apostrophes: Apostrophes) -> Alphabet {
+  Alphabet { ..self, apostrophes }
+}
+
+pub fn Alphabet.has_apostrophe(self) -> Bool { @characters.any(is_any_apostrophe) }
 
 // Gives the next place in the order to these letters, which then sort alike.
 pub fn Alphabet.add(edit self, letters: [Str]) {
@@ -42,7 +53,7 @@ pub fn Alphabet.add(edit self, letters: [Str]) {
 pub fn Alphabet.words(self, text: Str) -> List<Str> {
   var words = List<Str>()
   for run in unicode.split_where(text, c => @ends_word(c)) {
-    word = unicode.trim_where(run, c => @is_separator(c) or unicode.is_default_ignorable(c))
+    word = unicode.trim_where(run, c => @is_trimmed(c))
     if not word.chars.all(c => is_hyphen(c) or unicode.is_default_ignorable(c)) { words.push(word) }
   }
 
@@ -68,7 +79,7 @@ pub fn Alphabet.fragments(self, text: Str) -> List<Fragment> {
       is_ended = true
       if c != zero_width_space { is_apart = true }
     } else if not unicode.is_default_ignorable(c) {
-      is_punctuation = unicode.is_punctuation_or_symbol(c)
+      is_punctuation = unicode.is_punctuation_or_symbol(c) or @is_read_alike(c)
       if is_ended or is_punctuation { fragments.push(Fragment { start, end: start, is_apart }) }
 
       fragments[fragments.size - 1].end = start + c.utf8_size()
@@ -84,7 +95,9 @@ pub fn Alphabet.fragments(self, text: Str) -> List<Fragment> {
 pub fn Alphabet.whole_words(self, text: Str, start: Size, end: Size) -> Str {
   (_, before) = unicode.split_suffix_where(text[..start], c => not @ends_word(c))
   (after, _) = unicode.split_prefix_where(text[end..], c => not @ends_word(c))
-  text[start - before.size..end + after.size]
+  (quotes_before, _) = unicode.split_prefix_where(before, c => @is_trimmed(c))
+  (_, quotes_after) = unicode.split_suffix_where(after, c => @is_trimmed(c))
+  text[start - before.size + quotes_before.size..end + after.size - quotes_after.size]
 }
 
 // What a spelling of one or more words is compared by. Punctuation only counts if that's all it
@@ -94,7 +107,14 @@ pub fn Alphabet.phrase_key(self, spelling: Str) -> Text {
   if words.is_empty() { key(spelling) } else { keys_of(words).join(" ") }
 }
 
+// Whether the character is an apostrophe, and it makes no difference which.
+pub fn Alphabet.is_read_alike(self, c: Char) -> Bool {
+  @apostrophes != :as_typed and is_any_apostrophe(c)
+}
+
 fn Alphabet.is_between_letters(self, c: Char) -> Bool {
+  if @is_read_alike(c) { return @apostrophes == :as_gaps }
+
   c.is_space()
     or c == zero_width_space
     or (unicode.is_punctuation_or_symbol(c) and not @characters.has(c))
@@ -104,11 +124,19 @@ fn Alphabet.is_separator(self, c: Char) -> Bool { @is_between_letters(c) and not
 
 fn Alphabet.ends_word(self, c: Char) -> Bool { @is_separator(c) and not is_apostrophe(c) }
 
+// Whether the character is no part of a word that it's at the edge of.
+fn Alphabet.is_trimmed(self, c: Char) -> Bool {
+  @is_separator(c) or unicode.is_default_ignorable(c)
+}
+
 const zero_width_space: Char = '\u{200b}'
 
 fn is_hyphen(c: Char) -> Bool { c is '-' | '\u{2010}' | '\u{2011}' }
 
 fn is_apostrophe(c: Char) -> Bool { c is '\'' | '’' }
+
+// A keyboard or a word processor may give any of these for another.
+pub fn is_any_apostrophe(c: Char) -> Bool { is_apostrophe(c) or c is '‘' | '\u{2bc}' }
 
 type Piece = gap | letter(rank: Int) | unknown(Char)
 

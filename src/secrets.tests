@@ -125,9 +125,26 @@ test "an apostrophe that's a letter can't be left out of a restricted word, or p
   short = "lx! Ꭰ{letter}Ꮉ; lx! {letter}Ꮿ; lx! ᏅᏓ"
   texts = typings("Ꭱ~ ᎠᎹ, Ꭰ Ꮉ, Ꮿ, Ꮕ~Ꮣ")
   expect lines_used(letter, short, texts).all(line => line is none)
+  expect lines_used(letter, "lx! Ꭰ Ꮉ", ["Ꭰ{letter}Ꮉ"]) == [none]
 }
 
 test "a restricted apostrophe by itself doesn't hold back the words that have one" {
   short = "lx Ꭱ; fm! {each_apostrophe()}"
   expect lines_used(each_order(), short, typings("~Ꭰ~Ꮉ~")).all(line => line is none)
+}
+
+test "with an invisible character, a restricted apostrophe only holds back that very letter" {
+  order = each("", "'")
+  expect lines_used(order, "lx Ꭱ; fm! '\u{200e}", typings("Ꭰ~Ꮉ"))
+    == [if order == "'" { some(2) } else { none }, none, none, none]
+}
+
+test "an unrestricted word may be part of a compound, but only with its own apostrophes" {
+  word = each("Ꭰ'Ꮉ", "-Ꭰ'Ꮉ")
+  texts: List<Text> = ["Ꭱ-Ꭰ'Ꮉ", "Ꭰ'Ꮉ’s", "Ꭱ-Ꭰ’Ꮉ", "ᎠʼᎹ’s"]
+  expect lines_used(each_order(), "lx! {word}; lx {word}", texts) == [none, none, 1, 1]
+}
+
+test "a compound is held back if its apostrophe may be the gap in a restricted spelling" {
+  expect lines_used("", "lx! Ꭰ'Ꮉ; lx Ꭰ’Ꮉ", ["Ꭰ’Ꮉ", "Ꭱ-Ꭰ’Ꮉ"]) == [none, 1]
 }
