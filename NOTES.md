@@ -1,14 +1,7 @@
 # Notes
 
 ## Open questions for the owner
-1. **How do the writers mark a field as restricted?** The spec doesn't say. Here it's a `!` on the tag, as in `\ge!`, or a tag that's declared `restricted`. A mark on a line of its own was ruled out, because the program would have to infer which field it meant.
-2. **What if an unrestricted line uses a restricted word?** The safer reading is taken: that line is flagged and left out too. Only the restricted headwords and forms as they were entered are recognized, so an inflection that nobody entered gets through, as does a spelling that's all punctuation or symbols. So does a spelling that's also entered without a restriction, since two words can be spelled alike. Hyphens count there, so an unrestricted stem doesn't lift the restriction from a word.
-3. **When could an example belong to two meanings?** Here, when it follows meanings that are listed with nothing between them, when it comes before the meanings, or when a line of the whole entry has cut it off from them. Any other example belongs to the meaning above it. If the settings allow an example under the headword, those last two kinds go there instead.
-4. **Are capitals a different spelling?** Here they aren't, so a word that begins a sentence matches its entry. Accents and tone marks do count.
-5. **Are lessons always numbered?** Here they're whole numbers, taught in rising order.
-6. **Should a restricted field's mark reach past a line that ends it?** The safer reading is taken. In `\ge!`, `\ph`, `\nt`, the note could be the meaning's or the headword's, so it's flagged and left out until it's moved or marked. So is a note after `\xv!` and the meaning's `\ls`. The alternative is to print it under the headword or the meaning, with no flag.
-7. **Is a word restricted when all of its meanings are?** Here it isn't. Its entry stays out of the glossaries, but another entry's example or cross-reference may print the word, with no flag. Only `\lx!` prevents that. The alternative is to treat it as a restricted word.
-8. **Should a run that's refused take back the earlier pages?** Here a mistake in the word list, or someone else's file in a page's place, leaves the pages as they were, even if they show what has been restricted since. The run exits with 2. The alternative is to remove them, so that a typo leaves the teachers with none.
+None.
 
 ## Rules that must always hold
 1. Nothing that we restricted, and nothing beneath it, ever shows in a glossary.
@@ -25,9 +18,11 @@
 - A mistake that could hide a restriction stops the run, and nothing is made: a line with no tag, an undeclared tag, a second tag or any other backslash in a field's text, a `!` that's apart from its tag, a control character, an empty headword, or a field before the first headword.
 - A field is never wrapped onto a second line, and the word list has no comments. The settings may have comment lines, which begin with `#`, and backslashes after a line's tag.
 - Blank lines, indentation and the spaces around a field's text mean nothing. A field with only invisible characters is empty.
+- An example could belong to two meanings when it follows meanings that are listed with nothing between them, when it comes before the meanings, or when a line of the whole entry has cut it off from them. Any other example belongs to the meaning above it. If the settings allow an example under the headword, those last two kinds go there instead.
 - The rule for an unclear example holds for every tag, so a translation after two examples in a row, or a lesson after two meanings in a row, is flagged and left out too.
 - A field that's cut off from its parent goes back to it if there's no other choice. One that comes before its parent is always flagged, and so is one that's only declared for another kind of headword.
-- A field that may be under the headword goes there once another line of the whole entry has ended the meaning. It's flagged instead if it might be beneath an earlier mark (question 6), unless it's a lesson or is marked itself.
+- A field that may be under the headword goes there once another line of the whole entry has ended the meaning. If it might be beneath an earlier mark, it's flagged and left out instead, unless it's a lesson or is marked itself. That goes for the note in `\ge!`, `\ph`, `\nt`, and for a note after `\xv!` and the meaning's `\ls`.
+- Lessons are whole numbers, and are taught in rising order.
 - A meaning's own lessons replace its headword's. A lesson field may list several, as in `1, 4`. One that's empty or restricted names none, and one that isn't a number names none and is flagged.
 - A headword is flagged once with "has no meaning" if none of its meanings has any text, on its own line or on one beneath it other than a lesson. Restricted text counts. An example whose place is unclear is beneath no meaning, so it doesn't.
 - A meaning with no lesson is in no glossary. It's only flagged if another meaning of its entry has one.
@@ -35,9 +30,11 @@
 - A cross-reference names one headword or form, in any lesson. If it leads nowhere, or only to its own entry, it's flagged and left out. Its punctuation only counts if it has no words.
 - Entries that are spelled alike stay separate, in the order that they were typed.
 - In sorting, the longest letter that fits is read, a space comes first, and punctuation that isn't in the order doesn't count, except that a hyphen or an apostrophe keeps `t-la` from being read as `tla`. Any other character that isn't in the order sorts last, and is flagged in a headword.
+- Capitals don't make a different spelling, so a word that begins a sentence matches its entry. Accents and tone marks do.
 - Words end at spaces and punctuation, except for a hyphen, an apostrophe inside a word, and punctuation that's in the order. Invisible characters don't count when they're compared, and nor does the way that an accent was typed.
+- An unrestricted line that uses a restricted headword or form is flagged and left out. A spelling that's also entered without a restriction may be used, since two words can be spelled alike. Hyphens count there, so an unrestricted stem doesn't lift the restriction from a word.
 - A zero-width space ends a word too, but a restricted word is recognized with any number inside it. It's also recognized beside punctuation that's in the order, such as `?`, unless that makes a word which was entered without a restriction.
-- In looking for restricted words, `'`, `‘`, `’` and `ʼ` count as one mark, anywhere in a word, whichever of them the order has, if any. An unrestricted word is only let through with the very apostrophes that it was entered with. So if `ada'` is restricted, `‘ada’` is flagged even though `ada` isn't. Teaching, cross-references and sorting tell the four apart.
+- In looking for restricted words, `'`, `‘`, `’` and `ʼ` count as one mark, anywhere in a word, whichever of them the order has, if any. An unrestricted word is only let through with the very apostrophes that it was entered with. A quote can't be told from an apostrophe, so if `ada'` is restricted, `‘ada’` is flagged even though `ada` isn't. Teaching, cross-references and sorting tell the four apart.
 - A restricted word is also recognized with `'`, `‘` or `’` taken for a gap, unless that mark is in the order. So is one with `ʼ` in the line, if the order has none of the four.
 - A headword or a form is taught by the first glossary that shows it. A phrase teaches its words only where they stand together, whatever punctuation is between them. Numbers aren't listed as untaught.
 - Publishing changes nothing if a page would replace a file that wordkeeper didn't make. Edits to one of its own pages are lost, unless the page is given a name that no lesson's page could have, such as `lesson-1-mine.html`. Such a copy is never taken back.

@@ -44,6 +44,17 @@ glossaries. Move it below its meaning, or if it belongs to the second, put an em
 first. A note or other field that a line has cut off from a restricted one is flagged and stays out
 too. Check the `outline` to see what a `!` covers.
 
+### What a restriction doesn't cover
+A line that uses a restricted headword or form is flagged and left out, whichever apostrophe it's
+typed with. But there are three limits:
+
+- A restricted word is only recognized in the spellings that were entered, and not if it's all
+  punctuation or symbols. So enter each of its inflections as a form.
+- Restricting all of a word's meanings doesn't restrict the word. Only a mark on its headword does,
+  as in `\lx!`. Without one, another entry's example or cross-reference may print it.
+- A refused run leaves the earlier pages as they were, even if they show what has been restricted
+  since. So if `publish` exits with 2, correct the mistake and run it again before you print.
+
 ## The settings
 Start from [sample/settings.txt](sample/settings.txt). The tags' names are up to the writers.
 
@@ -60,7 +71,7 @@ Start from [sample/settings.txt](sample/settings.txt). The tags' names are up to
 - `\order` lines list the letters from first to last. A letter may be several characters, such as
   `tla`, and those that are joined by `=` sort alike.
 
-[NOTES.md](NOTES.md) has the finer rules, and the open questions.
+[NOTES.md](NOTES.md) has the finer rules.
 
 ## What's proved, and what's tested
 The proofs hold for every input on which the program finishes. They start from the lines of each
@@ -88,6 +99,7 @@ No rule rests on a check at run time. It isn't proved that the program never cra
 The glossaries, untaught words and flags are compared with a model, on generated hierarchies and
 word lists that have every kind of field and of mistake in placing one. Each page is read back and
 compared with the printed glossary, whose indentation is compared with the grouping, though no test
-draws it in a browser. Sorting is compared with a model in shuffled orders. Publishing is tested
-with two runs at once, and with crashes and disk failures. Each command is run on 50,000 entries,
-which takes it one or two seconds.
+draws it in a browser. Restricted words are tried with each of the four apostrophes in the entry,
+in the line that uses it and in the order. Sorting is compared with a model in shuffled orders.
+Publishing is tested with two runs at once, and with crashes and disk failures. Each command is run
+on 50,000 entries, which takes it one or two seconds.
