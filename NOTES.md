@@ -1,18 +1,21 @@
 # Notes
 
 ## Open questions for the owner
-None.
+1. Should a full glossary's page be kept if a teacher copies it to another lesson's name, as from `lesson-1.html` to `lesson-7.html`? The ticket for editions says that no teacher's copy is lost, but also that the full glossaries' pages stay as they are. So for now that copy is still taken for lesson 7's page, and is replaced or removed. Every other copy is kept.
 
 ## Rules that must always hold
 1. Nothing that we restricted, and nothing beneath it, ever shows in a glossary.
 2. Our spellings come out exactly as we typed them, and our files are never changed.
 3. An example that could belong to two meanings is flagged, and never given to one of them.
-4. Each lesson's glossary has all of that lesson's meanings, in our own syllabary order.
-5. A word counts as taught only if we entered that very form, in this lesson or an earlier one.
+4. Each lesson's full glossary has all of that lesson's meanings, in our own syllabary order.
+5. A word counts as taught only if we entered that very form, in this lesson or an earlier one. In an edition, it also has to be one that the edition shows.
 6. A cross-reference that leads nowhere is reported.
 7. No line of the word list that was joined to another is ever printed, so long as it kept its backslash.
 8. An entry with nothing written for its meanings is always flagged.
 9. A restricted word stays out of the glossaries, whichever apostrophe it's typed with.
+10. Apart from headwords, an edition never shows the text of a tag that we didn't list for it, nor any words of the program's own.
+11. An edition never shows anything from the word list that the full glossary doesn't.
+12. After a successful publishing, no edition's page is out of date, and no teacher's copy is lost (but see question 1).
 
 ## Other rules
 - A mistake that could hide a restriction stops the run, and nothing is made: a line with no tag, an undeclared tag, a second tag or any other backslash in a field's text, a `!` that's apart from its tag, a control character, an empty headword, or a field before the first headword.
@@ -26,7 +29,7 @@ None.
 - A meaning's own lessons replace its headword's. A lesson field may list several, as in `1, 4`. One that's empty or restricted names none, and one that isn't a number names none and is flagged.
 - A headword is flagged once with "has no meaning" if none of its meanings has any text, on its own line or on one beneath it other than a lesson. Restricted text counts. An example whose place is unclear is beneath no meaning, so it doesn't.
 - A meaning with no lesson is in no glossary. It's only flagged if another meaning of its entry has one.
-- A glossary shows its lesson's meanings with what's beneath them, and the other fields of their entries. Empty fields are left out, but one with something beneath it is shown as a dash, or as a bare bullet if it's a meaning. A lesson with nothing to show has no glossary.
+- A full glossary shows its lesson's meanings with what's beneath them, and the other fields of their entries. Empty fields are left out, but one with something beneath it is shown as a dash, or as a bare bullet if it's a meaning. A lesson with nothing to show has no glossary.
 - A cross-reference names one headword or form, in any lesson. If it leads nowhere, or only to its own entry, it's flagged and left out. Its punctuation only counts if it has no words.
 - Entries that are spelled alike stay separate, in the order that they were typed.
 - In sorting, the longest letter that fits is read, a space comes first, and punctuation that isn't in the order doesn't count, except that a hyphen or an apostrophe keeps `t-la` from being read as `tla`. Any other character that isn't in the order sorts last, and is flagged in a headword.
@@ -37,4 +40,10 @@ None.
 - In looking for restricted words, `'`, `‘`, `’` and `ʼ` count as one mark, anywhere in a word, whichever of them the order has, if any. An unrestricted word is only let through with the very apostrophes that it was entered with. A quote can't be told from an apostrophe, so if `ada'` is restricted, `‘ada’` is flagged even though `ada` isn't. Teaching, cross-references and sorting tell the four apart.
 - A restricted word is also recognized with `'`, `‘` or `’` taken for a gap, unless that mark is in the order. So is one with `ʼ` in the line, if the order has none of the four.
 - A headword or a form is taught by the first glossary that shows it. A phrase teaches its words only where they stand together, whatever punctuation is between them. Numbers aren't listed as untaught.
-- Publishing changes nothing if a page would replace a file that wordkeeper didn't make. Edits to one of its own pages are lost, unless the page is given a name that no lesson's page could have, such as `lesson-1-mine.html`. Such a copy is never taken back.
+- An edition's lines may write a tag with its backslash or without. Its wording is the rest of the line, as it was typed, and is missing if it has only invisible characters.
+- An edition may list or label any declared tag, even one that it can never show, such as a lesson's. A label doesn't list its tag, and a bare bullet or a dash has no label. A headword has one if the edition gives it one.
+- Wording that uses a restricted word is flagged even if it would never be printed.
+- An edition lists an untaught word once, as it's spelled in the first example where it isn't taught. If there are no such words, the heading is left out too.
+- Publishing changes nothing if a page would replace a file that wordkeeper didn't make. Edits to one of its own pages are lost, unless the page is given another name, such as `lesson-1-mine.html` or `my-lesson-1.html`. Such a copy is never taken back. A full glossary's page needs a name that no full glossary's page could have. For an edition's page, any other name will do, even another lesson's or another edition's.
+- A folder or a link is never taken for an edition's page.
+- If both an edition and a lesson are gone, the page's removal is put down to the edition.
