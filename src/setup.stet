@@ -1,11 +1,13 @@
-// The settings file, in which the writers declare their tags and the order of their letters.
+// The settings file, in which the writers declare their tags, the order of their letters and any
+// editions.
 import unicode
 import ./alphabet { Alphabet, RepeatedLetter }
+import ./editions { Edition }
 import ./lines { Line }
 import ./problems { Problem }
 import ./tags { BadDeclaration, Hierarchy, Role }
 
-pub data Setup { hierarchy: Hierarchy, alphabet: Alphabet }
+pub data Setup { hierarchy: Hierarchy, alphabet: Alphabet, editions: List<Edition> = [] }
 
 const required_roles = [Role.headword, Role.meaning, Role.lesson]
 
@@ -42,7 +44,12 @@ fn Setup.apply(edit self, line: Line) {
 
       @alphabet.add(letters)
     }
-    else => fail BadDeclaration { message: `a line of the settings begins with \tag or \order` }
+    "edition" => editions.declare(edit @editions, line.text, @hierarchy)
+    "title" | "label" | "heading" => editions.add_wording(edit @editions, line, @hierarchy)
+    else => fail BadDeclaration {
+      message: `a line of the settings begins with \tag or \order`
+        + `, or for an edition with \edition, \title, \label or \heading`,
+    }
   }
 }
 
