@@ -7,6 +7,13 @@ import ./tags { BadDeclaration, Hierarchy }
 // Where some wording is printed.
 pub type Slot = title | heading | label(tag: Text)
 
+// The tag of the line that gives the wording.
+pub table Slot.tag(self) -> Str {
+  :title    => "title"
+  :heading  => "heading"
+  :label(_) => "label"
+}
+
 // `line` is in the settings.
 pub data Wording { line: Int, text: Text }
 

@@ -9,7 +9,8 @@ import ./outline
 import ./plain_text
 import ./problems { Problem, Unreadable }
 import ./publishing { InTheWay }
-import ./review { Review }
+import ./review
+import ./screening
 import ./setup
 import ./word_list
 
@@ -76,37 +77,41 @@ fn run(options: Options) -> u8 {
   }
 
   found = review.review(entries, declared.alphabet)
-  carry_out(options, entries, found, declared.alphabet) catch e {
-    report_flags(options, found.flags)  // They may be the reason that it stopped.
+  screened = screening.screen(declared.editions, entries, declared.alphabet)
+  flags = describe(options.settings, screened.flags) + describe(options.words, found.flags)
+  carry_out(options.command, entries, found.left_out, declared.alphabet) catch e {
+    report_flags(options.command, flags)  // They may be the reason that it stopped.
     fail e
   }
 
-  report_flags(options, found.flags)
-  if found.flags.is_empty() { 0 } else { exit_flagged }
+  report_flags(options.command, flags)
+  if flags.is_empty() { 0 } else { exit_flagged }
 }
 
-fn carry_out(options: Options, entries: [Entry], found: Review, alphabet: Alphabet) {
-  match options.command {
-    :check => print(describe(options.words, found.flags))
+fn carry_out(command: Command, entries: [Entry], left_out: Set<Int>, alphabet: Alphabet) {
+  match command {
+    :check => {}
     :outline(wanted) => print(outline.text(entries, wanted.show_restricted))
     :glossary(choice) => {
-      all = handouts.for_each_lesson(entries, found.left_out, alphabet)
+      all = handouts.for_each_lesson(entries, left_out, alphabet)
       print(choose(all, choice).map(plain_text.glossary_text).join("\n"))
     }
     :untaught(choice) => {
-      all = handouts.for_each_lesson(entries, found.left_out, alphabet)
+      all = handouts.for_each_lesson(entries, left_out, alphabet)
       print(choose(all, choice).map(plain_text.untaught_text).join(""))
     }
     :publish(destination) => {
-      publish(destination.out, handouts.for_each_lesson(entries, found.left_out, alphabet))
+      publish(destination.out, handouts.for_each_lesson(entries, left_out, alphabet))
     }
   }
 }
 
 // For `check`, the flags are the output.
-fn report_flags(options: Options, flags: [Problem]) {
-  if options.command is not :check and not flags.is_empty() {
-    io.print_error(describe(options.words, flags).trim_end())
+fn report_flags(command: Command, flags: Str) {
+  if command is :check {
+    print(flags)
+  } else if not flags.is_empty() {
+    io.print_error(flags.trim_end())
   }
 }
 

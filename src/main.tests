@@ -317,3 +317,44 @@ test "another apostrophe makes another spelling in teaching, references and sort
     expect ended.stderr == "w:4: \\cf refers to “a’da”, but no entry has that headword or form\n"
   })
 }
+
+// The ticket's settings, which have ten lines, and then these.
+fn set_editions(short: Str) {
+  tags = "tag lx headword; tag ge meaning under lx; tag xv example under ge"
+    + "; tag xe translation under xv; tag ls lesson under lx ge; tag fm form under lx ge"
+    + "; tag cf reference under lx ge; tag ph note under lx: Say"
+    + "; tag el restricted note under lx ge: From the elders"
+  write_file("s", typed("{tags}; order Ꭰ Ꭹ Ꭺ Ꭽ Ꮅ Ꮉ Ꮕ Ꮖ Ꮜ Ꮣ Ꮪ Ꮯ Ꮴ Ꮵ Ꮹ Ꮺ Ꮨ Ꭴ; {short}"))
+}
+
+test "wording for an edition that isn't declared stops the run" with scenarios {
+  with_words(typed("lx Ꭰ; ls 1; ge a"), () => {
+    set_editions("edition pupils xv; title pupil ᏗᏕᎶᏆᏍᏗ")
+    expect run_command("s w {each("check", "glossary", "publish --out o")}") == CommandResult {
+      exit_code: 2,
+      stderr: """
+        s:12: the edition “pupil” has to be declared above this line
+        wordkeeper: nothing was made, since s has to be corrected first
+
+        """,
+    }
+  })
+}
+
+test "every command flags wording that uses a restricted word, ahead of the other flags"
+    with scenarios {
+  (ending, other_flag) = each(("ge b", ""), ("ge b; lx Ꭹ", "w:6: \\lx has no meaning\n"))
+  with_words(typed("lx! ᎤᏤᎵ; ge a; lx Ꭰ; ls 1; {ending}"), () => {
+    set_editions("edition pupils xv; title pupils ᎤᏤᎵ ᏗᏕᎶᏆᏍᏗ")
+    flags =
+      "s:12: \\title uses the restricted word on line 1 of the word list; reword it\n{other_flag}"
+    expect run_command("s w check") == CommandResult { exit_code: 1, stdout: flags }
+    for command in ["outline", "glossary", "untaught", "publish --out o"] {
+      ended = run_command("s w {command}")
+      expect ended.exit_code == 1 and ended.stderr == flags
+    }
+
+    expect run_command("s w glossary --lesson 2")
+      == CommandResult { exit_code: 2, stderr: "{flags}wordkeeper: lesson 2 has nothing to show\n" }
+  })
+}
