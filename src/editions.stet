@@ -19,6 +19,8 @@ pub data Wording { line: Int, text: Text }
 
 pub data Edition { name: Text, tags: Set<Text>, wordings: Map<Slot, Wording> = Map() }
 
+pub fn Edition.wording(self, slot: Slot) -> Text? { @wordings.get(slot)?.text }
+
 // A name has no hyphen, so it can be told from the rest of a page's name.
 pub fn is_name(word: Str) -> Bool {
   not word.is_empty() and word.chars.all(c => c is 'a'..='z' | '0'..='9')

@@ -1,13 +1,14 @@
 // Chooses what each lesson's glossary shows. Whatever prints a glossary gets only these rows.
-part glossary_rules, proofs/glossary
+part abridging, glossary_rules, proofs/glossary
 
+import ./editions { Edition }
 import ./entries { Entry, Field }
 import ./lessons { Lesson, is_taught_in }
 import ./restriction { is_cleared, is_within }
 import ./tags { Role }
 
 // One field, whose position in its entry is `at`. Each row comes before those that are under it.
-pub data Row { at: Size, line: Int, depth: Size, role: Role, label: Text, text: Text }
+pub data Row { at: Size, line: Int, depth: Size, tag: Text, role: Role, label: Text, text: Text }
 
 // The part of one entry that's in one lesson. `entry` is a position in the word list.
 pub type Article { pub readonly entry: Size, pub readonly rows: List<Row> }
@@ -191,6 +192,7 @@ fn rows_of(entry: Entry, lesson: Lesson, left_out: Set<Int>) -> List<Row> {
         at: step.at,
         line: field.line,
         depth: step.depth,
+        tag: field.tag.name,
         role: field.tag.role,
         label: field.tag.label,
         text: field.text,

@@ -19,6 +19,7 @@ spec fn is_true_to(entry: Entry, left_out: Set<Int>, row: Row) -> Bool {
     and may_show(entry.fields, left_out, row.at)
     and row.text == entry.fields[row.at].text
     and row.line == entry.fields[row.at].line
+    and row.tag == entry.fields[row.at].tag.name
     and row.role == entry.fields[row.at].tag.role
     and row.label == entry.fields[row.at].tag.label
 }

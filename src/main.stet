@@ -2,6 +2,7 @@
 import cli
 import io
 import ./alphabet { Alphabet }
+import ./editions { Edition }
 import ./entries { Entry }
 import ./handouts { Handout }
 import ./lessons { Lesson }
@@ -25,14 +26,19 @@ data Options {
 }
 
 type Command =
-  | check                    // list what needs the writers' attention
-  | outline(OutlineOptions)  // print the sorted entries, and how their lines were grouped
-  | glossary(Choice)         // print each lesson's glossary
-  | untaught(Choice)         // list the words in each lesson's examples that aren't taught yet
-  | publish(Destination)     // save each lesson's glossary as a web page, for printing
+  | check                      // list what needs the writers' attention
+  | outline(OutlineOptions)    // print the sorted entries, and how their lines were grouped
+  | glossary(GlossaryOptions)  // print each lesson's glossary
+  | untaught(Choice)           // list the words in each lesson's examples that aren't taught yet
+  | publish(Destination)       // save each lesson's glossary as a web page, for printing
 
 data OutlineOptions {
   show_restricted: Bool,  // print the text of restricted fields too
+}
+
+data GlossaryOptions {
+  lesson: Lesson?,  // only this lesson
+  edition: Text?,   // this edition, in place of the full glossary
 }
 
 data Choice {
@@ -48,6 +54,7 @@ Options is cli.Cli {
 }
 
 OutlineOptions is cli.Cli
+GlossaryOptions is cli.Cli { edition as "--edition NAME" }
 Choice is cli.Cli
 Destination is cli.Cli { out as "--out FOLDER" }
 
@@ -79,7 +86,9 @@ fn run(options: Options) -> u8 {
   found = review.review(entries, declared.alphabet)
   screened = screening.screen(declared.editions, entries, declared.alphabet)
   flags = describe(options.settings, screened.flags) + describe(options.words, found.flags)
-  carry_out(options.command, entries, found.left_out, declared.alphabet) catch e {
+  carry_out(
+    options.command, entries, found.left_out, screened.editions, declared.alphabet,
+  ) catch e {
     report_flags(options.command, flags)  // They may be the reason that it stopped.
     fail e
   }
@@ -88,17 +97,28 @@ fn run(options: Options) -> u8 {
   if flags.is_empty() { 0 } else { exit_flagged }
 }
 
-fn carry_out(command: Command, entries: [Entry], left_out: Set<Int>, alphabet: Alphabet) {
+fn carry_out(
+  command: Command,
+  entries: [Entry],
+  left_out: Set<Int>,
+  editions: [Edition],
+  alphabet: Alphabet,
+) {
   match command {
     :check => {}
     :outline(wanted) => print(outline.text(entries, wanted.show_restricted))
     :glossary(choice) => {
-      all = handouts.for_each_lesson(entries, left_out, alphabet)
-      print(choose(all, choice).map(plain_text.glossary_text).join("\n"))
+      all = if choice.edition is some(name) {
+        handouts.for_edition(entries, left_out, find_edition(editions, name))
+      } else {
+        handouts.for_each_lesson(entries, left_out, alphabet)
+      }
+
+      print(choose(all, choice.lesson).map(plain_text.glossary_text).join("\n"))
     }
     :untaught(choice) => {
       all = handouts.for_each_lesson(entries, left_out, alphabet)
-      print(choose(all, choice).map(plain_text.untaught_text).join(""))
+      print(choose(all, choice.lesson).map(plain_text.untaught_text).join(""))
     }
     :publish(destination) => {
       publish(destination.out, handouts.for_each_lesson(entries, left_out, alphabet))
@@ -115,8 +135,13 @@ fn report_flags(command: Command, flags: Str) {
   }
 }
 
-fn choose(all: [Handout], choice: Choice) -> [Handout] {
-  lesson = choice.lesson else return all
+fn find_edition(editions: [Edition], name: Str) -> read Edition {
+  editions.first_where(edition => edition.name == name)
+    else fail Stopped { message: "wordkeeper: the settings declare no edition “{name}”" }
+}
+
+fn choose(all: [Handout], wanted: Lesson?) -> [Handout] {
+  lesson = wanted else return all
   at = all.find_where(handout => handout.glossary.lesson == lesson)
     else fail Stopped { message: "wordkeeper: lesson {lesson} has nothing to show" }
   all[at..=at]

@@ -358,3 +358,66 @@ test "every command flags wording that uses a restricted word, ahead of the othe
       == CommandResult { exit_code: 2, stderr: "{flags}wordkeeper: lesson 2 has nothing to show\n" }
   })
 }
+
+// The ticket's word list.
+const sun_and_dog = "lx ᏅᏓ; ph nvda; ls 1; ge sun; xv ᏅᏓ ᏥᎪᏩᏘᎭ.; xe I see the sun.; ge moon"
+  + "; xv ᎩᏟ ᏅᏓ ᎠᎪᏩᏘᎭ.; xe The dog sees the moon.; ge month"
+  + "; lx ᎠᎪᏩᏘᎭ; ls 1; fm ᏥᎪᏩᏘᎭ; ge he or she sees it; lx ᎩᏟ; ph gitli; ls 2; ge dog"
+
+test "an edition that lists no tags has just the numbers and the headwords" with scenarios {
+  with_words(typed(sun_and_dog), () => {
+    set_editions("edition bare; label bare ge Ꭰ")
+    expect run_command("s w glossary --edition bare")
+      == CommandResult { stdout: "1\n=\n\nᎠᎪᏩᏘᎭ\n\nᏅᏓ\n\n2\n=\n\nᎩᏟ\n" }
+    expect run_command("s w glossary --edition bare --lesson 2")
+      == CommandResult { stdout: "2\n=\n\nᎩᏟ\n" }
+    expect run_command("s w glossary --edition bare --lesson 3")
+      == CommandResult { exit_code: 2, stderr: "wordkeeper: lesson 3 has nothing to show\n" }
+  })
+}
+
+test "only the glossary takes an edition, and only one that's declared" with scenarios {
+  with_words(typed(sun_and_dog), () => {
+    set_editions("edition pupils xv")
+    name = each("pupil", "Pupils")
+    expect run_command("s w glossary --edition {name}") == CommandResult {
+      exit_code: 2,
+      stderr: "wordkeeper: the settings declare no edition “{name}”\n",
+    }
+
+    expect run_command("s w untaught --edition pupils").exit_code == 2
+  })
+}
+
+test "an edition brings back nothing restricted, and has a dash for a hidden example"
+    with scenarios {
+  words = "lx ᎠᎹ; ls 3; ge water; xv ᎠᎹ ᎠᏆᏚᎵᎭ.; xe I want water.; xv ᎠᎹ ᏥᎪᏩᏘᎭ.; el a story"
+    + "; ge! a kept meaning; xv ᎠᎹ ᎠᎪᏩᏘᎭ.; xe A kept translation."
+  with_words(typed(words), () => {
+    set_editions(
+      "edition home ge xe el; title home Week; label home xe Say in Cherokee; heading home New words"
+    )
+    expect run_command("s w glossary --edition home") == CommandResult {
+      stdout: "Week 3\n======\n\nᎠᎹ\n  • water\n    —\n      Say in Cherokee: I want water.\n",
+    }
+  })
+}
+
+test "an edition has no title or example that uses a restricted word" with scenarios {
+  with_words(
+    typed("lx! ᎤᏤᎵ; ge a kept word; lx ᎩᏟ; ls 1; ge dog; xv ᎩᏟ ᎤᏤᎵ.; xv ᎩᏟ ᏥᎪᏩᏘᎭ."),
+    () => {
+      set_editions("edition pupils xv; title pupils ᎤᏤᎵ ᏗᏕᎶᏆᏍᏗ")
+      ended = run_command("s w glossary --edition pupils")
+      expect ended.stdout == "1\n=\n\nᎩᏟ\n  •\n    ᎩᏟ ᏥᎪᏩᏘᎭ.\n"
+      expect ended.exit_code == 1 and ended.stderr.starts_with("s:12: ")
+    },
+  )
+}
+
+test "a title's underline has a mark for each code point" with scenarios {
+  with_words(typed("lx Ꭰ; ls 10; ge a"), () => {
+    set_editions("edition a; title a Ꭰe\u{301}𐐀")
+    expect run_command("s w glossary --edition a").stdout == "Ꭰe\u{301}𐐀 10\n=======\n\nᎠ\n"
+  })
+}

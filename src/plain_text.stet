@@ -3,7 +3,7 @@ import ./glossary { Row }
 import ./handouts { Handout }
 
 pub fn glossary_text(handout: Handout) -> Text {
-  var out = heading("Lesson {handout.glossary.lesson}", "=")
+  var out = heading(handout.title, "=")
   for article in handout.glossary.articles {
     out.add("\n")
     for row in article.rows { out.add(row_text(row)) }
@@ -26,7 +26,9 @@ pub fn untaught_text(handout: Handout) -> Text {
     .join("")
 }
 
-fn heading(title: Str, underline: Str) -> Text { "{title}\n{underline.repeat(title.size)}\n" }
+fn heading(title: Str, underline: Str) -> Text {
+  "{title}\n{underline.repeat(title.char_count())}\n"
+}
 
 // An empty field is only in a glossary for the sake of those beneath it. It still takes a line, or
 // they'd seem to be under the field before.
