@@ -5,7 +5,18 @@ import ./entries { Entry }
 import ./glossary { Glossary, shows_only_cleared }
 import ./vocabulary { Untaught, Vocabulary, is_from_example, misses_no_word }
 
-pub data Handout { title: Text, glossary: Glossary, untaught: List<Untaught> }
+pub data Handout {
+  edition: Text?,  // Its name, or none for the full glossary.
+  title: Text,
+  glossary: Glossary,
+  heading: Text,  // What's printed above the untaught words, if there are any.
+  untaught: List<Untaught>,
+}
+
+// What's printed after an untaught word. It's in the program's words, so an edition has none.
+pub fn Handout.remark(self, untaught: Untaught) -> Text {
+  if @edition is none { " ({untaught.introduction.describe()})" } else { "" }
+}
 
 // `left_out` has the lines that a review kept back.
 pub fn for_each_lesson(entries: [Entry], left_out: Set<Int>, alphabet: Alphabet) -> List<Handout> {
@@ -36,7 +47,9 @@ pub fn for_each_lesson(entries: [Entry], left_out: Set<Int>, alphabet: Alphabet)
   var handouts = List<Handout>()
   for each in take glossaries {
     handouts.push(Handout {
+      edition: none,
       title: "Lesson {each.lesson}",
+      heading: "Not taught yet",
       untaught: vocabulary.untaught(each),
       glossary: each,
     })
@@ -46,11 +59,26 @@ pub fn for_each_lesson(entries: [Entry], left_out: Set<Int>, alphabet: Alphabet)
 }
 
 // The same for an edition, whose wording has to have been screened.
-pub fn for_edition(entries: [Entry], left_out: Set<Int>, edition: Edition) -> List<Handout> {
+pub fn for_edition(
+  entries: [Entry],
+  left_out: Set<Int>,
+  edition: Edition,
+  alphabet: Alphabet,
+) -> List<Handout> {
   glossaries = glossary.for_each_lesson(entries, left_out).map(full => full.abridged(edition))
+
+  // An edition doesn't say whether an untaught word was entered, so this needs no entries.
+  vocabulary = Vocabulary([], glossaries, alphabet)
+  heading = edition.wording(:heading)
   var handouts = List<Handout>()
   for each in take glossaries {
-    handouts.push(Handout { title: title_in(edition, each.lesson), untaught: [], glossary: each })
+    handouts.push(Handout {
+      edition: edition.name,
+      title: title_in(edition, each.lesson),
+      heading: heading else "",
+      untaught: if heading is none { [] } else { vocabulary.untaught_once(each) },
+      glossary: each,
+    })
   }
 
   handouts

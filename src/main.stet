@@ -109,7 +109,7 @@ fn carry_out(
     :outline(wanted) => print(outline.text(entries, wanted.show_restricted))
     :glossary(choice) => {
       all = if choice.edition is some(name) {
-        handouts.for_edition(entries, left_out, find_edition(editions, name))
+        handouts.for_edition(entries, left_out, find_edition(editions, name), alphabet)
       } else {
         handouts.for_each_lesson(entries, left_out, alphabet)
       }

@@ -421,3 +421,89 @@ test "a title's underline has a mark for each code point" with scenarios {
     expect run_command("s w glossary --edition a").stdout == "Ꭰe\u{301}𐐀 10\n=======\n\nᎠ\n"
   })
 }
+
+const pupils = "edition pupils fm xv; title pupils ᏗᏕᎶᏆᏍᏗ; label pupils fm ᏐᎢ; heading pupils ᎢᏤ"
+
+test "the pupils' edition keeps two meanings' examples apart, and has no English" with scenarios {
+  with_words(typed(sun_and_dog), () => {
+    set_editions(pupils)
+    expect run_command("s w glossary --edition pupils") == CommandResult {
+      stdout: """
+        ᏗᏕᎶᏆᏍᏗ 1
+        ========
+
+        ᎠᎪᏩᏘᎭ
+          ᏐᎢ: ᏥᎪᏩᏘᎭ
+
+        ᏅᏓ
+          •
+            ᏅᏓ ᏥᎪᏩᏘᎭ.
+          •
+            ᎩᏟ ᏅᏓ ᎠᎪᏩᏘᎭ.
+
+        ᎢᏤ
+        --
+        ᎩᏟ
+
+        ᏗᏕᎶᏆᏍᏗ 2
+        ========
+
+        ᎩᏟ
+
+        """,
+    }
+  })
+}
+
+test "a form that an edition doesn't show isn't taught in it" with scenarios {
+  with_words(typed(sun_and_dog), () => {
+    set_editions("{pupils}; edition grade2 ph xv; heading grade2 ᎢᏤ ᏗᎧᏁᎢᏍᏗ")
+    expect run_command("s w glossary --edition grade2 --lesson 1") == CommandResult {
+      stdout: """
+        1
+        =
+
+        ᎠᎪᏩᏘᎭ
+
+        ᏅᏓ
+          nvda
+          •
+            ᏅᏓ ᏥᎪᏩᏘᎭ.
+          •
+            ᎩᏟ ᏅᏓ ᎠᎪᏩᏘᎭ.
+
+        ᎢᏤ ᏗᎧᏁᎢᏍᏗ
+        ---------
+        ᎩᏟ
+        ᏥᎪᏩᏘᎭ
+
+        """,
+    }
+  })
+}
+
+test "an edition lists a word once, though the full glossary has two remarks on it" with scenarios {
+  with_words(typed("lx Ꭰ; ls 1; ge a; xv Ꭹ Ꭺ; xv k ꭹ; lx Ꭹ Ꭺ; ls 2; ge b"), () => {
+    set_editions("edition a xv; heading a Ꭴ")
+    expect run_command("s w glossary --lesson 1").stdout
+      .contains("\nᎩ (taught in lesson 2)\nꭹ (not in the word list)\n")
+    expect run_command("s w glossary --edition a --lesson 1").stdout.ends_with("\nᎤ\n-\nᎩ\nᎪ\nk\n")
+  })
+}
+
+test "a heading or a label that uses a restricted word counts as not given" with scenarios {
+  with_words(typed("lx! Ꭴ; ge a; lx Ꭰ; ls 1; ge b; xv Ꭹ"), () => {
+    set_editions("edition a xv; heading a Ꭴ; label a xv Ꭴ")
+    expect run_command("s w glossary --edition a").stdout == "1\n=\n\nᎠ\n  •\n    Ꭹ\n"
+  })
+}
+
+test "declaring editions changes nothing that the other commands print" with scenarios {
+  with_words(typed(sun_and_dog), () => {
+    command = "s w {each("check", "outline", "glossary", "untaught")}"
+    set_editions("order")
+    before = run_command(command)
+    set_editions(pupils)
+    expect run_command(command) == before
+  })
+}

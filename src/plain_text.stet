@@ -9,10 +9,8 @@ pub fn glossary_text(handout: Handout) -> Text {
     for row in article.rows { out.add(row_text(row)) }
   }
 
-  if not handout.untaught.is_empty() { out.add("\n" + heading("Not taught yet", "-")) }
-  for untaught in handout.untaught {
-    out.add("{untaught.word} ({untaught.introduction.describe()})\n")
-  }
+  if not handout.untaught.is_empty() { out.add("\n" + heading(handout.heading, "-")) }
+  for untaught in handout.untaught { out.add("{untaught.word}{handout.remark(untaught)}\n") }
 
   out
 }

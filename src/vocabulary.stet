@@ -103,7 +103,7 @@ fn listing_key(word: Str) -> Text? {
 
 type Listing = Map<(Text, Introduction), Untaught>
 
-// Lists each word once, in the writers' order.
+// Lists each word once for each of its introductions, in the writers' order.
 pub fn Vocabulary.untaught(self, glossary: Glossary) -> List<Untaught> {
   claim every untaught in result { is_from_example(glossary, @alphabet, untaught) }
   claim misses_no_word(result, @glossaries, @alphabet, glossary)
@@ -126,6 +126,21 @@ pub fn Vocabulary.untaught(self, glossary: Glossary) -> List<Untaught> {
   }
 
   listed = @alphabet.sorted(found.values(), untaught => untaught.word)
+
+  listed
+}
+
+// A word can have two introductions, if it's also used in a phrase. This keeps only the first, for
+// a list that doesn't say them.
+pub fn Vocabulary.untaught_once(self, glossary: Glossary) -> List<Untaught> {
+  var listed = List<Untaught>(), seen = Set<Text>()
+  for untaught in @untaught(glossary) {
+    word_key = key(untaught.word)
+    if not seen.has(word_key) {
+      seen.add(word_key)
+      listed.push(untaught)
+    }
+  }
 
   listed
 }
