@@ -118,3 +118,41 @@ pub fn Draft.word_list(self) -> Text {
     .map(line => "\\{line.kind.name}{if line.is_marked { "!" } else { "" }} {line.text}\n")
     .join("")
 }
+
+// Some wording for an edition. `line` counts from the edition's own line in the settings.
+pub data Phrase { line: Int, text: Text, word: Word }
+
+// An edition named "some", as the writers have it in mind, and the lines that declare it.
+pub data Plan {
+  shown: Set<Kind>,
+  title: Phrase? = none,
+  heading: Phrase? = none,
+  labels: Map<Kind, Phrase> = Map(),
+  settings: Text,
+}
+
+pub fn Plan.new(seed: u64) -> Plan {
+  var rng = random.new(~seed), shown = List<Kind>()
+  for kind in Kind.all {
+    if rng.below(4) < (if kind == :xv { 3 } else { 2 }) { shown.push(kind) }
+  }
+
+  names = shown.map(kind => kind.name).join(" ")
+  var plan = Plan { shown: Set.of(shown), settings: "\\edition some {names}\n" }
+  for kind in Kind.all {
+    if rng.below(3) == 0 {
+      plan.labels[kind] = plan.add_phrase(edit rng, "label some {kind.name}")
+    }
+  }
+
+  if rng.below(4) != 0 { plan.heading = plan.add_phrase(edit rng, "heading some") }
+  if rng.below(4) != 0 { plan.title = plan.add_phrase(edit rng, "title some") }
+  plan
+}
+
+fn Plan.add_phrase(edit self, edit rng: Rng, start: Str) -> Phrase {
+  (line, word) = (@settings.lines().size, pick(edit rng, Word.all))
+  text = "{word.text} <&{line}>"
+  @settings.add("\\{start} {text}\n")
+  Phrase { line, text, word }
+}

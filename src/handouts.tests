@@ -1,10 +1,11 @@
 // Tries the whole path, from a flat word list to the printed glossaries, on generated word lists.
 import ./alphabet
-import ./drafts { Draft }
+import ./drafts { Draft, Plan }
 import ./model { Model, Printed }
 import ./plain_text
 import ./review
 import ./samples { sample_setup }
+import ./screening
 import ./setup
 import ./web_page
 import ./word_list
@@ -198,6 +199,47 @@ test "the drafts reach every kind of row and of flag" {
     "has no meaning",
     "has no lesson",
     "should be a lesson's number",
+  ]
+  expect wanted.filter(text => not seen.contains(text)) == []
+}
+
+// Returns the edition as it's printed, and its flags.
+fn check_edition_against_model(seed: u64) -> Text {
+  (draft, plan) = (Draft(seed), Plan(seed))
+  declared = setup.read(draft.settings() + plan.settings)
+  entries = word_list.read(draft.word_list(), declared)
+  left_out = review.review(entries, declared.alphabet).left_out
+  screened = screening.screen(declared.editions, entries, declared.alphabet)
+  printed = for_edition(entries, left_out, screened.editions[0], declared.alphabet)
+    .map(plain_text.glossary_text)
+
+  expected = Model(draft)
+  edition_line = draft.settings().lines().size + 1
+  expect printed == expected.printed_edition(plan)
+  expect screened.flags.map(flag => flag.line - edition_line) == expected.flagged_wording(plan)
+
+  // The drafts' own text has no Latin letters, so any would be the program's or a \tag line's.
+  expect not printed.join("").bytes.any(byte => byte.is_letter())
+
+  printed.join("") + screened.flags.map(flag => flag.message).join("\n")
+}
+
+test "in any hierarchy, an edition's glossaries and flags are the model's" (seed: u64) {
+  for offset in 0..10 { _ = check_edition_against_model(seed +% u64(offset)) }
+}
+
+test "the drafts reach every kind of row and of flag in an edition" {
+  seen = List.filled_by(300, seed => check_edition_against_model(u64(seed))).join("\n")
+  wanted: List<Text> = [
+    "•\n",
+    "—\n",
+    ">: ",
+    "> 10\n=",
+    "\n10\n==\n",
+    ">\n---",
+    `\title uses`,
+    `\label uses`,
+    `\heading uses`,
   ]
   expect wanted.filter(text => not seen.contains(text)) == []
 }

@@ -1,6 +1,6 @@
 // A slow, plain reading of README.md and NOTES.md. It says what a draft's glossaries and flags
 // should be, and calls none of the program's code.
-import ./drafts { Draft, Kind, Typed, Word }
+import ./drafts { Draft, Kind, Phrase, Plan, Typed, Word }
 
 // One line of a draft. Lines are known by their positions, and `entry` is that of the headword.
 // `path` leads from the headword to this line. If its place is in doubt, `choices` has the earlier
@@ -115,14 +115,16 @@ fn runs_through(words: [Word], at: Int) -> List<List<Word>> {
   runs
 }
 
+fn Model.is_secret(self, words: [Word]) -> Bool {
+  entered = @entering(words)
+  entered.any(line => @is_restricted(line)) and not entered.any(line => @is_public(line))
+}
+
 fn Model.is_left_out(self, at: Int) -> Bool {
   words = @nodes[at].typed.words
   for position in 0..words.size {
     for run in runs_through(words, position) {
-      entered = @entering(run)
-      is_secret =
-        entered.any(line => @is_restricted(line)) and not entered.any(line => @is_public(line))
-      if is_secret and not @is_restricted(at) { return true }
+      if @is_secret(run) and not @is_restricted(at) { return true }
     }
   }
 
@@ -261,6 +263,72 @@ pub fn Model.printed(self) -> List<Printed> {
         + listed.map(each => each.1).join(""),
       untaught: listed.map(each => "{title}, line {each.0}: {each.1}").join(""),
     })
+  }
+
+  all
+}
+
+// The lines of the edition's wording that are flagged, counting from the edition's own line.
+pub fn Model.flagged_wording(self, plan: Plan) -> List<Int> {
+  phrases = plan.labels.values() + [plan.title, plan.heading].filter_map(phrase => phrase)
+  phrases.filter(phrase => @is_secret([phrase.word])).map(phrase => phrase.line).sorted()
+}
+
+fn Model.given(self, phrase: Phrase?) -> Text? {
+  typed = try phrase
+  if @is_secret([typed.word]) { none } else { typed.text }
+}
+
+fn Model.shows_text(self, plan: Plan, at: Int) -> Bool {
+  (@kind(at).role == :headword or plan.shown.has(@kind(at)))
+    and not @nodes[at].typed.text.is_empty()
+}
+
+// `lines` are those of the lesson's full glossary.
+fn Model.edition_row(self, plan: Plan, lines: [Int], at: Int) -> Text {
+  Node { typed, path, .. } = @nodes[at]
+  indent = "  ".repeat(path.size - 1)
+  if not @shows_text(plan, at) {
+    if not @branch(at).any(below => lines.has(below) and @shows_text(plan, below)) { return "" }
+    return if typed.kind.role == :meaning { "{indent}•\n" } else { "{indent}—\n" }
+  }
+
+  label = if @given(plan.labels.get(typed.kind)) is some(text) { "{text}: " } else { "" }
+  match typed.kind.role {
+    :headword => "\n{label}{typed.text}\n"
+    :meaning => "{indent}• {label}{typed.text}\n"
+    else => "{indent}{label}{typed.text}\n"
+  }
+}
+
+fn underlined(text: Str, mark: Str) -> Text { "{text}\n{text.chars.map(_ => mark).join("")}\n" }
+
+// Each lesson's glossary in the edition, as it's printed.
+pub fn Model.printed_edition(self, plan: Plan) -> List<Text> {
+  full = [0, 2, 10].map(lesson => (lesson, @glossary_lines(lesson)))
+  shown = full.map(((lesson, lines)) => (lesson, lines.filter(at => @shows_text(plan, at))))
+  var all = List<Text>()
+  for position, (lesson, lines) in full {
+    if lines.is_empty() { continue }
+
+    var found = Map<Word, Text>()
+    for line in shown[position].1.filter(at => @kind(at).role == :example) {
+      typed = @nodes[line].typed
+      for at, word in typed.words {
+        if @still_to_come(typed.words, at, lesson, shown) is not none {
+          _ = found.get_or_insert(word, "{typed.text.cut('<').0.words().list()[at]}\n")
+        }
+      }
+    }
+
+    title = if @given(plan.title) is some(text) { "{text} {lesson}" } else { "{lesson}" }
+    var out = underlined(title, "=") + lines.map(at => @edition_row(plan, lines, at)).join("")
+    if @given(plan.heading) is some(heading) and not found.is_empty() {
+      out.add("\n" + underlined(heading, "-"))
+      for word in Word.all { out.add(found.get(word) else "") }
+    }
+
+    all.push(out)
   }
 
   all
