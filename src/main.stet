@@ -30,7 +30,7 @@ type Command =
   | outline(OutlineOptions)    // print the sorted entries, and how their lines were grouped
   | glossary(GlossaryOptions)  // print each lesson's glossary
   | untaught(Choice)           // list the words in each lesson's examples that aren't taught yet
-  | publish(Destination)       // save each lesson's glossary as a web page, for printing
+  | publish(Destination)       // save each lesson's glossary and editions as web pages
 
 data OutlineOptions {
   show_restricted: Bool,  // print the text of restricted fields too
@@ -121,7 +121,12 @@ fn carry_out(
       print(choose(all, choice.lesson).map(plain_text.untaught_text).join(""))
     }
     :publish(destination) => {
-      publish(destination.out, handouts.for_each_lesson(entries, left_out, alphabet))
+      var all = handouts.for_each_lesson(entries, left_out, alphabet)
+      for edition in editions {
+        all.append(handouts.for_edition(entries, left_out, edition, alphabet))
+      }
+
+      publish(destination.out, all, editions)
     }
   }
 }
@@ -147,15 +152,22 @@ fn choose(all: [Handout], wanted: Lesson?) -> [Handout] {
   all[at..=at]
 }
 
-fn publish(out: cli.File, all: [Handout]) {
+fn publish(out: cli.File, all: [Handout], editions: [Edition]) {
   published = publishing.publish(out.path(), all) catch InTheWay(file) {
     fail Stopped {
       message: "wordkeeper: nothing was made, since {out.text()}/{file.name} would be replaced, and wordkeeper didn't make it",
     }
   }
 
-  for name in published.removed {
-    print("Removed {name}, as that lesson now has nothing to show.\n")
+  for page in published.removed {
+    is_gone = page.edition is some(name) and not editions.any(edition => edition.name == name)
+    reason = if is_gone {
+      "edition is no longer declared"
+    } else {
+      "lesson now has nothing to show"
+    }
+
+    print("Removed {page.name}, as that {reason}.\n")
   }
 
   print("Saved {published.written.with_noun("page", "pages")} in {out.text()}.\n")

@@ -507,3 +507,70 @@ test "declaring editions changes nothing that the other commands print" with sce
     expect run_command(command) == before
   })
 }
+
+fn published(name: Str) -> Text {
+  read_file("o/{name}.html") else panic("there's no such page")
+}
+
+test "publishing saves every edition, and takes back those of their pages that are gone"
+    with scenarios {
+  with_words(typed(sun_and_dog), () => {
+    theirs =
+      "<!doctype html>\n<!-- Made by wordkeeper, which will replace or remove this file. -->\n"
+        + "<h1>Lesson 1, with a teacher's edits</h1>\n"
+    write_file("o/my-lesson-1.html", theirs)
+    set_editions("{pupils}; edition home ge")
+    expect run_command(publish_command) == CommandResult { stdout: "Saved 6 pages in o.\n" }
+    expect published("pupils-lesson-2").contains("<h1>ᏗᏕᎶᏆᏍᏗ 2</h1>")
+    expect published("home-lesson-2").contains(">dog</p>")
+
+    set_editions(pupils)
+    write_file("w", typed(sun_and_dog.replace("ge dog", "ge! dog")))
+    expect run_command(publish_command) == CommandResult {
+      stdout: """
+        Removed home-lesson-1.html, as that edition is no longer declared.
+        Removed home-lesson-2.html, as that edition is no longer declared.
+        Removed lesson-2.html, as that lesson now has nothing to show.
+        Removed pupils-lesson-2.html, as that lesson now has nothing to show.
+        Saved 2 pages in o.
+
+        """,
+    }
+
+    expect read_file("o/home-lesson-1.html") is none and read_file("o/pupils-lesson-2.html") is none
+
+    set_editions("{pupils}; edition my xv")
+    expect run_command(publish_command) == CommandResult {
+      exit_code: 2,
+      stderr: "wordkeeper: nothing was made, since o/my-lesson-1.html would be replaced, and wordkeeper didn't make it\n",
+    }
+
+    expect published("my-lesson-1") == theirs
+  })
+}
+
+test "publishing again takes what has been restricted since out of an edition's text and wording"
+    with scenarios {
+  with_words(typed("lx Ꭰ; ls 1; ge a; xv Ꭹ; lx Ꭴ; ge b"), () => {
+    set_editions("edition a xv; title a Ꭴ")
+    _ = run_command(publish_command)
+    expect published("a-lesson-1").contains("Ꭹ") and published("a-lesson-1").contains("Ꭴ")
+
+    write_file("w", typed("lx Ꭰ; ls 1; ge a; xv! Ꭹ; lx! Ꭴ; ge b"))
+    expect run_command(publish_command).stdout == "Saved 2 pages in o.\n"
+    expect not published("a-lesson-1").contains("Ꭹ") and not published("a-lesson-1").contains("Ꭴ")
+  })
+}
+
+test "an edition that has no lessons left is still declared" with scenarios {
+  with_words(typed("lx Ꭰ; ls 0; ge a"), () => {
+    name = each("a", "2", "lesson")
+    set_editions("edition {name}")
+    _ = run_command(publish_command)
+    write_file("w", typed("lx! Ꭰ; ls 0; ge a"))
+    expect run_command(publish_command).stdout
+      .lines()
+      .has("Removed {name}-lesson-0.html, as that lesson now has nothing to show.")
+    expect read_file("o/{name}-lesson-0.html") is none
+  })
+}

@@ -2,11 +2,15 @@
 import markup
 import ./glossary { Row }
 import ./handouts { Handout }
-import ./vocabulary { Untaught }
+import ./page_names { PageName }
 
-// Every page begins with this, which is how a later run knows that it may replace the page.
-pub const signature =
-  "<!doctype html>\n<!-- Made by wordkeeper, which will replace or remove this file. -->\n"
+// Every page begins with its signature, which is how a later run knows that it may replace the
+// page. An edition's page has its own name there, so a copy under any other name isn't taken for a
+// page. Nor may it begin as a full glossary's does, or a copy could be taken for one of those.
+pub fn signature(name: PageName) -> Text {
+  file = if name.edition is none { "this file" } else { "only the file named {name.text()}" }
+  "<!doctype html>\n<!-- Made by wordkeeper, which will replace or remove {file}. -->\n"
+}
 
 const style: Html = embed "style.html"
 
@@ -16,16 +20,17 @@ pub fn text(handout: Handout) -> Text {
     articles.push("<article>\n{article.rows.map(row_html)}</article>\n")
   }
 
-  lesson = handout.glossary.lesson
+  // The settings don't say what language an edition is in.
+  language = if handout.edition is none { "en" } else { "" }
   page: Html = """
-    <html lang="en">
+    <html lang="{language}">
     <meta charset="utf-8">
     <meta name="viewport" content="width=device-width, initial-scale=1">
-    <title>Lesson {lesson}</title>
-    {style}<h1>Lesson {lesson}</h1>
-    {articles}{untaught_html(handout.untaught)}</html>
+    <title>{handout.title}</title>
+    {style}<h1>{handout.title}</h1>
+    {articles}{untaught_html(handout)}</html>
     """
-  "{signature}{page.text()}\n"
+  "{signature(page_names.of(handout))}{page.text()}\n"
 }
 
 // An empty field is only in a glossary for the sake of those beneath it. A meaning has its bullet,
@@ -37,15 +42,13 @@ fn row_html(row: Row) -> Html {
   "<p class='{row.role.name}' style='margin-left: {row.depth}em'>{label}{shown}</p>\n"
 }
 
-fn untaught_html(words: [Untaught]) -> Html {
-  if words.is_empty() { return "" }
+fn untaught_html(handout: Handout) -> Html {
+  if handout.untaught.is_empty() { return "" }
 
   var items = List<Html>()
-  for untaught in words {
-    items.push(
-      "<li><span class='word'>{untaught.word}</span> ({untaught.introduction.describe()})</li>\n"
-    )
+  for untaught in handout.untaught {
+    items.push("<li><span class='word'>{untaught.word}</span>{handout.remark(untaught)}</li>\n")
   }
 
-  "<h2>Not taught yet</h2>\n<ul>\n{items}</ul>\n"
+  "<h2>{handout.heading}</h2>\n<ul>\n{items}</ul>\n"
 }

@@ -1,4 +1,4 @@
-import ./drafts { Draft }
+import ./drafts { Draft, Plan }
 import ./handouts
 import ./plain_text
 import ./review
@@ -58,11 +58,16 @@ fn read_paragraph(line: Str) -> Text? {
   if shown.is_empty() { "{indent}•\n" } else { "{indent}• {shown}\n" }
 }
 
+fn underlined(title: Str, mark: Str) -> Text { "{title}\n{mark.repeat(title.char_count())}\n" }
+
 fn read_line(line: Str) -> Text? {
-  if inside(line, "<h1>", "</h1>") is some(title) { return "{title}\n{"=".repeat(title.size)}\n" }
-  if inside(line, "<h2>", "</h2>") is some(title) { return "\n{title}\n{"-".repeat(title.size)}\n" }
+  if inside(line, "<h1>", "</h1>") is some(title) { return underlined(unescaped(title), "=") }
+  if inside(line, "<h2>", "</h2>") is some(title) {
+    return "\n" + underlined(unescaped(title), "-")
+  }
+
   if inside(line, "<li><span class='word'>", "</li>") is some(item) {
-    return unescaped(item.replace("</span> (", " (")) + "\n"
+    return unescaped(item.replace("</span> (", " (").trim_suffix("</span>")) + "\n"
   }
 
   match line {
@@ -83,6 +88,20 @@ test "a page has all that the printed glossary has, in its order, and nothing el
     draft = Draft(seed +% u64(offset))
     for handout in handouts_of(draft.settings(), draft.word_list()) {
       expect read_back(text(handout)) == plain_text.glossary_text(handout)
+    }
+  }
+}
+
+test "so has an edition's page, and its tab has the same title" (seed: u64) {
+  for offset in 0..10 {
+    draft = Draft(seed +% u64(offset))
+    declared = setup.read(draft.settings() + Plan(seed +% u64(offset)).settings)
+    entries = word_list.read(draft.word_list(), declared)
+    for handout in handouts.for_edition(entries, Set(), declared.editions[0], declared.alphabet) {
+      (page, printed) = (text(handout), plain_text.glossary_text(handout))
+      expect read_back(page) == printed
+      expect page.lines().filter_map(line => inside(line, "<title>", "</title>")).map(unescaped)
+        == [printed.lines()[0]]
     }
   }
 }
