@@ -2,6 +2,7 @@
 import server/scenarios {
   CommandResult, check_all_or_nothing, check_concurrent, read_file, run_command, write_file,
 }
+import ./drafts { Draft, Plan }
 import ./samples { typed }
 
 // Starts with the sample's settings in the file "s", and this word list in "w".
@@ -572,5 +573,135 @@ test "an edition that has no lessons left is still declared" with scenarios {
       .lines()
       .has("Removed {name}-lesson-0.html, as that lesson now has nothing to show.")
     expect read_file("o/{name}-lesson-0.html") is none
+  })
+}
+
+// Publishes lessons 1 and 2, in full and in the editions a and b.
+fn with_editions_published(scene: fn()) {
+  with_words(typed("lx Ꭰ; ls 1, 2; ge a; xv Ꭰ"), () => {
+    set_editions("edition a xv; edition b ge")
+    expect run_command(publish_command) == CommandResult { stdout: "Saved 6 pages in o.\n" }
+    scene()
+  })
+}
+
+// Each file in the folder, with its contents.
+fn folder_contents() -> List<(Text, List<u8>)> {
+  var found = List<(Text, List<u8>)>()
+  scenarios.main_host().edit_disk(disk => {
+    found =
+      disk.files.map((path, contents) => (path, contents)).filter(file => file.0.starts_with("o/"))
+  })
+
+  expect not found.is_empty()
+  found.sorted_by(file => file.0)
+}
+
+// Returns a page, and another name that a teacher might copy it to.
+fn each_copy() -> (Text, Text) {
+  if each(false, true) {
+    return (published("a-lesson-1"), each("lesson-3", "b-lesson-3"))
+  }
+
+  (published(each("lesson-1", "a-lesson-1")), each("my-lesson-1", "aa-lesson-1", "a-lesson-10"))
+}
+
+test "a teacher's copy of any page isn't removed, whether or not its name is an edition's"
+    with scenarios {
+  with_editions_published(() => {
+    (copied, name) = each_copy()
+    write_file("o/{name}.html", copied)
+    expect run_command(publish_command) == CommandResult { stdout: "Saved 6 pages in o.\n" }
+
+    write_file("w", "")
+    set_editions("order")
+    expect run_command(publish_command).exit_code == 0
+    expect folder_contents() == [("o/{name}.html", copy copied.bytes)]
+  })
+}
+
+test "nothing in the folder changes if a page would replace a teacher's copy" with scenarios {
+  with_editions_published(() => {
+    (copied, name) = each_copy()
+    write_file("o/{name}.html", copied)
+    before = folder_contents()
+    write_file("w", typed("lx Ꭰ; ls 1, 3, 10; ge changed; xv Ꭹ"))
+    set_editions("edition a xv; edition b ge; edition my; edition aa")
+    expect run_command(publish_command) == CommandResult {
+      exit_code: 2,
+      stderr: "wordkeeper: nothing was made, since o/{name}.html would be replaced, and wordkeeper didn't make it\n",
+    }
+
+    expect folder_contents() == before
+  })
+}
+
+test "a page that's been saved over with another, or with a teacher's file, isn't replaced"
+    with scenarios {
+  with_editions_published(() => {
+    theirs =
+      each(published("a-lesson-2"), published("b-lesson-1"), published("lesson-1"), "mine", "")
+    write_file("o/a-lesson-1.html", theirs)
+    expect run_command(publish_command).exit_code == 2 and published("a-lesson-1") == theirs
+  })
+}
+
+test "a folder that's named like an edition's page is left alone, and isn't replaced"
+    with scenarios {
+  with_editions_published(() => {
+    write_file("o/my-lesson-1.html/notes", "mine")
+    expect run_command(publish_command) == CommandResult { stdout: "Saved 6 pages in o.\n" }
+
+    before = folder_contents()
+    set_editions("edition my")
+    expect run_command(publish_command).stderr.ends_with("wordkeeper didn't make it\n")
+    expect folder_contents() == before
+  })
+}
+
+test "nothing changes if a file that might be an edition's old page can't be read" with scenarios {
+  with_editions_published(() => {
+    before = folder_contents()
+    set_editions("order")
+    scenarios.main_host().edit_disk(disk => { disk.denied = ["o/b-lesson-2.html"] })
+    expect run_command(publish_command).exit_code == 2 and folder_contents() == before
+  })
+}
+
+test "whatever was published before, the folder ends up as if it had been empty" (
+  earlier: u64,
+  later: u64,
+) with scenarios {
+  with_words("", () => {
+    for seed in [earlier, later] {
+      draft = Draft(seed)
+      write_file("s", draft.settings() + Plan(seed).settings + "\\edition e{seed % 2} xv\n")
+      write_file("w", draft.word_list())
+      expect run_command(publish_command).exit_code < 2
+    }
+
+    _ = run_command("s w publish --out fresh")
+    for prefix in ["", "some-", "e0-", "e1-"] {
+      for name in [0, 2, 10].map(lesson => "{prefix}lesson-{lesson}.html") {
+        expect read_file("o/{name}") == read_file("fresh/{name}")
+      }
+    }
+  })
+}
+
+test "two runs at once leave one run's editions, and not a mixture" with scenarios {
+  with_words(typed("lx Ꭰ; ls 1; ge a"), () => {
+    set_editions("edition a ge; edition b")
+    write_file("other", concat([samples.settings, typed("edition a; edition c")]))
+    check_concurrent(publish_command, "other w publish --out o")
+  })
+}
+
+test "whatever fails, an edition's page is the old one or the new one" with scenarios {
+  with_words(typed("lx Ꭰ; ls 1; ge a"), () => {
+    set_editions("edition a ge")
+    _ = run_command(publish_command)
+    set_editions("edition a")
+    check_all_or_nothing(publish_command)
   })
 }
