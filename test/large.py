@@ -65,3 +65,30 @@ for number, printed in enumerate(glossaries.split("Lesson ")[1:], start=1):
     assert shown.split() == ["Lesson", *re.sub("[•=-]", "", printed).split()]
 
 assert glossaries.count("See also: ") == ENTRIES
+
+# The pupils' edition has every headword and example, and no English.
+editions = "\\edition pupils fm xv\n\\title pupils ᏗᏕᎶᏆᏍᏗ\n\\heading pupils ᎢᏤ\n\\edition home ge\n"
+declared = settings.read_text(encoding="utf-8") + editions
+settings = pathlib.Path("settings.txt")
+settings.write_text(declared, encoding="utf-8")
+
+by_lesson = {number: [] for number in range(1, LESSONS + 1)}
+for n in range(ENTRIES):
+    by_lesson[lesson(n)].append(n)
+
+
+def for_pupils(number):
+    title = f"ᏗᏕᎶᏆᏍᏗ {number}"
+    articles = [f"\n{word(n)}\n  •\n    {word(n)} {word(used_by(n))}.\n" for n in by_lesson[number]]
+    untaught = sorted({used_by(n) for n in by_lesson[number] if lesson(used_by(n)) > number})
+    ending = "\nᎢᏤ\n--\n" + "".join(f"{word(n)}\n" for n in untaught) if untaught else ""
+    return f"{title}\n{'=' * len(title)}\n{''.join(articles)}{ending}"
+
+
+assert run("glossary", "--edition", "pupils") == "\n".join(map(for_pupils, by_lesson))
+
+assert run("publish", "--out", "pages") == f"Saved {3 * LESSONS} pages in pages.\n"
+for number in by_lesson:
+    page = pathlib.Path(f"pages/pupils-lesson-{number}.html").read_text(encoding="utf-8")
+    shown = re.sub("<[^>]*>", " ", page.split("</style>")[1])
+    assert shown.split() == re.sub("[•=-]", "", for_pupils(number)).split()

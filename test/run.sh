@@ -24,3 +24,17 @@ code=0
 [ "$code" = 2 ]
 grep -qF "wordkeeper didn't make it" error
 cmp words.txt pages/lesson-1.html
+
+# A link or a pipe with a name like that of an edition's page is left alone, and isn't replaced.
+printf '%s\n' '\edition pupils xv' >> settings.txt
+"$PROGRAM" settings.txt words.txt publish --out editions
+ln -s pupils-lesson-1.html editions/link-lesson-1.html
+mkfifo editions/pipe-lesson-1.html
+"$PROGRAM" settings.txt words.txt publish --out editions
+printf '%s\n' '\edition link' >> settings.txt
+code=0
+"$PROGRAM" settings.txt words.txt publish --out editions 2> error || code=$?
+[ "$code" = 2 ]
+grep -qF "link-lesson-1.html would be replaced" error
+[ -L editions/link-lesson-1.html ]
+[ -p editions/pipe-lesson-1.html ]
