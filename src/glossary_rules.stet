@@ -99,3 +99,71 @@ pub spec fn is_whole(
     }
   } and every i in 1..articles.size { articles[i - 1].entry < articles[i].entry }
 }
+
+// The row is an edition's copy of a full glossary's. It's blank, or else it has that row's text and
+// the edition's own label, and is a headword or has a tag that's listed.
+spec fn is_taken_from(full: Row, edition: Edition, row: Row) -> Bool {
+  row.at == full.at
+    and row.line == full.line
+    and row.depth == full.depth
+    and row.tag == full.tag
+    and row.role == full.role
+    and ((row.text.is_empty() and row.label.is_empty())
+      or (row.text == full.text and is_listed(edition, full) and has_own_label(edition, row)))
+}
+
+spec fn is_listed(edition: Edition, row: Row) -> Bool {
+  row.role == :headword or edition.tags.has(row.tag)
+}
+
+spec fn has_own_label(edition: Edition, row: Row) -> Bool {
+  if edition.wordings.get(:label(row.tag)) is some(wording) {
+    row.label == wording.text
+  } else {
+    row.label.is_empty()
+  }
+}
+
+// Each of the rows is taken from the full ones, and no text that the edition lists is missing.
+spec fn are_abridged(full: [Row], edition: Edition, rows: [Row]) -> Bool {
+  every row in rows {
+    any whole in full { is_taken_from(whole, edition, row) }
+  }
+    and every whole in full {
+      if is_listed(edition, whole) and not whole.text.is_empty() {
+        any row in rows { row.at == whole.at and row.text == whole.text }
+      }
+    }
+}
+
+// The edition's glossary has the full one's lesson and entries, in the same order.
+spec fn is_abridged(full: Glossary, edition: Edition, short: Glossary) -> Bool {
+  short.lesson == full.lesson
+    and short.articles.size == full.articles.size
+    and every i, article in short.articles {
+      article.entry == full.articles[i].entry
+        and are_abridged(full.articles[i].rows, edition, article.rows)
+    }
+}
+
+// Any text in the glossary is that of a field which isn't restricted or left out, and which is a
+// headword or has one of these tags. This is said of the word list, and not of the full glossary.
+spec fn shows_only_tags(
+  entries: [Entry],
+  left_out: Set<Int>,
+  tags: Set<Text>,
+  glossary: Glossary,
+) -> Bool {
+  every article in glossary.articles {
+    article.entry < entries.size and every row in article.rows {
+      row.text.is_empty() or is_text_of(entries[article.entry].fields, left_out, tags, row)
+    }
+  }
+}
+
+spec fn is_text_of(fields: [Field], left_out: Set<Int>, tags: Set<Text>, row: Row) -> Bool {
+  row.at < fields.size
+    and row.text == fields[row.at].text
+    and may_show(fields, left_out, row.at)
+    and (fields[row.at].tag.role == :headword or tags.has(fields[row.at].tag.name))
+}

@@ -3,7 +3,7 @@ import ./alphabet { Alphabet }
 import ./editions { Edition }
 import ./entries { Entry }
 import ./glossary { Glossary, shows_only_cleared }
-import ./vocabulary { Untaught, Vocabulary, is_from_example, misses_no_word }
+import ./vocabulary { Untaught, Vocabulary, is_from_example, misses_no_word, repeats_no_word }
 
 pub data Handout {
   edition: Text?,  // Its name, or none for the full glossary.
@@ -65,23 +65,58 @@ pub fn for_edition(
   edition: Edition,
   alphabet: Alphabet,
 ) -> List<Handout> {
-  glossaries = glossary.for_each_lesson(entries, left_out).map(full => full.abridged(edition))
+  claim result.map(handout => handout.glossary) == glossary.for_edition(entries, left_out, edition)
+
+  // Its untaught words come only from the examples that it shows, and each is listed once.
+  claim every handout in result {
+    repeats_no_word(handout.untaught) and every untaught in handout.untaught {
+      is_from_example(handout.glossary, alphabet, untaught)
+    }
+  }
+
+  // With no heading there's no list. With one, a word is only left off if this edition taught it.
+  claim edition.wordings.has(:heading) or every handout in result { handout.untaught.is_empty() }
+  claim if edition.wordings.has(:heading) {
+    every handout in result {
+      misses_no_word(
+        handout.untaught,
+        glossary.for_edition(entries, left_out, edition),
+        alphabet,
+        handout.glossary,
+      )
+    }
+  }
+
+  glossaries = glossary.for_edition(entries, left_out, edition)
 
   // An edition doesn't say whether an untaught word was entered, so this needs no entries.
   vocabulary = Vocabulary([], glossaries, alphabet)
-  heading = edition.wording(:heading)
   var handouts = List<Handout>()
   for each in take glossaries {
-    handouts.push(Handout {
-      edition: edition.name,
-      title: title_in(edition, each.lesson),
-      heading: heading else "",
-      untaught: if heading is none { [] } else { vocabulary.untaught_once(each) },
-      glossary: each,
-    })
+    invariant if edition.wordings.has(:heading) {
+      every handout in handouts {
+        misses_no_word(
+          handout.untaught, vocabulary.glossaries, vocabulary.alphabet, handout.glossary,
+        )
+      }
+    }
+
+    handouts.push(handout_in(edition, each, vocabulary))
   }
 
   handouts
+}
+
+fn handout_in(edition: Edition, take glossary: Glossary, vocabulary: Vocabulary) -> Handout {
+  claim if edition.wordings.has(:heading) {
+    misses_no_word(result.untaught, vocabulary.glossaries, vocabulary.alphabet, result.glossary)
+  }
+
+  title = title_in(edition, glossary.lesson)
+  heading = edition.wording(:heading)
+    else return Handout { edition: edition.name, title, glossary, heading: "", untaught: [] }
+  untaught = vocabulary.untaught_once(glossary)
+  Handout { edition: edition.name, title, glossary, heading, untaught }
 }
 
 fn title_in(edition: Edition, lesson: Int) -> Text {

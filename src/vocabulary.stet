@@ -133,9 +133,22 @@ pub fn Vocabulary.untaught(self, glossary: Glossary) -> List<Untaught> {
 // A word can have two introductions, if it's also used in a phrase. This keeps only the first, for
 // a list that doesn't say them.
 pub fn Vocabulary.untaught_once(self, glossary: Glossary) -> List<Untaught> {
-  var listed = List<Untaught>(), seen = Set<Text>()
-  for untaught in @untaught(glossary) {
-    word_key = key(untaught.word)
+  claim every untaught in result { is_from_example(glossary, @alphabet, untaught) }
+  claim misses_no_word(result, @glossaries, @alphabet, glossary)
+  claim repeats_no_word(result)
+
+  var listed = List<Untaught>(), seen = Set<Text?>()
+  all = @untaught(glossary)
+  for done, untaught in all {
+    invariant repeats_no_word(listed) and every kept in listed { seen.has(listing_key(kept.word)) }
+    invariant every each in seen {
+      any kept in listed { listing_key(kept.word) == each }
+    }
+
+    invariant every earlier in all[..done] { seen.has(listing_key(earlier.word)) }
+    invariant every kept in listed { all.has(kept) }
+
+    word_key = listing_key(untaught.word)
     if not seen.has(word_key) {
       seen.add(word_key)
       listed.push(untaught)

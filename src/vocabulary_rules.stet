@@ -68,3 +68,9 @@ pub spec fn misses_no_word(
 fn example_keys(row: Row, alphabet: Alphabet) -> List<Text>? {
   keys_of(try example_words(row, alphabet))
 }
+
+pub spec fn repeats_no_word(listed: [Untaught]) -> Bool {
+  every i in 0..listed.size {
+    every j in 0..i { listing_key(listed[j].word) != listing_key(listed[i].word) }
+  }
+}
