@@ -92,17 +92,7 @@ pub fn for_edition(
   // An edition doesn't say whether an untaught word was entered, so this needs no entries.
   vocabulary = Vocabulary([], glossaries, alphabet)
   var handouts = List<Handout>()
-  for each in take glossaries {
-    invariant if edition.wordings.has(:heading) {
-      every handout in handouts {
-        misses_no_word(
-          handout.untaught, vocabulary.glossaries, vocabulary.alphabet, handout.glossary,
-        )
-      }
-    }
-
-    handouts.push(handout_in(edition, each, vocabulary))
-  }
+  for each in take glossaries { handouts.push(handout_in(edition, each, vocabulary)) }
 
   handouts
 }

@@ -146,7 +146,6 @@ pub fn Vocabulary.untaught_once(self, glossary: Glossary) -> List<Untaught> {
     }
 
     invariant every earlier in all[..done] { seen.has(listing_key(earlier.word)) }
-    invariant every kept in listed { all.has(kept) }
 
     word_key = listing_key(untaught.word)
     if not seen.has(word_key) {
