@@ -45,5 +45,5 @@
 - Wording that uses a restricted word is flagged even if it would never be printed.
 - An edition lists an untaught word once, as it's spelled in the first example where it isn't taught. If there are no such words, the heading is left out too.
 - Publishing changes nothing if a page would replace a file that wordkeeper didn't make. Edits to one of its own pages are lost, unless the page is given another name, such as `lesson-1-mine.html` or `my-lesson-1.html`. Such a copy is never taken back. A full glossary's page needs a name that no full glossary's page could have. For an edition's page, any other name will do, even another lesson's or another edition's.
-- A folder or a link is never taken for an edition's page.
+- A folder or a link is never taken for an edition's page. A file that has such a page's name and can't be read stops publishing before anything changes, since it might be a page that's out of date.
 - If both an edition and a lesson are gone, the page's removal is put down to the edition.

@@ -3,6 +3,7 @@
 Makes lesson glossaries for a Cherokee immersion school from a word list of backslash-tagged lines.
 It recovers the meanings and examples from a declared hierarchy of tags, checks cross-references,
 sorts by the writers' own syllabary order, and lists the example words that aren't taught yet.
+It also makes editions of the glossaries, such as one with no English for the pupils.
 
 ## Running it
 Build it with `stet release -o out/wordkeeper`. Then give it the settings, the word list and a command:
@@ -17,9 +18,9 @@ Build it with `stet release -o out/wordkeeper`. Then give it the settings, the w
 |-|-|
 | `check` | Lists what needs the writers' attention, by line. The other commands list it on standard error. |
 | `outline` | Prints the sorted entries, indented as they were grouped. Restricted text is hidden, unless you add `--show-restricted`. |
-| `glossary` | Prints each lesson's glossary, or with `--lesson N` just one. |
+| `glossary` | Prints each lesson's glossary, or with `--lesson N` just one. `--edition NAME` prints an edition in place of the full glossary. |
 | `untaught` | Lists the words in each lesson's examples that aren't taught yet. It takes `--lesson N` too. |
-| `publish` | Saves each glossary in a folder as `lesson-N.html`, for printing. It replaces its own earlier pages, and removes those of lessons that now have nothing to show. |
+| `publish` | Saves each glossary in a folder as `lesson-N.html`, for printing, and each edition's as `NAME-lesson-N.html`. It replaces its own earlier pages, and removes those of lessons that now have nothing to show, and of editions that are no longer declared. |
 
 It exits with 0 if all is well, with 1 if it did its work but flagged something, and with 2 if it
 couldn't do its work. The sample only shows the format, and no speaker has checked its Cherokee.
@@ -71,6 +72,28 @@ Start from [sample/settings.txt](sample/settings.txt). The tags' names are up to
 - `\order` lines list the letters from first to last. A letter may be several characters, such as
   `tla`, and those that are joined by `=` sort alike.
 
+### Editions
+An edition is the full glossary with things taken away. Declare any number of them, below their tags:
+
+    \edition pupils fm xv
+    \title pupils ᏗᏕᎶᏆᏍᏗ
+    \label pupils fm ᏐᎢ
+    \heading pupils ᎢᏤ
+
+- `\edition` gives a name, of a–z and 0–9, and the tags whose text it shows. It always has the full
+  glossary's lessons and headwords. A field with no text to show is left out, or if some text
+  beneath it is shown, is a bare bullet or a dash. The other three lines are optional.
+- `\title` comes before the lesson's number, which otherwise stands alone.
+- `\label` gives a tag its label in this edition. The labels in `\tag` lines aren't used.
+- `\heading` goes above the words that aren't taught yet, and without it there's no list. They come
+  from the examples that this edition shows, and a form is only taught if this edition shows it.
+
+Wording that uses a restricted word counts as not given, and is flagged ahead of the other flags.
+
+To keep your edits to a page, copy it to another name, such as `my-lesson-1.html`. Publishing never
+removes that copy, and changes nothing if an edition's page would replace it. But a full glossary's
+page mustn't be copied to another `lesson-N.html`, where it's taken for that lesson's page.
+
 [NOTES.md](NOTES.md) has the finer rules.
 
 ## What's proved, and what's tested
@@ -88,18 +111,21 @@ are compared, which the proofs about words and cross-references take as given.
 | Spellings | A row has its field's exact text. | That it's printed and published unchanged. |
 | Unclear examples | A field is never grouped under the last of several meanings in a row that could each hold it. Each field that isn't grouped has a flag on its line. | What the flag says. |
 | Empty meanings | If none of an entry's meanings has any text, on its own line or on one beneath it other than a lesson, there's a flag on the headword's line. | What the flag says, that it's given once, and that no other entry gets it. |
-| Whole glossaries | Each lesson has a glossary with every one of its meanings that may be shown and has something to print. With them come the fields that they're inside and the details of those, and nothing else. | Reading a lesson's number. The order and indentation of an entry's rows, and that none is repeated. |
+| Whole glossaries | Each lesson has a full glossary with every one of its meanings that may be shown and has something to print. With them come the fields that they're inside and the details of those, and nothing else. | Reading a lesson's number. The order and indentation of an entry's rows, and that none is repeated. |
 | Order | The entries are sorted by their headwords' sort keys, a glossary keeps that order, and the lessons rise. | Making those keys from the writers' letters, and the order of ties. |
 | Not taught yet | Each listed word is from an example that the glossary shows. Any other word of those examples, apart from a number, is a headword or a form that this glossary or an earlier one shows, or stands in a phrase that is. | That a taught word isn't listed, what's said of each word, and telling a number from a word. |
+| Editions | An edition has the full glossary's lessons and entries, in the same order. Each row is one of the full glossary's, and is blank or has the same text. It only has text if it's a headword or its tag is listed, and no such text is missing. A row's only label is the edition's for its tag. | Which blank rows are kept, and the order of an entry's rows. The title and the heading, and that the layout adds no words. |
+| An edition's untaught words | With no heading there are none. With one, the rule for "Not taught yet" holds of what this edition shows, and no word is listed twice. | That a taught word isn't listed, their order, and that they have no remarks. |
+| An edition's wording | Wording is dropped if a restricted word is found in it, and has a flag on its line. The rest is kept. | Finding the restricted words. What the flags say, their order, and that no other wording gets one. |
 | Cross-references | One that leads nowhere, or only to its own entry, is flagged and left out. The review leaves out no other line, except for using a restricted word, and flags each one that it does. | What the flag says. |
-| Files | Only publishing changes files. It replaces or removes one only after its check for wordkeeper's own pages has passed for that name. | That check, and that pages which are out of date are taken back. |
+| Files | Only publishing changes files. It replaces or removes one only after its check for wordkeeper's own pages has passed for that name. | That check, which is what keeps a teacher's copy, and that pages which are out of date are taken back. |
 
 No rule rests on a check at run time. It isn't proved that the program never crashes.
 
-The glossaries, untaught words and flags are compared with a model, on generated hierarchies and
-word lists that have every kind of field and of mistake in placing one. Each page is read back and
+The glossaries, editions, untaught words and flags are compared with a model, on generated settings
+and word lists that have every kind of field and of mistake in placing one. Each page is read back and
 compared with the printed glossary, whose indentation is compared with the grouping, though no test
 draws it in a browser. Restricted words are tried with each of the four apostrophes in the entry,
 in the line that uses it and in the order. Sorting is compared with a model in shuffled orders.
 Publishing is tested with two runs at once, and with crashes and disk failures. Each command is run
-on 50,000 entries, which takes it one or two seconds.
+on 50,000 entries, which takes it one or two seconds, even with two editions.
