@@ -58,11 +58,17 @@ pub fn screen(declared: [Edition], entries: [Entry], alphabet: Alphabet) -> Scre
 
   secrets = Secrets(entries, alphabet)
   var flags = List<Problem>(), editions = List<Edition>()
-  for edition in declared {
+  for done, edition in declared {
+    invariant editions.size == done
+    invariant every i, kept in editions { is_screened(declared[i], secrets, alphabet, kept, flags) }
+
     editions.push(screened(edition, secrets, alphabet, edit flags))
   }
 
-  Screened { editions, flags: problems.in_line_order(flags) }
+  in_order = problems.in_line_order(flags)
+  prove every flag in flags { in_order.has(flag) }
+
+  Screened { editions, flags: in_order }
 }
 
 fn screened(
