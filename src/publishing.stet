@@ -29,6 +29,10 @@ pub fn publish(path: Path, handouts: [Handout]) -> Published {
   _lock = folder.lock()
   pages = Map.of(handouts, handout => (page_names.of(handout).text(), web_page.text(handout)))
   for name, _ in pages {
+    invariant every checked, _ in pages {
+      _rest.has(checked) or may_replace(_, checked) returned true
+    }
+
     if not may_replace(folder, name) { fail InTheWay { name } }
   }
 
