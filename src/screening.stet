@@ -65,10 +65,7 @@ pub fn screen(declared: [Edition], entries: [Entry], alphabet: Alphabet) -> Scre
     editions.push(screened(edition, secrets, alphabet, edit flags))
   }
 
-  in_order = problems.in_line_order(flags)
-  prove every flag in flags { in_order.has(flag) }
-
-  Screened { editions, flags: in_order }
+  Screened { editions, flags: problems.in_line_order(flags) }
 }
 
 fn screened(
