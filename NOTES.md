@@ -1,7 +1,7 @@
 # Notes
 
 ## Open questions for the owner
-1. Should a full glossary's page be kept if a teacher copies it to another lesson's name, as from `lesson-1.html` to `lesson-7.html`? The ticket for editions says that no teacher's copy is lost, but also that the full glossaries' pages stay as they are. So for now that copy is still taken for lesson 7's page, and is replaced or removed. Every other copy is kept.
+None.
 
 ## Rules that must always hold
 1. Nothing that we restricted, and nothing beneath it, ever shows in a glossary.
@@ -15,7 +15,7 @@
 9. A restricted word stays out of the glossaries, whichever apostrophe it's typed with.
 10. Apart from headwords, an edition never shows the text of a tag that we didn't list for it, nor any words of the program's own.
 11. An edition never shows anything from the word list that the full glossary doesn't.
-12. After a successful publishing, no edition's page is out of date, and no teacher's copy is lost (but see question 1).
+12. After a successful publishing, no edition's page is out of date, and no teacher's copy is lost. The one limit is that a full glossary's page that's copied to another `lesson-N.html` is taken for that lesson's page, and is replaced or removed.
 
 ## Other rules
 - A mistake that could hide a restriction stops the run, and nothing is made: a line with no tag, an undeclared tag, a second tag or any other backslash in a field's text, a `!` that's apart from its tag, a control character, an empty headword, or a field before the first headword.
