@@ -16,6 +16,8 @@ None.
 10. Apart from headwords, an edition never shows the text of a tag that we didn't list for it, nor any words of the program's own.
 11. An edition never shows anything from the word list that the full glossary doesn't.
 12. After a successful publishing, no edition's page is out of date, and no teacher's copy is lost. The one limit is that a full glossary's page that's copied to another `lesson-N.html` is taken for that lesson's page, and is replaced or removed.
+13. Each meaning in a list of untaught words is one that we entered for that very word, exactly as we typed it.
+14. Giving a word's meaning doesn't make it taught, and changes none of the list's words, their remarks or their order.
 
 ## Other rules
 - A mistake that could hide a restriction stops the run, and nothing is made: a line with no tag, an undeclared tag, a second tag or any other backslash in a field's text, a `!` that's apart from its tag, a control character, an empty headword, or a field before the first headword.
@@ -28,7 +30,7 @@ None.
 - Lessons are whole numbers, and are taught in rising order.
 - A meaning's own lessons replace its headword's. A lesson field may list several, as in `1, 4`. One that's empty or restricted names none, and one that isn't a number names none and is flagged.
 - A headword is flagged once with "has no meaning" if none of its meanings has any text, on its own line or on one beneath it other than a lesson. Restricted text counts. An example whose place is unclear is beneath no meaning, so it doesn't.
-- A meaning with no lesson is in no glossary. It's only flagged if another meaning of its entry has one.
+- A meaning with no lesson is in no glossary, except beside an untaught word. It's only flagged if another meaning of its entry has one.
 - A full glossary shows its lesson's meanings with what's beneath them, and the other fields of their entries. Empty fields are left out, but one with something beneath it is shown as a dash, or as a bare bullet if it's a meaning. A lesson with nothing to show has no glossary.
 - A cross-reference names one headword or form, in any lesson. If it leads nowhere, or only to its own entry, it's flagged and left out. Its punctuation only counts if it has no words.
 - Entries that are spelled alike stay separate, in the order that they were typed.
@@ -40,6 +42,9 @@ None.
 - In looking for restricted words, `'`, `‘`, `’` and `ʼ` count as one mark, anywhere in a word, whichever of them the order has, if any. An unrestricted word is only let through with the very apostrophes that it was entered with. A quote can't be told from an apostrophe, so if `ada'` is restricted, `‘ada’` is flagged even though `ada` isn't. Teaching, cross-references and sorting tell the four apart.
 - A restricted word is also recognized with `'`, `‘` or `’` taken for a gap, unless that mark is in the order. So is one with `ʼ` in the line, if the order has none of the four.
 - A headword or a form is taught by the first glossary that shows it. A phrase teaches its words only where they stand together, whatever punctuation is between them. Numbers aren't listed as untaught.
+- A full glossary gives an untaught word the meanings of every headword and form that matches it, as in teaching. A phrase gives none to its words. A headword or a form has all of its entry's meanings, at any depth and in any lesson or none, but a form that's beneath a meaning has only the nearest.
+- Those meanings come in the order of their lines, each with only its own text. An empty one is skipped, and so is one whose text is exactly that of one already given. With none to give, there's no colon.
+- A meaning that's restricted, unclear or left out, or is beneath a line that is, is never given for an untaught word, and nothing shows that it was skipped. Nor does such a headword or form give any. If a form's nearest meaning is empty or can't be given, no other takes its place.
 - An edition's lines may write a tag with its backslash or without. Its wording is the rest of the line, as it was typed, and is missing if it has only invisible characters.
 - An edition may list or label any declared tag, even one that it can never show, such as a lesson's. A label doesn't list its tag, and a bare bullet or a dash has no label. A headword has one if the edition gives it one.
 - Wording that uses a restricted word is flagged even if it would never be printed.
