@@ -204,7 +204,7 @@ fn rows_of(entry: Entry, lesson: Lesson, left_out: Set<Int>) -> List<Row> {
 }
 
 // A field that's left out takes all that's beneath it too.
-fn allowed_fields(entry: Entry, left_out: Set<Int>) -> List<Bool> {
+pub fn allowed_fields(entry: Entry, left_out: Set<Int>) -> List<Bool> {
   claim result.size == entry.fields.size
   claim every at, is_allowed in result { is_allowed == may_show(entry.fields, left_out, at) }
 
