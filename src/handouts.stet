@@ -1,8 +1,9 @@
 // Puts together what's handed out for each lesson.
-import ./alphabet { Alphabet }
+import ./alphabet { Alphabet, key }
 import ./editions { Edition }
 import ./entries { Entry }
 import ./glossary { Glossary, shows_only_cleared }
+import ./meanings
 import ./vocabulary { Untaught, Vocabulary, is_from_example, misses_no_word, repeats_no_word }
 
 pub data Handout {
@@ -11,6 +12,7 @@ pub data Handout {
   glossary: Glossary,
   heading: Text,  // What's printed above the untaught words, if there are any.
   untaught: List<Untaught>,
+  meanings: Map<Text, List<Text>> = Map(),  // Those of the untaught words, by their keys.
 }
 
 // What's printed after an untaught word. It's in the program's words, so an edition has none.
@@ -18,7 +20,14 @@ pub fn Handout.remark(self, untaught: Untaught) -> Text {
   if @edition is none { " ({untaught.introduction.describe()})" } else { "" }
 }
 
-// `left_out` has the lines that a review kept back.
+// What's printed after the remark: the word's meanings, if it has any to give.
+pub fn Handout.gloss(self, untaught: Untaught) -> Text {
+  texts = @meanings.get(key(untaught.word)) else return ""
+  if texts.is_empty() { "" } else { ": {texts.join("; ")}" }
+}
+
+// The full glossaries, with no meanings for their untaught words. `left_out` has the lines that a
+// review kept back.
 pub fn for_each_lesson(entries: [Entry], left_out: Set<Int>, alphabet: Alphabet) -> List<Handout> {
   claim every handout in result {
     shows_only_cleared(entries, left_out, handout.glossary.articles)
@@ -58,7 +67,22 @@ pub fn for_each_lesson(entries: [Entry], left_out: Set<Int>, alphabet: Alphabet)
   handouts
 }
 
-// The same for an edition, whose wording has to have been screened.
+// The full glossaries as they're printed and published.
+pub fn with_meanings(entries: [Entry], left_out: Set<Int>, alphabet: Alphabet) -> List<Handout> {
+  var handouts = for_each_lesson(entries, left_out, alphabet)
+  found = meanings.of_words(Set.of(handouts.flat_map(untaught_keys)), entries, left_out, alphabet)
+  for edit handout in handouts {
+    handout.meanings = Map.of(untaught_keys(handout), word_key => (word_key, found[word_key]))
+  }
+
+  handouts
+}
+
+fn untaught_keys(handout: Handout) -> List<Text> {
+  handout.untaught.map(untaught => key(untaught.word))
+}
+
+// An edition's glossaries. Its wording has to have been screened.
 pub fn for_edition(
   entries: [Entry],
   left_out: Set<Int>,

@@ -100,15 +100,29 @@ fn model_article(records: [Record], id: Size, lesson: Int, edit used: Set<Word>)
   out
 }
 
+fn model_gloss(records: [Record], word: Word) -> Text {
+  var out = ""
+  for id, record in records {
+    for m, slot in record.meanings {
+      if record.shows(word) and slot is some(meaning) and not is_restricted(meaning.mark) {
+        out.add("{if out.is_empty() { ":" } else { ";" }} meaning {id}.{m}")
+      }
+    }
+  }
+
+  out
+}
+
 fn model_untaught(records: [Record], word: Word, lesson: Int) -> Text {
+  gloss = model_gloss(records, word)
   for first in 1..=3 {
     if records.any(record => record.shows(word) and record.teaches(first)) {
-      return if first <= lesson { "" } else { "{word.text} (taught in lesson {first})\n" }
+      return if first <= lesson { "" } else { "{word.text} (taught in lesson {first}){gloss}\n" }
     }
   }
 
   is_entered = records.any(record => record.shows(word))
-  "{word.text} (not in {if is_entered { "any lesson" } else { "the word list" }})\n"
+  "{word.text} (not in {if is_entered { "any lesson" } else { "the word list" }}){gloss}\n"
 }
 
 fn model_glossaries(records: [Record]) -> List<Text> {
@@ -139,7 +153,7 @@ fn model_glossaries(records: [Record]) -> List<Text> {
 fn handouts_of(words: Str) -> List<Handout> {
   declared = sample_setup()
   entries = word_list.read(words, declared)
-  for_each_lesson(entries, review.review(entries, declared.alphabet).left_out, declared.alphabet)
+  with_meanings(entries, review.review(entries, declared.alphabet).left_out, declared.alphabet)
 }
 
 test "the glossaries are those of the records that the writers had in mind" (slots: [Record?; 5]) {
@@ -152,7 +166,7 @@ fn check_against_model(draft: Draft) -> Text {
   declared = setup.read(draft.settings())
   entries = word_list.read(draft.word_list(), declared)
   found = review.review(entries, declared.alphabet)
-  printed = for_each_lesson(entries, found.left_out, declared.alphabet).map(handout => Printed {
+  printed = with_meanings(entries, found.left_out, declared.alphabet).map(handout => Printed {
     glossary: plain_text.glossary_text(handout),
     untaught: plain_text.untaught_text(handout),
   })
@@ -188,6 +202,10 @@ test "the drafts reach every kind of row and of flag" {
     "Lesson 10\n",
     "(taught in lesson",
     "(not in any lesson)",
+    "(not in any lesson)\n",
+    "(not in any lesson): ",
+    "0): ",
+    ">; ",
     "(not in the word list)",
     "could belong to the",
     "could belong to any",
@@ -292,7 +310,7 @@ fn outcome(words: Str) -> Text? {
   declared = sample_setup()
   entries = word_list.read(words, declared) catch _ { return none }
   found = review.review(entries, declared.alphabet)
-  handouts = for_each_lesson(entries, found.left_out, declared.alphabet)
+  handouts = with_meanings(entries, found.left_out, declared.alphabet)
   handouts.map(plain_text.glossary_text).join("")
     + found.flags.map(flag => "{flag.line}: {flag.message}\n").join("")
 }

@@ -111,7 +111,7 @@ fn carry_out(
       all = if choice.edition is some(name) {
         handouts.for_edition(entries, left_out, find_edition(editions, name), alphabet)
       } else {
-        handouts.for_each_lesson(entries, left_out, alphabet)
+        handouts.with_meanings(entries, left_out, alphabet)
       }
 
       print(choose(all, choice.lesson).map(plain_text.glossary_text).join("\n"))
@@ -121,7 +121,7 @@ fn carry_out(
       print(choose(all, choice.lesson).map(plain_text.untaught_text).join(""))
     }
     :publish(destination) => {
-      var all = handouts.for_each_lesson(entries, left_out, alphabet)
+      var all = handouts.with_meanings(entries, left_out, alphabet)
       for edition in editions {
         all.append(handouts.for_edition(entries, left_out, edition, alphabet))
       }

@@ -175,13 +175,14 @@ pub fn Model.flags(self) -> List<(Int, Text)> {
   flags
 }
 
+fn Model.may_print(self, at: Int) -> Bool {
+  not @nodes[at].typed.text.is_empty()
+    and @is_public(at)
+    and not @nodes[at].path.any(step => @is_left_out(step))
+}
+
 fn Model.has_text(self, top: Int) -> Bool {
-  @branch(top).any(at => {
-    @kind(at).role != :lesson
-      and not @nodes[at].typed.text.is_empty()
-      and @is_public(at)
-      and not @nodes[at].path.any(step => @is_left_out(step))
-  })
+  @branch(top).any(at => @kind(at).role != :lesson and @may_print(at))
 }
 
 // The lines of a branch that a lesson's glossary shows, in order.
@@ -234,6 +235,26 @@ fn Model.still_to_come(
   if entered.any(line => @is_public(line)) { "not in any lesson" } else { "not in the word list" }
 }
 
+// Whether the headword or the form has this meaning.
+fn Model.means(self, spelling: Int, meaning: Int) -> Bool {
+  nearest = @nodes[spelling].path.last_where(at => @kind(at).role == :meaning)
+    else return @nodes[spelling].entry == @nodes[meaning].entry
+  nearest == meaning
+}
+
+// What follows the word's remark in a full glossary.
+fn Model.gloss(self, word: Word) -> Text {
+  spellings = @entering([word]).filter(at => @may_print(at))
+  var texts = List<Text>()
+  for at, node in @nodes {
+    if @kind(at).role == :meaning and spellings.any(line => @means(line, at)) and @may_print(at) {
+      texts.push_unique(node.typed.text)
+    }
+  }
+
+  if texts.is_empty() { "" } else { ": " + texts.join("; ") }
+}
+
 // A glossary as it's printed, and its untaught words as they're listed for the writers.
 pub data Printed { glossary: Text, untaught: Text }
 
@@ -249,19 +270,19 @@ pub fn Model.printed(self) -> List<Printed> {
       for at, word in typed.words {
         when = @still_to_come(typed.words, at, lesson, shown) else continue
         spelling = typed.text.cut('<').0.words().list()[at]
-        _ = found.get_or_insert((word, when), (line + 1, "{spelling} ({when})\n"))
+        _ = found.get_or_insert((word, when), (line + 1, "{spelling} ({when})"))
       }
     }
 
-    listed = found.entry_list().sorted_by(entry => Int(entry.key.0)).map(entry => entry.value)
+    listed = found.entry_list().sorted_by(entry => Int(entry.key.0))
     title = "Lesson {lesson}"
     ending = if listed.is_empty() { "" } else { "\nNot taught yet\n--------------\n" }
     all.push(Printed {
       glossary: "{title}\n{"=".repeat(title.size)}\n"
         + lines.map(at => @row(at)).join("")
         + ending
-        + listed.map(each => each.1).join(""),
-      untaught: listed.map(each => "{title}, line {each.0}: {each.1}").join(""),
+        + listed.map(each => "{each.value.1}{@gloss(each.key.0)}\n").join(""),
+      untaught: listed.map(each => "{title}, line {each.value.0}: {each.value.1}\n").join(""),
     })
   }
 

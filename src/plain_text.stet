@@ -10,7 +10,9 @@ pub fn glossary_text(handout: Handout) -> Text {
   }
 
   if not handout.untaught.is_empty() { out.add("\n" + heading(handout.heading, "-")) }
-  for untaught in handout.untaught { out.add("{untaught.word}{handout.remark(untaught)}\n") }
+  for untaught in handout.untaught {
+    out.add("{untaught.word}{handout.remark(untaught)}{handout.gloss(untaught)}\n")
+  }
 
   out
 }

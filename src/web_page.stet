@@ -47,7 +47,8 @@ fn untaught_html(handout: Handout) -> Html {
 
   var items = List<Html>()
   for untaught in handout.untaught {
-    items.push("<li><span class='word'>{untaught.word}</span>{handout.remark(untaught)}</li>\n")
+    after = handout.remark(untaught) + handout.gloss(untaught)
+    items.push("<li><span class='word'>{untaught.word}</span>{after}</li>\n")
   }
 
   "<h2>{handout.heading}</h2>\n<ul>\n{items}</ul>\n"

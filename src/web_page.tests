@@ -11,7 +11,7 @@ fn handouts_of(settings: [u8], words: Str) -> List<Handout> {
   declared = setup.read(settings)
   entries = word_list.read(words, declared)
   left_out = review.review(entries, declared.alphabet).left_out
-  handouts.for_each_lesson(entries, left_out, declared.alphabet)
+  handouts.with_meanings(entries, left_out, declared.alphabet)
 }
 
 fn inside(html: Str, start: Str, end: Str) -> Str? { html.strip_prefix(start)?.strip_suffix(end) }
@@ -136,8 +136,8 @@ test "a page has every kind of field" {
 
     Not taught yet
     --------------
-    Ꭱ (taught in lesson 2)
-    Ꭲ (not in any lesson)
+    Ꭱ (taught in lesson 2): b
+    Ꭲ (not in any lesson): c
     Ꭳ (not in the word list)
 
     """
