@@ -3,6 +3,7 @@ import markup
 import ./glossary { Row }
 import ./handouts { Handout }
 import ./page_names { PageName }
+import ./vocabulary { Untaught }
 
 // Every page begins with its signature, which is how a later run knows that it may replace the
 // page. An edition's page has its own name there, so a copy under any other name isn't taken for a
@@ -45,11 +46,15 @@ fn row_html(row: Row) -> Html {
 fn untaught_html(handout: Handout) -> Html {
   if handout.untaught.is_empty() { return "" }
 
-  var items = List<Html>()
-  for untaught in handout.untaught {
-    after = handout.remark(untaught) + handout.gloss(untaught)
-    items.push("<li><span class='word'>{untaught.word}</span>{after}</li>\n")
-  }
-
+  items = handout.untaught.map(untaught => item_html(handout, untaught))
   "<h2>{handout.heading}</h2>\n<ul>\n{items}</ul>\n"
+}
+
+// A browser has to keep the spaces in a meaning. That's said here and not in style.html, which the
+// editions' pages share.
+fn item_html(handout: Handout, untaught: Untaught) -> Html {
+  item: Html = "<span class='word'>{untaught.word}</span>{handout.remark(untaught)}"
+  gloss = handout.gloss(untaught)
+  if gloss.is_empty() { return "<li>{item}</li>\n" }
+  "<li style='white-space: pre-wrap'>{item}{gloss}</li>\n"
 }

@@ -66,7 +66,12 @@ fn read_line(line: Str) -> Text? {
     return "\n" + underlined(unescaped(title), "-")
   }
 
-  if inside(line, "<li><span class='word'>", "</li>") is some(item) {
+  if inside(line, "<li style='white-space: pre-wrap'><span class='word'>", "</li>") is some(item) {
+    return unescaped(item.replace("</span> (", " (")) + "\n"
+  }
+
+  // Any other item has its spaces run together by a browser, so it mustn't have meanings.
+  if inside(line, "<li><span class='word'>", "</li>") is some(item) and not item.contains("): ") {
     return unescaped(item.replace("</span> (", " (").trim_suffix("</span>")) + "\n"
   }
 
@@ -173,4 +178,15 @@ test "accents, capitals, spaces and what looks like markup all reach the page un
   page = text(handouts_of(samples.settings, "\\lx {spelling}\n\\ls 1\n\\ge {spelling}")[0])
   expect read_back(page) == "Lesson 1\n========\n\n{spelling}\n  • {spelling}\n"
   expect page.contains(`<meta charset="utf-8">`) and page.contains("white-space: pre-wrap")
+}
+
+test "an untaught word's meaning is printed and published just as it was typed" (middle: Text) {
+  meaning = each("a  \t<b>&amp; \"a\u{301}'", "a")
+    + middle.chars.filter(c => c != '\\' and not c.is_unsafe_to_print()).map(c => "{c}").join("")
+    + "z"
+  words = typed("lx Ꭰ; ls 1; ge a; xv Ꭱ; lx Ꭱ") + "\\ge {meaning}"
+  handout = handouts_of(samples.settings, words)[0]
+  printed = plain_text.glossary_text(handout)
+  expect printed.ends_with("\nᎡ (not in any lesson): {meaning}\n")
+  expect read_back(text(handout)) == printed
 }
