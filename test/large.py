@@ -54,6 +54,13 @@ assert "secret" not in glossaries
 
 assert len(run("untaught").splitlines()) == sum(lesson(used_by(n)) > lesson(n) for n in numbers)
 
+# Each untaught word has its one meaning that isn't restricted.
+assert [line for line in glossaries.splitlines() if "(" in line] == [
+    f"{word(used)} (taught in lesson {lesson(used)}): meaning {used}"
+    for now, used in sorted((lesson(n), used_by(n)) for n in numbers)
+    if lesson(used) > now
+]
+
 assert run("publish", "--out", "pages") == f"Saved {LESSONS} pages in pages.\n"
 pages = "".join(page.read_text(encoding="utf-8") for page in pathlib.Path("pages").iterdir())
 assert pages.count("<article>") == ENTRIES and "secret" not in pages
@@ -92,3 +99,12 @@ for number in by_lesson:
     page = pathlib.Path(f"pages/pupils-lesson-{number}.html").read_text(encoding="utf-8")
     shown = re.sub("<[^>]*>", " ", page.split("</style>")[1])
     assert shown.split() == re.sub("[•=-]", "", for_pupils(number)).split()
+
+# Every lesson uses one word that has very many entries, and their meanings often repeat.
+with open("words.txt", "w", encoding="utf-8") as words:
+    words.write(f"\\lx {word(0)}\n\\ls {','.join(map(str, by_lesson))}\n\\ge a\n\\xv {word(1)}\n")
+    for n in numbers:
+        words.write(f"\\lx {word(n + 2)}\n\\fm {word(1)}\n\\ge meaning {n % 1000}\n")
+
+distinct = "; ".join(dict.fromkeys(f"meaning {n % 1000}" for n in numbers))
+assert run("glossary").count(f"\n{word(1)} (not in any lesson): {distinct}\n") == LESSONS

@@ -11,6 +11,8 @@ for command in check outline glossary untaught 'publish --out pages'; do
 done
 
 grep -qF 'line 13: ᎠᎹ (taught in lesson 2)' printed
+grep -qxF 'ᎠᎹ (taught in lesson 2): water' printed
+grep -qF '(taught in lesson 2): water</li>' pages/lesson-1.html
 grep -qF 'I want water.' pages/lesson-2.html
 cmp words.txt words.before
 
