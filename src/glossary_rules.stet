@@ -9,7 +9,7 @@ spec fn is_kept(fields: [Field], left_out: Set<Int>, at: Int) -> Bool {
 }
 
 // The field isn't restricted, unclear or left out, and isn't beneath one that is.
-spec fn may_show(fields: [Field], left_out: Set<Int>, at: Int) -> Bool {
+pub spec fn may_show(fields: [Field], left_out: Set<Int>, at: Int) -> Bool {
   is_cleared(fields, at) and is_kept(fields, left_out, at)
 }
 

@@ -3,7 +3,7 @@ import ./alphabet { Alphabet, key }
 import ./editions { Edition }
 import ./entries { Entry }
 import ./glossary { Glossary, shows_only_cleared }
-import ./meanings
+import ./meanings { are_meanings_of, is_no_secret }
 import ./vocabulary { Untaught, Vocabulary, is_from_example, misses_no_word, repeats_no_word }
 
 pub data Handout {
@@ -69,17 +69,60 @@ pub fn for_each_lesson(entries: [Entry], left_out: Set<Int>, alphabet: Alphabet)
 
 // The full glossaries as they're printed and published.
 pub fn with_meanings(entries: [Entry], left_out: Set<Int>, alphabet: Alphabet) -> List<Handout> {
-  var handouts = for_each_lesson(entries, left_out, alphabet)
-  found = meanings.of_words(Set.of(handouts.flat_map(untaught_keys)), entries, left_out, alphabet)
-  for edit handout in handouts {
-    handout.meanings = Map.of(untaught_keys(handout), word_key => (word_key, found[word_key]))
+  // Giving meanings changes nothing else, so each list has the same words, remarks and order.
+  claim result.size == for_each_lesson(entries, left_out, alphabet).size
+  claim every i, plain in for_each_lesson(entries, left_out, alphabet) {
+    identical(result[i], Handout { ..plain, meanings: result[i].meanings })
   }
 
-  handouts
+  // Each untaught word has all the meanings that were entered for it, and no others.
+  claim every handout in result {
+    every untaught in handout.untaught {
+      handout.meanings.get(key(untaught.word)) is some(texts)
+        and are_meanings_of(entries, left_out, alphabet, texts, key(untaught.word))
+    }
+  }
+
+  // No meaning gives away what the writers restricted, or what a review kept back.
+  claim every handout in result {
+    every _, texts in handout.meanings {
+      every text in texts { is_no_secret(entries, left_out, text) }
+    }
+  }
+
+  handouts = for_each_lesson(entries, left_out, alphabet)
+  found = meanings.of_words(untaught_keys(handouts), entries, left_out, alphabet)
+  var glossed = List<Handout>()
+  for handout in take handouts {
+    invariant every done in glossed {
+      every untaught in done.untaught { done.meanings.has(key(untaught.word)) }
+    }
+
+    invariant every done in glossed {
+      every word_key, texts in done.meanings { found.get(word_key) == texts }
+    }
+
+    glossed.push(handout.with_meanings_from(found))
+  }
+
+  glossed
 }
 
-fn untaught_keys(handout: Handout) -> List<Text> {
-  handout.untaught.map(untaught => key(untaught.word))
+fn untaught_keys(handouts: [Handout]) -> Set<Text> {
+  claim every handout in handouts {
+    every untaught in handout.untaught { result.has(key(untaught.word)) }
+  }
+
+  Set.of(handouts.flat_map(handout => handout.untaught.map(untaught => key(untaught.word))))
+}
+
+fn Handout.with_meanings_from(take self, found: Map<Text, List<Text>>) -> Handout {
+  claim identical(result, Handout { ..self, meanings: result.meanings })
+  claim every untaught in @untaught { result.meanings.has(key(untaught.word)) }
+  claim every word_key, texts in result.meanings { found.get(word_key) == texts }
+
+  keys = @untaught.map(untaught => key(untaught.word))
+  Handout { ..self, meanings: Map.of(keys, word_key => (word_key, found[word_key])) }
 }
 
 // An edition's glossaries. Its wording has to have been screened.
