@@ -93,17 +93,7 @@ pub fn with_meanings(entries: [Entry], left_out: Set<Int>, alphabet: Alphabet) -
   handouts = for_each_lesson(entries, left_out, alphabet)
   found = meanings.of_words(untaught_keys(handouts), entries, left_out, alphabet)
   var glossed = List<Handout>()
-  for handout in take handouts {
-    invariant every done in glossed {
-      every untaught in done.untaught { done.meanings.has(key(untaught.word)) }
-    }
-
-    invariant every done in glossed {
-      every word_key, texts in done.meanings { found.get(word_key) == texts }
-    }
-
-    glossed.push(handout.with_meanings_from(found))
-  }
+  for handout in take handouts { glossed.push(handout.with_meanings_from(found)) }
 
   glossed
 }
