@@ -44,7 +44,7 @@ None.
 - A headword or a form is taught by the first glossary that shows it. A phrase teaches its words only where they stand together, whatever punctuation is between them. Numbers aren't listed as untaught.
 - A full glossary gives an untaught word the meanings of every headword and form that matches it, as in teaching. A phrase gives none to its words. A headword or a form has all of its entry's meanings, at any depth and in any lesson or none, but a form that's beneath a meaning has only the nearest.
 - Those meanings come in the order of their lines, each with only its own text. An empty one is skipped, and so is one whose text is exactly that of one already given. With none to give, there's no colon.
-- A meaning that's restricted, unclear or left out, or is beneath a line that is, is never given for an untaught word, and nothing shows that it was skipped. Nor does such a headword or form give any. If a form's nearest meaning is empty or can't be given, no other takes its place.
+- A meaning that's restricted, unclear or left out, or is beneath a line that is, is never given for an untaught word, and nothing shows that it was skipped. Nor does such a headword or form give any. If a form's nearest meaning is empty or can't be given, no other takes its place. Restricted words are looked for in each meaning by itself, and not across the semicolon between two.
 - An edition's lines may write a tag with its backslash or without. Its wording is the rest of the line, as it was typed, and is missing if it has only invisible characters.
 - An edition may list or label any declared tag, even one that it can never show, such as a lesson's. A label doesn't list its tag, and a bare bullet or a dash has no label. A headword has one if the edition gives it one.
 - Wording that uses a restricted word is flagged even if it would never be printed.

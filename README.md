@@ -56,6 +56,16 @@ typed with. But there are three limits:
 - A refused run leaves the earlier pages as they were, even if they show what has been restricted
   since. So if `publish` exits with 2, correct the mistake and run it again before you print.
 
+### Words that aren't taught yet
+A full glossary ends with the words in its examples that aren't taught yet, and what they mean:
+
+    ᎠᎹ (taught in lesson 2): water
+    ᏅᏓ (not in any lesson): sun; moon
+
+A headword or a form has all of its entry's meanings, but a form that's beneath a meaning has only
+that one. Even a meaning with no lesson is given, so mark one with `!` to keep it out. The editions
+and `untaught` give no meanings.
+
 ## The settings
 Start from [sample/settings.txt](sample/settings.txt). The tags' names are up to the writers.
 
@@ -98,10 +108,10 @@ page mustn't be copied to another `lesson-N.html`, where it's taken for that les
 
 ## What's proved, and what's tested
 The proofs hold for every input on which the program finishes. They start from the lines of each
-entry, and stop at the rows and the list of words that make up a glossary. Reading the settings, the
-lines and their marks, giving each line to its entry, handing each step's answer to the next, and
-laying out text or HTML are only tested. So is how a text is split into words and how two spellings
-are compared, which the proofs about words and cross-references take as given.
+entry, and stop at the rows, the list of words and their meanings that make up a glossary. Reading
+the settings, the lines and their marks, giving each line to its entry, handing each step's answer
+to the next, and laying out text or HTML are only tested. So is how a text is split into words and
+how two spellings are compared, which the proofs about words and cross-references take as given.
 
 | Rule | Proved | Only tested |
 |-|-|-|
@@ -114,6 +124,7 @@ are compared, which the proofs about words and cross-references take as given.
 | Whole glossaries | Each lesson has a full glossary with every one of its meanings that may be shown and has something to print. With them come the fields that they're inside and the details of those, and nothing else. | Reading a lesson's number. The order and indentation of an entry's rows, and that none is repeated. |
 | Order | The entries are sorted by their headwords' sort keys, a glossary keeps that order, and the lessons rise. | Making those keys from the writers' letters, and the order of ties. |
 | Not taught yet | Each listed word is from an example that the glossary shows. Any other word of those examples, apart from a number, is a headword or a form that this glossary or an earlier one shows, or stands in a phrase that is. | That a taught word isn't listed, what's said of each word, and telling a number from a word. |
+| An untaught word's meanings | It has the exact text of each meaning that isn't empty and was entered for a headword or a form that's just that word, once, and nothing else. A form beneath a meaning has only the nearest. No meaning, headword or form counts if it's marked, unclear or left out by the review, or is beneath a field that is. Giving them changes nothing else in the glossary or its list. | Their order, the colon and the semicolons, and that the editions and `untaught` have none. |
 | Editions | An edition has the full glossary's lessons and entries, in the same order. Each row is one of the full glossary's, and is blank or has the same text. It only has text if it's a headword or its tag is listed, and no such text is missing. A row's only label is the edition's for its tag. | Which blank rows are kept, and the order of an entry's rows. The title and the heading, and that the layout adds no words. |
 | An edition's untaught words | With no heading there are none. With one, the rule for "Not taught yet" holds of what this edition shows, and no word is listed twice. | That a taught word isn't listed, their order, and that they have no remarks. |
 | An edition's wording | Wording is dropped if a restricted word is found in it, and has a flag on its line. The rest is kept. | Finding the restricted words. What the flags say, their order, and that no other wording gets one. |
@@ -122,10 +133,11 @@ are compared, which the proofs about words and cross-references take as given.
 
 No rule rests on a check at run time. It isn't proved that the program never crashes.
 
-The glossaries, editions, untaught words and flags are compared with a model, on generated settings
-and word lists that have every kind of field and of mistake in placing one. Each page is read back and
-compared with the printed glossary, whose indentation is compared with the grouping, though no test
-draws it in a browser. Restricted words are tried with each of the four apostrophes in the entry,
-in the line that uses it and in the order. Sorting is compared with a model in shuffled orders.
+The glossaries, editions, untaught words, their meanings and the flags are compared with a model, on
+generated settings and word lists that have every kind of field and of mistake in placing one.
+Each page is read back and compared with the printed glossary, whose indentation is compared with the
+grouping, though no test draws it in a browser. Restricted words are tried with each of the four
+apostrophes in the entry, in the line that uses it and in the order. Sorting is compared with a model
+in shuffled orders.
 Publishing is tested with two runs at once, and with crashes and disk failures. Each command is run
 on 50,000 entries, which takes it one or two seconds, even with two editions.
