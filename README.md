@@ -107,31 +107,37 @@ page mustn't be copied to another `lesson-N.html`, where it's taken for that les
 [NOTES.md](NOTES.md) has the finer rules.
 
 ## What's proved, and what's tested
-The proofs hold for every input on which the program finishes. They start from the lines of each
-entry, and stop at the rows, the list of words and their meanings that make up a glossary. Reading
-the settings, the lines and their marks, giving each line to its entry, handing each step's answer
-to the next, and laying out text or HTML are only tested. So is how a text is split into words and
-how two spellings are compared, which the proofs about words and cross-references take as given.
+The proofs hold for every input on which the program finishes. They start from an entry's lines, once
+those have been read, and stop at what a glossary is to show. It isn't proved that the program never
+crashes. No rule rests on a check at run time.
+
+The rules below also rely on these jobs, which are only tested:
+
+- Reading the settings, the lines and their `!` marks, and giving each line to its entry.
+- Splitting a text into words, telling whether two spellings are the same, and recognizing a
+  restricted word. [REVIEWS.md](REVIEWS.md) has a case where tone marks are missed.
+- Passing each step's answer to the next, laying out text or HTML, and wording the flags.
+
+Below, a field is *held back* if it's restricted, if its place is unclear, if it's left out for a
+restricted word or a broken cross-reference, or if it's beneath such a field.
 
 | Rule | Proved | Only tested |
 |-|-|-|
-| Grouping | A field is only grouped under an earlier one that the hierarchy allows. If any such field is open, it's the nearest, marked or not, unless that one ends a list or there's a doubt about a mark. A field only goes back to one that has been ended if there's no other choice. | That a field which was cut off does go back when it can. That a mark raises no needless doubt. |
-| Restrictions | No row is a field that's marked, unclear or left out by the review, or is beneath one that is. A mark covers the lines after it, as far as each may go directly under it or under the line before. Apart from a lesson, a field isn't shown if the nearest line above that could hold it is marked, whatever comes in between. A field that could be shown is left out if a restricted word is found in it. | Holding back a field that's cut off from a line which is only beneath a mark, or from several of which an earlier one is marked. Finding the restricted words, whichever apostrophe they're typed with. Hiding restricted text in an outline. |
-| Joined lines | If a word list is accepted, no field's text has a backslash. | That one with no mistakes is accepted whole. What a refusal says, and that nothing is made. |
-| Spellings | A row has its field's exact text. | That it's printed and published unchanged. |
-| Unclear examples | A field is never grouped under the last of several meanings in a row that could each hold it. Each field that isn't grouped has a flag on its line. | What the flag says. |
-| Empty meanings | If none of an entry's meanings has any text, on its own line or on one beneath it other than a lesson, there's a flag on the headword's line. | What the flag says, that it's given once, and that no other entry gets it. |
-| Whole glossaries | Each lesson has a full glossary with every one of its meanings that may be shown and has something to print. With them come the fields that they're inside and the details of those, and nothing else. | Reading a lesson's number. The order and indentation of an entry's rows, and that none is repeated. |
-| Order | The entries are sorted by their headwords' sort keys, a glossary keeps that order, and the lessons rise. | Making those keys from the writers' letters, and the order of ties. |
-| Not taught yet | Each listed word is from an example that the glossary shows. Any other word of those examples, apart from a number, is a headword or a form that this glossary or an earlier one shows, or stands in a phrase that is. | That a taught word isn't listed, what's said of each word, and telling a number from a word. |
-| An untaught word's meanings | It has the exact text of each meaning that isn't empty and was entered for a headword or a form that's just that word, once, and nothing else. A form beneath a meaning has only the nearest. No meaning, headword or form counts if it's marked, unclear or left out by the review, or is beneath a field that is. Giving them changes nothing else in the glossary or its list. | Their order, the colon and the semicolons, and that the editions and `untaught` have none. |
-| Editions | An edition has the full glossary's lessons and entries, in the same order. Each row is one of the full glossary's, and is blank or has the same text. It only has text if it's a headword or its tag is listed, and no such text is missing. A row's only label is the edition's for its tag. | Which blank rows are kept, and the order of an entry's rows. The title and the heading, and that the layout adds no words. |
+| Grouping | A field only goes under an earlier one that the hierarchy allows. If any of those hasn't been ended by a later line, it goes under the nearest, unless that's the last of several in a row, or the field might be beneath a `!`. It only goes back to one that has been ended if there's no other choice. | That a field which was cut off does go back when it can. That a `!` causes no needless flag. |
+| Restrictions | A glossary has no field that's held back. A `!` covers the lines after it, for as long as each may go directly under it or under the line before. It also covers any later field, other than a lesson, for which it's the nearest line that could hold it. | Holding back a field that's cut off from a restricted line in any other way. Hiding restricted text in an outline. |
+| Restricted words | A field that could be shown is flagged and left out if a restricted word is recognized in its text. So is an edition's title, label or heading. Nothing else is left out for that reason. **The labels in `\tag` lines aren't checked at all.** | That no other wording is flagged, and the order of the flags. |
+| Joined lines | If a word list is accepted, no field's text has a backslash. | That a list with no mistakes is accepted whole. That nothing is made from one that's refused. |
+| Spellings | Each field in a glossary has its exact text. | That it's printed and published unchanged. |
+| Unclear examples | A field never goes under the last of several meanings in a row that could each hold it. Each field whose place is unclear is flagged. | |
+| Empty meanings | A headword is flagged if none of its meanings has any text, on its own line or on one beneath it other than a lesson. | That it's flagged once, and that no other headword gets that flag. |
+| Whole glossaries | A lesson's full glossary has each of its meanings that has something to print and isn't held back. It also has the fields that they're beneath, and the details of all those, such as examples and notes. It has nothing else. A field with a meaning beneath it isn't a detail, even if that meaning is empty or restricted. | Reading a lesson's number. The order and indentation of an entry's fields, and that none is repeated. |
+| Order | The entries are sorted by their headwords, a glossary keeps that order, and the lessons rise. | That the order is the one that the writers' letters give, and the order of ties. |
+| Not taught yet | Each listed word is from an example that the glossary shows. A word of those examples is only left off the list if it's a number or has been taught. It's taught if this glossary or an earlier one shows it as a headword or a form, or shows the phrase that it stands in. | That a taught word isn't listed, the remark on each word, and telling a number from a word. |
+| An untaught word's meanings | It has the exact text of each meaning that was entered for that word, once, and nothing else. A form beneath a meaning has only the nearest, and a phrase gives none to its words. Nothing that's empty or held back counts. Giving the meanings changes nothing else in the glossary or its list. | Their order, and that the editions and `untaught` have none. |
+| Editions | An edition has the full glossary's lessons and entries, in the same order. Of their text, it has all that's a headword or has a listed tag, and no other. Its only labels are its own. | Which bare bullets and dashes are kept, and the order of an entry's fields. The title and the heading, and that the layout adds no words. |
 | An edition's untaught words | With no heading there are none. With one, the rule for "Not taught yet" holds of what this edition shows, and no word is listed twice. | That a taught word isn't listed, their order, and that they have no remarks. |
-| An edition's wording | Wording is dropped if a restricted word is found in it, and has a flag on its line. The rest is kept. | Finding the restricted words. What the flags say, their order, and that no other wording gets one. |
-| Cross-references | One that leads nowhere, or only to its own entry, is flagged and left out. The review leaves out no other line, except for using a restricted word, and flags each one that it does. | What the flag says. |
-| Files | Only publishing changes files. It replaces or removes one only after its check for wordkeeper's own pages has passed for that name. | That check, which is what keeps a teacher's copy, and that pages which are out of date are taken back. |
-
-No rule rests on a check at run time. It isn't proved that the program never crashes.
+| Cross-references | One is flagged and left out if no other entry has that headword or form. The other entry needn't be in any glossary. Nothing is left out as a broken cross-reference unless it is one. | |
+| Files | Only publishing changes files. Before it replaces or removes one, it checks that the file is one of its own pages. | That this check tells its own pages from a teacher's copy, and that pages which are out of date are taken back. [REVIEWS.md](REVIEWS.md) has a case where they aren't. |
 
 The glossaries, editions, untaught words, their meanings and the flags are compared with a model, on
 generated settings and word lists that have every kind of field and of mistake in placing one.
