@@ -84,3 +84,94 @@ Each of these was seen, and could hurt. Most follow from a rule in README.md or 
 9. A glossary may say "See also" of a word that's in no lesson. It says "not in the word list" of a
    form that's entered, if that form's place is unclear.
 10. The flag for a letter that isn't in the order quotes that letter, even from a restricted headword.
+
+## 2027-01-07, second review, of commit 05a1742
+Five more bugs were seen in the built program. The code hasn't changed since the review above, so its
+bugs are still open. Cases are written as they are there.
+
+### What was tried
+- 6,000 random hierarchies, half with two kinds of headword. Shuffling the entries or changing hidden
+  text never changed a glossary, and no edition showed too much. They met bugs 1 and 5, and no crash.
+- Following the flags' advice. Restricted phrases, and restricted words beside quotes, digits,
+  hyphens and zero-width spaces. Small Cherokee letters, other scripts, and odd lesson numbers.
+- Odd arguments and file names, a full disk for the output, and two word lists in one folder.
+- 200 stories beside a restricted formula of 300 words, 20,000 restricted entries, 30 editions, and
+  5,000 words that are each in up to 180 lessons. None took over 9 seconds. Gap 9 has a slow case.
+- The pages still haven't been drawn, as there was no browser to do it with.
+
+### Bugs, worst first
+**1. A restricted headword of a second kind doesn't restrict all of its entry.** Add
+`\tag nm headword`, and run `glossary`, `publish` and `outline` on:
+
+    \nm! ᏅᏓ | \fm ᎩᏟ | \ge secret | \lx ᎠᎹ | \ls 1 | \ge water | \xv ᎠᎹ ᎩᏟ
+
+- Right: the example is flagged and left out, and the outline hides lines 2 and 3. README.md says
+  that a `!` restricts everything beneath it. Under `\lx!`, that holds even for lines that are unclear.
+- Seen: the glossary and the pages show `ᎠᎹ ᎩᏟ`, and list ᎩᏟ as not taught yet. Without
+  `--show-restricted`, the outline prints `ᎩᏟ` and `secret`, indented under `\nm [restricted]`. It exits
+  with 1, but only flags lines 2 and 3 for their place. A broken `\cf` there is quoted in its flag too.
+  The same happens with `\tag nm restricted headword` and no `!`.
+
+**2. A restricted phrase is printed if one of its words is in single quotes.** Add `\order a d m '`,
+and run `glossary` on:
+
+    \lx! a'ma da | \ge secret | \lx ma | \ls 1 | \ge open | \xv ‘a’ma’ da
+
+- Right: the example is flagged and left out, by rule 9. So it is with `‘a'ma’ da`, `“a’ma” da` and
+  `a’ma da`, or if the order has no apostrophe.
+- Seen: `‘a’ma’ da` is printed, with no flag and exit 0. Nor is `'a'ma' da` flagged.
+
+**3. A zero-width space lets a restricted word through, if its halves are an unrestricted phrase.**
+Run `glossary` on this, with U+200B in place of `<ZWSP>`:
+
+    \lx! ᎠᎹᏯ | \ge secret | \lx ᎠᎹ Ꮿ | \ls 1 | \ge open | \xv ᎠᎹ<ZWSP>Ꮿ
+
+- Right: the example is flagged and left out, as it is without the U+200B or without the phrase.
+  NOTES.md says that a restricted word is recognized with any number of them inside it.
+- Seen: it's printed, and looks just like ᎠᎹᏯ, with no flag and exit 0.
+
+**4. Following the flag on an unclear lesson takes a meaning out of its glossary.** Run `check` on:
+
+    \lx ᏅᏓ | \ls 1 | \ge sun | \ge moon | \ls 2
+
+The `\ls 2` is meant for "moon", so do as the flag says: "put an empty \ls below the one before".
+
+- Right: the advice leaves "sun" in lesson 1, as a `\ls 1` or an empty `\xv` below it would. The
+  writers only meant to say where line 5 belongs.
+- Seen: "sun" is now in no glossary, lesson 1 is gone, and `check` finds nothing and exits with 0.
+  Gap 8 above has the rule for an empty `\ls`, but here it's the program that asks for one.
+
+**5. A word counts as taught by a lesson that has none of its meanings.** Add
+`\tag sg meaning under ge` and `\tag sl lesson under sg`, and run `glossary` or `untaught` on:
+
+    \lx ᏅᏓ | \ls 1 | \ge | \sg sun | \sl 3 | \lx ᎠᎹ | \ls 2 | \ge water | \xv ᎠᎹ ᏅᏓ
+
+- Right: there's no lesson 1, and lesson 2 lists `ᏅᏓ (taught in lesson 3): sun`, as it does with
+  `\ge sun | \ls 3`. NOTES.md says that a meaning's own lessons replace its headword's, and that an
+  empty field is left out unless it has something beneath it.
+- Seen: lesson 1 has ᏅᏓ and a bare bullet with nothing beneath it. Lesson 2 lists no untaught word,
+  and there's no flag.
+
+### For the owner to decide
+Each of these was seen, and could hurt. None raises a flag unless it says so.
+
+1. More ways that a restricted word is printed, as it's only known by the spellings that were entered:
+   - With a footnote's or a homograph's number, as in `ᏅᏓ²` or `ᏅᏓ1`.
+   - With `-` in the order and `a-da` restricted, with a non-breaking hyphen, which looks the same.
+   - As its `\ph`, in another entry's note.
+   - If the restricted form was typed with a Latin `D` for `Ꭰ`. Only headwords are checked for that.
+2. In the sample's hierarchy nothing is under a form. So after `\fm! ᏅᏓ`, its `\ph nvda` and its `\nt`
+   go to the headword, and are printed.
+3. A teacher's copy, such as `my-lesson-2.html`, goes on showing what has been restricted since.
+   Should `publish` name the copies that it finds?
+4. Without `--show-restricted`, `outline` prints the lines that are flagged for using a restricted word.
+5. If each form has its own meaning beneath it, an untaught form gets them all, as in
+   `ᎠᏆᏚᎵᎭ (taught in lesson 2): he wants it; I want it; you want it`.
+6. Meanings in a row only make an example unclear if they're at one depth. After `\ge`, `\sg` and `\ge`,
+   one that may be under either tag goes to the last. README.md's proved rule doesn't give that limit.
+7. `‘` ends a word, though `'` and `’` inside one don't. So `a‘ma` is listed as `a` and `ma`, with the
+   lesson and the meanings of `ma`.
+8. A comment at the end of an `\order` line is read as letters. With `# Latin letters, too`, the comma
+   becomes part of a word, and `ama,` is "not in the word list". `\ls ,` names no lesson.
+9. One entry with 21,000 meanings, each with an example that a `\ph` has cut off, takes 64 seconds and
+   4 GB to flag. With 1,000 it takes 0.1 seconds, so it isn't counted as a bug.
