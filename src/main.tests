@@ -858,3 +858,33 @@ test "no untaught word is given a meaning that's restricted or uses a restricted
     expect page(1).contains(": open</li>") and not page(1).contains("hidden")
   })
 }
+
+test "a page that was saved with CR LF or a byte-order mark is still taken back" with scenarios {
+  with_words(typed("lx ᎠᎹ; ls 1; ge water; lx ᏅᏓ; ls 2; ge sun"), () => {
+    set_editions("edition pupils fm xv")
+    _ = run_command(publish_command)
+    fresh = folder_contents().filter(file => file.0.ends_with("lesson-1.html"))
+
+    (mark, ending) = each(("", "\r\n"), ("\u{feff}", "\n"), ("\u{feff}", "\r\n"))
+    for name in ["lesson-1", "lesson-2", "pupils-lesson-1", "pupils-lesson-2"] {
+      write_file("o/{name}.html", mark + published(name).replace("\n", ending))
+    }
+
+    write_file("o/my-lesson-1.html", published("lesson-1"))
+    write_file("o/pupils-lesson-7.html", published("pupils-lesson-1"))
+    copies =
+      folder_contents().filter(file => file.0 is "o/my-lesson-1.html" | "o/pupils-lesson-7.html")
+
+    write_file("w", typed("lx ᎠᎹ; ls 1; ge water; lx! ᏅᏓ; ls 2; ge sun"))
+    expect run_command(publish_command) == CommandResult {
+      stdout: """
+        Removed lesson-2.html, as that lesson now has nothing to show.
+        Removed pupils-lesson-2.html, as that lesson now has nothing to show.
+        Saved 2 pages in o.
+
+        """,
+    }
+
+    expect folder_contents() == (fresh + copies).sorted_by(file => file.0)
+  })
+}
