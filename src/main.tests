@@ -888,3 +888,62 @@ test "a page that was saved with CR LF or a byte-order mark is still taken back"
     expect folder_contents() == (fresh + copies).sorted_by(file => file.0)
   })
 }
+
+// Converting a file's line endings a second time may double their CR.
+table Ending | text: Str {
+  lf         | "\n"
+  cr_lf      | "\r\n"
+  cr         | "\r"
+  doubled    | "\r\r\n"
+}
+
+// All but the first begin with a byte-order mark.
+type Encoding = utf8 | marked_utf8 | utf16_le | utf16_be
+
+// A way to save a file that changes nothing a browser shows. The lines take the endings in turn.
+data Saving { endings: [Ending; 3], encoding: Encoding }
+
+fn Saving.of(self, page: Str) -> List<u8> {
+  var text = if @encoding == :utf8 { "" } else { "\u{feff}" }
+  for at, line in page.lines() { text.add("{line}{@endings[at % 3].text}") }
+  if @encoding is :utf8 | :marked_utf8 { return text.into_bytes() }
+
+  var units = List<u16>(), bytes = List<u8>()
+  units.extend_utf16(text)
+  for unit in units {
+    bytes.extend(if @encoding == :utf16_le { unit.le_bytes() } else { unit.be_bytes() })
+  }
+
+  bytes
+}
+
+test "however the files were saved, publishing brings its own up to date and keeps the rest" (
+  saving: Saving,
+) with scenarios {
+  with_editions_published(() => {
+    theirs: List<(Text, Text)> = [
+      ("o/my-lesson-1.html", published("lesson-1")),
+      ("o/a-lesson-3.html", published("a-lesson-1")),
+      ("o/lesson-3.html", published("b-lesson-1")),
+      ("o/lesson-4.html", "<!doctype html>\n<h1>Mine</h1>\n"),
+      ("o/lesson-5.html", "<!doctype html>\n"),
+    ]
+    for (path, _) in folder_contents() {
+      write_file(path, saving.of(read_file(path) else panic("it was just listed")))
+    }
+
+    for (path, text) in theirs { write_file(path, saving.of(text)) }
+
+    write_file("w", typed("lx Ꭹ; ls 1; ge changed"))
+    set_editions("edition a xv")
+    expect run_command(publish_command).exit_code == 0
+    _ = run_command("s w publish --out fresh")
+
+    fresh = ["lesson-1.html", "a-lesson-1.html"].map(name => {
+      ("o/{name}", scenarios.read_file_bytes("fresh/{name}") else panic("it was just published"))
+    })
+
+    kept = theirs.map(((path, text)) => (path, saving.of(text)))
+    expect folder_contents() == (fresh + kept).sorted_by(file => file.0)
+  })
+}
