@@ -15,7 +15,7 @@ None.
 9. A restricted word stays out of the glossaries, whichever apostrophe it's typed with.
 10. Apart from headwords, an edition never shows the text of a tag that we didn't list for it, nor any words of the program's own.
 11. An edition never shows anything from the word list that the full glossary doesn't.
-12. After a successful publishing, no edition's page is out of date, and no teacher's copy is lost. The one limit is that a full glossary's page that's copied to another `lesson-N.html` is taken for that lesson's page, and is replaced or removed.
+12. After a successful publishing, none of our pages is out of date, whatever its line endings, and no teacher's copy is lost. The one limit is that a full glossary's page that's copied to another `lesson-N.html` is taken for that lesson's page, and is replaced or removed.
 13. Each meaning in a list of untaught words is one that we entered for that very word, exactly as we typed it.
 14. Giving a word's meaning doesn't make it taught, and changes none of the list's words, their remarks or their order.
 
@@ -50,5 +50,6 @@ None.
 - Wording that uses a restricted word is flagged even if it would never be printed.
 - An edition lists an untaught word once, as it's spelled in the first example where it isn't taught. If there are no such words, the heading is left out too.
 - Publishing changes nothing if a page would replace a file that wordkeeper didn't make. Edits to one of its own pages are lost, unless the page is given another name, such as `lesson-1-mine.html` or `my-lesson-1.html`. Such a copy is never taken back. A full glossary's page needs a name that no full glossary's page could have. For an edition's page, any other name will do, even another lesson's or another edition's.
+- A page is known by its name and its first two lines, whatever their endings, and with or without a byte-order mark, even UTF-16's. If those lines are edited, it's taken for a teacher's file.
 - A folder or a link is never taken for an edition's page. A file that has such a page's name and can't be read stops publishing before anything changes, since it might be a page that's out of date.
 - If both an edition and a lesson are gone, the page's removal is put down to the edition.

@@ -137,7 +137,7 @@ restricted word or a broken cross-reference, or if it's beneath such a field.
 | Editions | An edition has the full glossary's lessons and entries, in the same order. Of their text, it has all that's a headword or has a listed tag, and no other. Its only labels are its own. | Which bare bullets and dashes are kept, and the order of an entry's fields. The title and the heading, and that the layout adds no words. |
 | An edition's untaught words | With no heading there are none. With one, the rule for "Not taught yet" holds of what this edition shows, and no word is listed twice. | That a taught word isn't listed, their order, and that they have no remarks. |
 | Cross-references | One is flagged and left out if no other entry has that headword or form. The other entry needn't be in any glossary. Nothing is left out as a broken cross-reference unless it is one. | |
-| Files | Only publishing changes files. Before it replaces or removes one, it checks that the file is one of its own pages. | That this check tells its own pages from a teacher's copy, and that pages which are out of date are taken back. [REVIEWS.md](REVIEWS.md) has a case where they aren't. |
+| Files | Only publishing changes files. Before it replaces or removes one, it checks that the file is one of its own pages. | That this check tells its own pages from a teacher's copy, and that pages which are out of date are taken back. |
 
 The glossaries, editions, untaught words, their meanings and the flags are compared with a model, on
 generated settings and word lists that have every kind of field and of mistake in placing one.
@@ -145,5 +145,6 @@ Each page is read back and compared with the printed glossary, whose indentation
 grouping, though no test draws it in a browser. Restricted words are tried with each of the four
 apostrophes in the entry, in the line that uses it and in the order. Sorting is compared with a model
 in shuffled orders.
-Publishing is tested with two runs at once, and with crashes and disk failures. Each command is run
+Publishing is tested with two runs at once, with crashes and disk failures, and on pages that were
+saved with other line endings or a byte-order mark. Each command is run
 on 50,000 entries, which takes it one or two seconds, even with two editions.

@@ -60,5 +60,5 @@ fn may_replace(folder: io.Folder, name: Str) -> Bool {
     }
   }
 
-  contents.starts_with(web_page.signature(page))
+  web_page.is_signed(contents, page)
 }
