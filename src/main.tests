@@ -947,3 +947,44 @@ test "however the files were saved, publishing brings its own up to date and kee
     expect folder_contents() == (fresh + kept).sorted_by(file => file.0)
   })
 }
+
+test "a restricted word isn't let through by one with another tone mark" with scenarios {
+  words = "lx! ama˥; ge secret; lx ama˩; ls 1; ge salt; xv ama˩ ama˥; xv ama˩; xv ama˩ `dama`"
+  with_words(typed("{words}; lx! dama; ge hidden"), () => {
+    add_letters("a d m")
+    expect run_command("s w glossary") == CommandResult {
+      exit_code: 1,
+      stdout: "Lesson 1\n========\n\nama˩\n  • salt\n    ama˩\n",
+      stderr: """
+        w:1: \\lx has “˥” (U+02E5), which isn't in the order of the letters
+        w:3: \\lx has “˩” (U+02E9), which isn't in the order of the letters
+        w:6: \\xv uses the restricted word on line 1; reword it, or restrict it too
+        w:8: \\xv uses the restricted word on line 9; reword it, or restrict it too
+
+        """,
+    }
+  })
+}
+
+test "another tone mark makes another word in teaching, meanings and references" with scenarios {
+  words = "lx ama˥; ls 3; ge water; lx ama˩; ls 1; ge salt; xv ama˩ ama˥ a˥da; cf da˩"
+  with_words(typed("{words}; lx da˥; ls 2; ge dog"), () => {
+    add_letters("a d m")
+    ended = run_command("s w glossary --lesson 1")
+    expect ended.stdout == """
+      Lesson 1
+      ========
+
+      ama˩
+        • salt
+          ama˩ ama˥ a˥da
+
+      Not taught yet
+      --------------
+      ama˥ (taught in lesson 3): water
+      a˥da (not in the word list)
+
+      """
+    expect ended.exit_code == 1 and ended.stderr.contains(`w:8: \cf refers to “da˩”, but no entry`)
+  })
+}
