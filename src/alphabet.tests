@@ -95,6 +95,20 @@ test "a mark of tone or length makes a different spelling" {
   expect Set.of(spellings.map(spelling => key(spelling))).size == spellings.size
 }
 
+test "each of Unicode's modifier symbols is part of its word, and sorts as a character would" {
+  ranges = unicode.category_ranges("Sk") else panic("that's a category")
+  for range in ranges.chunks(2) {
+    for code in range[0]..=range[1] {
+      mark = Char.of(u32(code)) else panic("a category has only characters")
+      spellings: List<Text> = ["Ꭰ", "ᎠᎹ", "Ꭰ{mark}", "Ꭰ{mark}Ꮉ", "Ꮉ", "{mark}Ꭰ"]
+      expect alphabet_of("Ꭰ Ꮉ").words("“{spellings.join(", ")}”").map(word => "{word}") == spellings
+      expect sorted("Ꭰ Ꮉ", spellings.reversed()) == spellings
+      expect alphabet_of("Ꭰ Ꮉ").first_unknown("Ꭰ{mark}") is some(c) and key("{c}") == key("{mark}")
+      expect alphabet_of("Ꭰ {mark}").first_unknown("Ꭰ{mark}") is none
+    }
+  }
+}
+
 test "a letter with an accent isn't read as the plain letter and something else" {
   expect alphabet_of("a m").first_unknown(each("áma", "a\u{301}ma")) == 'á'
 }

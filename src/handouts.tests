@@ -1,6 +1,6 @@
 // Tries the whole path, from a flat word list to the printed glossaries, on generated word lists.
 import ./alphabet
-import ./drafts { Draft, Plan }
+import ./drafts { Draft, Plan, Typed }
 import ./model { Model, Printed }
 import ./plain_text
 import ./review
@@ -219,6 +219,25 @@ test "the drafts reach every kind of row and of flag" {
     "should be a lesson's number",
   ]
   expect wanted.filter(text => not seen.contains(text)) == []
+}
+
+// The draft's glossaries and the lines of its flags, with another character typed for its Ꮉ.
+fn respelled(draft: Draft, letter: Str) -> (Text, List<Int>) {
+  declared = setup.read(draft.settings())
+  entries = word_list.read(draft.word_list().replace("Ꮉ", letter).replace("ꮉ", letter), declared)
+  found = review.review(entries, declared.alphabet)
+  handouts = with_meanings(entries, found.left_out, declared.alphabet)
+  printed = handouts.map(plain_text.glossary_text).join("")
+  (printed.replace(letter, "Ꮉ"), found.flags.map(flag => flag.line))
+}
+
+// Restricted words have a rule of their own, which secrets.tests tries.
+test "with nothing restricted, a tone mark does just what a letter would" (seed: u64) {
+  mark = each("˥", "´", "`")
+  drawn = Draft(seed)
+  lines = drawn.lines.map(line => Typed { ..line, is_marked: false })
+  draft = Draft { ..drawn, restricted: Set(), lines }
+  expect respelled(draft, mark) == respelled(draft, "ʔ")
 }
 
 // Returns the edition as it's printed, and its flags.

@@ -148,3 +148,66 @@ test "an unrestricted word may be part of a compound, but only with its own apos
 test "a compound is held back if its apostrophe may be the gap in a restricted spelling" {
   expect lines_used("", "lx! Ꭰ'Ꮉ; lx Ꭰ’Ꮉ", ["Ꭰ’Ꮉ", "Ꭱ-Ꭰ’Ꮉ"]) == [none, 1]
 }
+
+table Tone | text: Str {
+  toneless | ""
+  high     | "˥"
+  low      | "˩"
+  falling  | "˥˩"
+  backtick | "`"
+}
+
+// A word with tone marks before, between and after its two letters.
+data Toned { tones: [Tone; 3] }
+
+fn Toned.text(self) -> Text { "{@tones[0].text}Ꭰ{@tones[1].text}Ꮉ{@tones[2].text}" }
+
+fn each_tone_order() -> Str { each("", "˥ ˩", "Ꭰ˥ ` '") }
+
+test "with other tone marks it's another word, unless they're only added beside a restricted one" (
+  restricted: Toned,
+  used: Toned,
+) {
+  order = each_tone_order()
+  is_held_back = used.text().contains(restricted.text())
+  texts: List<Text> = [restricted.text(), "Ꭱ {used.text()}."]
+  expect lines_used(order, "lx! {restricted.text()}", texts)
+    == [1, if is_held_back { some(1) } else { none }]
+
+  // Entering it without a restriction lets that very spelling through, and no other.
+  expect lines_used(order, "lx! {restricted.text()}; lx {used.text()}", texts)
+    == [if used == restricted { none } else { some(1) }, none]
+}
+
+test "a restricted phrase is found with tone marks beside its words or for its gaps" (
+  words: [Toned; 3],
+  added: [(Tone, Bool, Tone); 2],
+  around: (Tone, Tone),
+) {
+  gap = each(" ", "-", "\u{200b}")
+  restricted = words.map(word => word.text()).join(gap)
+  var used = "{around.0.text}{words[0].text()}"
+  for at, (first, has_gap, second) in added {
+    between = "{first.text}{if has_gap { gap } else { "" }}{second.text}"
+    used.add("{if between.is_empty() { gap } else { between }}{words[at + 1].text()}")
+  }
+
+  used.add(around.1.text)
+  order = each_tone_order()
+  expect lines_used(order, "lx! {restricted}", ["Ꭱ {used}."]) == [1]
+  if used != restricted {
+    expect lines_used(order, "lx! {restricted}; lx {used}", ["Ꭱ {used}.", restricted]) == [none, 1]
+  }
+}
+
+test "a tone mark tells two words apart, whatever comes between it and their letters" {
+  between = each("'", "’", "ʼ", ":", "-", " ", "\u{200b}", "\u{ad}")
+  (high, low) = ("ᎠᎹ{between}˥", "ᎠᎹ{between}˩")
+  expect lines_used(each_tone_order(), "lx! {high}; lx {low}; lx ᎠᎹ", [high, low, "ᎠᎹ"])
+    == [1, none, none]
+}
+
+test "a restricted word is found with a tone mark beside it and another apostrophe" {
+  texts = typings("`Ꭰ~Ꮉ˥` Ꮿ") + typings("Ꭰ~Ꮉ˥´Ꮿ") + typings("Ꭰ~Ꮉ˥\u{200b} Ꮿ˩")
+  expect lines_used(each_order(), "lx! Ꭰ{each_apostrophe()}Ꮉ˥ Ꮿ", texts) == texts.map(_ => some(1))
+}
