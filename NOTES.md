@@ -18,6 +18,7 @@ None.
 12. After a successful publishing, none of our pages is out of date, whatever its line endings, and no teacher's copy is lost. The one limit is that a full glossary's page that's copied to another `lesson-N.html` is taken for that lesson's page, and is replaced or removed.
 13. Each meaning in a list of untaught words is one that we entered for that very word, exactly as we typed it.
 14. Giving a word's meaning doesn't make it taught, and changes none of the list's words, their remarks or their order.
+15. Spellings that differ by a tone mark are different words.
 
 ## Other rules
 - A mistake that could hide a restriction stops the run, and nothing is made: a line with no tag, an undeclared tag, a second tag or any other backslash in a field's text, a `!` that's apart from its tag, a control character, an empty headword, or a field before the first headword.
@@ -36,9 +37,11 @@ None.
 - Entries that are spelled alike stay separate, in the order that they were typed.
 - In sorting, the longest letter that fits is read, a space comes first, and punctuation that isn't in the order doesn't count, except that a hyphen or an apostrophe keeps `t-la` from being read as `tla`. Any other character that isn't in the order sorts last, and is flagged in a headword.
 - Capitals don't make a different spelling, so a word that begins a sentence matches its entry. Accents and tone marks do.
+- A tone mark or accent that stands by itself (any of Unicode's modifier symbols, such as `˥`, `´` and the backtick) is part of its word, like a letter, whether or not it's in the order. But a word with no letter, such as a lone `^`, isn't listed as untaught.
 - Words end at spaces and punctuation, except for a hyphen, an apostrophe inside a word, and punctuation that's in the order. Invisible characters don't count when they're compared, and nor does the way that an accent was typed.
 - An unrestricted line that uses a restricted headword or form is flagged and left out. A spelling that's also entered without a restriction may be used, since two words can be spelled alike. Hyphens count there, so an unrestricted stem doesn't lift the restriction from a word.
 - A zero-width space ends a word too, but a restricted word is recognized with any number inside it. It's also recognized beside punctuation that's in the order, such as `?`, unless that makes a word which was entered without a restriction.
+- A restricted word is also recognized with tone marks beside it, or in or for its gaps, even marks that are in the order. It's only let through if the whole of it, with those marks, was entered without a restriction. As with `?`, a word may be taken to end at a mark, so if `ama˥` is restricted, `ama˥da` has to be entered before it's used.
 - In looking for restricted words, `'`, `‘`, `’` and `ʼ` count as one mark, anywhere in a word, whichever of them the order has, if any. An unrestricted word is only let through with the very apostrophes that it was entered with. A quote can't be told from an apostrophe, so if `ada'` is restricted, `‘ada’` is flagged even though `ada` isn't. Teaching, cross-references and sorting tell the four apart.
 - A restricted word is also recognized with `'`, `‘` or `’` taken for a gap, unless that mark is in the order. So is one with `ʼ` in the line, if the order has none of the four.
 - A headword or a form is taught by the first glossary that shows it. A phrase teaches its words only where they stand together, whatever punctuation is between them. Numbers aren't listed as untaught.

@@ -47,7 +47,8 @@ too. Check the `outline` to see what a `!` covers.
 
 ### What a restriction doesn't cover
 A line that uses a restricted headword or form is flagged and left out, whichever apostrophe it's
-typed with. But there are three limits:
+typed with. A tone mark such as `˥` is part of its word, so `ama˥` and `ama˩` are two words. If `ama`
+is restricted, both are held back until they're entered. But there are three limits:
 
 - A restricted word is only recognized in the spellings that were entered, and not if it's all
   punctuation or symbols. So enter each of its inflections as a form.
@@ -115,7 +116,7 @@ The rules below also rely on these jobs, which are only tested:
 
 - Reading the settings, the lines and their `!` marks, and giving each line to its entry.
 - Splitting a text into words, telling whether two spellings are the same, and recognizing a
-  restricted word. [REVIEWS.md](REVIEWS.md) has a case where tone marks are missed.
+  restricted word.
 - Passing each step's answer to the next, laying out text or HTML, and wording the flags.
 
 Below, a field is *held back* if it's restricted, if its place is unclear, if it's left out for a
@@ -143,8 +144,8 @@ The glossaries, editions, untaught words, their meanings and the flags are compa
 generated settings and word lists that have every kind of field and of mistake in placing one.
 Each page is read back and compared with the printed glossary, whose indentation is compared with the
 grouping, though no test draws it in a browser. Restricted words are tried with each of the four
-apostrophes in the entry, in the line that uses it and in the order. Sorting is compared with a model
-in shuffled orders.
+apostrophes in the entry, in the line that uses it and in the order, and with tone marks in and around
+them. Sorting is compared with a model in shuffled orders.
 Publishing is tested with two runs at once, with crashes and disk failures, and on pages that were
 saved with other line endings or a byte-order mark. Each command is run
 on 50,000 entries, which takes it one or two seconds, even with two editions.

@@ -48,8 +48,9 @@ pub fn Alphabet.add(edit self, letters: [Str]) {
   }
 }
 
-// Splits text at spaces and punctuation, and changes no word. A hyphen is part of a word, and so
-// is an apostrophe inside one, and any punctuation that the writers use in their letters.
+// Splits text at spaces and punctuation, and changes no word. A hyphen or a tone mark is part of a
+// word, and so is an apostrophe inside one, and any punctuation that the writers use in their
+// letters.
 pub fn Alphabet.words(self, text: Str) -> List<Str> {
   var words = List<Str>()
   for run in unicode.split_where(text, c => @ends_word(c)) {
@@ -68,10 +69,11 @@ pub fn Alphabet.parts(self, text: Str) -> List<Str> {
 
 // Some of a text, from byte `start` up to `end`, inside which no word could end. If it isn't apart
 // from the fragment before, a word may end between them or may not.
-pub data Fragment { start: Size, end: Size, is_apart: Bool }
+pub data Fragment { start: Size, end: Size, is_apart: Bool, is_tone_mark: Bool }
 
 // Splits text wherever a reader might take a word to end. A zero-width space may have been pasted
-// into the middle of a word, and a ? that's in the order may still be a question mark.
+// into the middle of a word, a ? that's in the order may still be a question mark, and a backtick
+// may be a quote.
 pub fn Alphabet.fragments(self, text: Str) -> List<Fragment> {
   var fragments = List<Fragment>(), is_apart = true, is_ended = true
   for (start, c) in unicode.char_indices(text) {
@@ -80,7 +82,9 @@ pub fn Alphabet.fragments(self, text: Str) -> List<Fragment> {
       if c != zero_width_space { is_apart = true }
     } else if not unicode.is_default_ignorable(c) {
       is_punctuation = unicode.is_punctuation_or_symbol(c) or @is_read_alike(c)
-      if is_ended or is_punctuation { fragments.push(Fragment { start, end: start, is_apart }) }
+      if is_ended or is_punctuation {
+        fragments.push(Fragment { start, end: start, is_apart, is_tone_mark: is_tone_mark(c) })
+      }
 
       fragments[fragments.size - 1].end = start + c.utf8_size()
       is_apart = false
@@ -117,7 +121,7 @@ fn Alphabet.is_between_letters(self, c: Char) -> Bool {
 
   c.is_space()
     or c == zero_width_space
-    or (unicode.is_punctuation_or_symbol(c) and not @characters.has(c))
+    or (unicode.is_punctuation_or_symbol(c) and not is_tone_mark(c) and not @characters.has(c))
 }
 
 fn Alphabet.is_separator(self, c: Char) -> Bool { @is_between_letters(c) and not is_hyphen(c) }
@@ -130,6 +134,9 @@ fn Alphabet.is_trimmed(self, c: Char) -> Bool {
 }
 
 const zero_width_space: Char = '\u{200b}'
+
+// A tone mark or an accent that stands by itself, such as ˥, ´ or `.
+fn is_tone_mark(c: Char) -> Bool { unicode.category(c) == :modifier_symbol }
 
 fn is_hyphen(c: Char) -> Bool { c is '-' | '\u{2010}' | '\u{2011}' }
 

@@ -7,7 +7,13 @@ import ./restriction { Standing }
 // A place in a spelling's letters where a word may end, and whether it's sure to.
 type Breaks = Map<Size, Bool>
 
-data Secret { line: Int, phrase_key: Text, breaks: Breaks }
+data Secret {
+  line: Int,
+  phrase_key: Text,
+  letters: Text = "",
+  breaks: Breaks = Map(),
+  gaps: Set<Size> = Set(),  // The breaks where something was typed, such as a space or a hyphen.
+}
 
 // An apostrophe may be a letter or punctuation, and may have been typed as any of four marks. So a
 // text is read in more than one way, and a restricted word that's found in any of them counts.
@@ -20,8 +26,9 @@ pub type Secrets {
 // The spellings, as they're read with one alphabet.
 type Search {
   alphabet: Alphabet,
+  // Tone marks are left out of these keys, since a text may have more of them than a secret has.
   by_letters: Map<Text, List<Secret>> = Map(),
-  most_letters: Size = 0,  // in bytes
+  most_letters: Size = 0,  // in bytes, with any tone marks
   public: Set<Text>,       // The phrase key of each spelling that has no restriction.
 }
 
@@ -86,10 +93,19 @@ fn Search.add(edit self, field: Field) {
   if @public.has(phrase_key) and not (@has_one_apostrophe() and seen.has('\'')) { return }
 
   Reading { fragments, keys, .. } = Reading(field.text, @alphabet)
-  letters = keys.join("")
-  @most_letters = max(@most_letters, letters.size)
-  secret = Secret { line: field.line, phrase_key, breaks: breaks_between(fragments, keys) }
-  @by_letters.get_or_insert(letters, []).push(secret)
+  var secret = Secret { line: field.line, phrase_key }, toneless = ""
+  for i, fragment in fragments {
+    if i > 0 {
+      secret.breaks[secret.letters.size] = fragment.is_apart
+      if fragments[i - 1].end < fragment.start { secret.gaps.add(secret.letters.size) }
+    }
+
+    secret.letters.add(keys[i])
+    if not fragment.is_tone_mark { toneless.add(keys[i]) }
+  }
+
+  @most_letters = max(@most_letters, secret.letters.size)
+  @by_letters.get_or_insert(toneless, []).push(secret)
 }
 
 fn straightened(text: Str) -> Text { unicode.split_where(text, is_any_apostrophe).join("'") }
@@ -108,20 +124,32 @@ fn Reading.new(text: Str, alphabet: Alphabet) -> Reading {
   Reading { text, fragments, keys }
 }
 
-fn breaks_between(fragments: [Fragment], keys: [Text]) -> Breaks {
-  var breaks = Map<Size, Bool>(), at: Size = 0
-  for i in 1..fragments.size {
-    at += keys[i - 1].size
-    breaks[at] = fragments[i].is_apart
+// Whether the fragments have the secret's letters, and wherever a word is sure to end in one of
+// them, it may in the other. A tone mark may be one of those letters, or may be in a gap.
+fn Secret.could_be(self, fragments: [Fragment], keys: [Text]) -> Bool {
+  var reached: List<Size> = [0]  // How far into the letters each way of reading the marks has got.
+  for i, fragment in fragments {
+    var next = List<Size>()
+    for at in reached {
+      if i > 0 and fragment.is_apart and not @breaks.has(at) { continue }
+      if @goes_on_with(at, keys[i]) { next.push_unique(at + keys[i].size) }
+      if fragment.is_tone_mark and @gaps.has(at) { next.push_unique(at) }
+    }
+
+    if next.is_empty() { return false }
+    reached = next
   }
 
-  breaks
+  reached.has(@letters.size)
 }
 
-// Wherever a word is sure to end in one of them, it may in the other.
-fn could_agree(a: Breaks, b: Breaks) -> Bool {
-  a.all((at, is_sure) => not is_sure or b.has(at))
-    and b.all((at, is_sure) => not is_sure or a.has(at))
+// Whether these letters come at `at`, and no word is sure to end among them.
+fn Secret.goes_on_with(self, at: Size, letters: Str) -> Bool {
+  for inside in at + 1..at + letters.size {
+    if @breaks.get(inside) == true { return false }
+  }
+
+  @letters.bytes[at..].starts_with(letters)
 }
 
 // Returns the line of the first restricted spelling among the text's fragments.
@@ -130,14 +158,17 @@ fn Search.first_in(self, reading: Reading, writers: Alphabet) -> Int? {
   for first in 0..fragments.size {
     var letters = ""
     for last in first..fragments.size {
-      letters.add(keys[last])
-      if letters.size > @most_letters { break }
+      if not fragments[last].is_tone_mark { letters.add(keys[last]) }
+
+      // Any number of tone marks may be in a gap, but those at the start have to be the secret's.
+      least_size = if letters.is_empty() { last + 1 - first } else { letters.size }
+      if least_size > @most_letters { break }
 
       alike = @by_letters.get(letters) else continue
-      breaks = breaks_between(fragments[first..=last], keys[first..=last])
       (start, end) = (fragments[first].start, fragments[last].end)
       secret = alike.first_where(each => {
-        could_agree(each.breaks, breaks) and not @is_entered_as(each, text[start..end])
+        each.could_be(fragments[first..=last], keys[first..=last])
+          and not @is_entered_as(each, text[start..end])
       }) else continue
 
       if not @is_other_word(text, start, end, writers) { return secret.line }
