@@ -988,3 +988,29 @@ test "another tone mark makes another word in teaching, meanings and references"
     expect ended.exit_code == 1 and ended.stderr.contains(`w:8: \cf refers to “da˩”, but no entry`)
   })
 }
+
+test "a tag's label that uses a restricted word counts as not given, and is flagged with the wording"
+    with scenarios {
+  with_words(typed("lx! ᏅᏓ; ge sun; lx ᎠᎹ; ls 1; ph ama; ge water; st cold; xv ᎠᎹ ᏅᏓ"), () => {
+    set_editions(
+      "tag st note under ge: From the ᏅᏓ story; edition pupils st; title pupils ᏅᏓ"
+        + "; tag sy note under lx: Unlike ᏅᏓ"
+    )
+    flags = """
+      s:11: \\tag uses the restricted word on line 1 of the word list; reword it
+      s:13: \\title uses the restricted word on line 1 of the word list; reword it
+      s:14: \\tag uses the restricted word on line 1 of the word list; reword it
+      w:8: \\xv uses the restricted word on line 1; reword it, or restrict it too
+
+      """
+    expect run_command("s w glossary") == CommandResult {
+      exit_code: 1,
+      stdout: "Lesson 1\n========\n\nᎠᎹ\n  Say: ama\n  • water\n    Note: cold\n",
+      stderr: flags,
+    }
+
+    expect run_command("s w check") == CommandResult { exit_code: 1, stdout: flags }
+    expect run_command(publish_command).stderr == flags
+    expect page(1).contains(">Note:</span> cold</p>") and not page(1).contains("ᏅᏓ")
+  })
+}
