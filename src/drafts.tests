@@ -32,7 +32,12 @@ pub table Kind | role: Role   | label: Str | choices: Str {
 // `words` has the Cherokee words in the text, and `lessons` is none if it isn't a list of numbers.
 pub data Typed { kind: Kind, is_marked: Bool, text: Text, words: List<Word>, lessons: List<Int>? }
 
-pub data Draft { parents: Map<Kind, List<Kind>>, restricted: Set<Kind>, lines: List<Typed> }
+pub data Draft {
+  parents: Map<Kind, List<Kind>>,
+  restricted: Set<Kind>,
+  lines: List<Typed>,
+  label_words: Map<Kind, Word> = Map(),  // These tags have a Cherokee word in their labels.
+}
 
 pub fn Draft.new(seed: u64) -> Draft {
   var rng = random.new(seed), draft = Draft { parents: Map(), restricted: Set(), lines: [] }
@@ -48,6 +53,10 @@ pub fn Draft.new(seed: u64) -> Draft {
   }
 
   for _ in 0..=rng.below(4) { draft.add_entry(edit rng) }
+  for kind in Kind.all {
+    if rng.below(4) == 0 { draft.label_words[kind] = pick(edit rng, Word.all) }
+  }
+
   draft
 }
 
@@ -97,6 +106,11 @@ fn draw_line(edit rng: Rng, kind: Kind, number: Int) -> Typed {
   line
 }
 
+pub fn Draft.label(self, kind: Kind) -> Text {
+  if @label_words.get(kind) is some(word) { "As in {word.text}" } else { kind.label }
+}
+
+// The order comes first, and then a line for each tag.
 pub fn Draft.settings(self) -> Text {
   var out = "\\order Ꭰ Ꮉ Ᏽ Ꮎ\n"
   for kind, parents in @parents {
@@ -107,7 +121,7 @@ pub fn Draft.settings(self) -> Text {
       " under " + parents.map(each => each.name).join(" ")
     }
 
-    out.add("\\tag {kind.name} {restricted}{kind.role.name}{under}: {kind.label}\n")
+    out.add("\\tag {kind.name} {restricted}{kind.role.name}{under}: {@label(kind)}\n")
   }
 
   out

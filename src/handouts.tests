@@ -197,6 +197,7 @@ test "the drafts reach every kind of row and of flag" {
     "Form: ",
     "See also: ",
     "Note: ",
+    "As in ",
     "•\n",
     "Lesson 0\n",
     "Lesson 10\n",
@@ -253,7 +254,8 @@ fn check_edition_against_model(seed: u64) -> Text {
   expected = Model(draft)
   edition_line = draft.settings().lines().size + 1
   expect printed == expected.printed_edition(plan)
-  expect screened.flags.map(flag => flag.line - edition_line) == expected.flagged_wording(plan)
+  expect screened.flags.map(flag => flag.line)
+    == expected.flagged_labels() + expected.flagged_wording(plan).map(at => edition_line + at)
 
   // The drafts' own text has no Latin letters, so any would be the program's or a \tag line's.
   expect not printed.join("").bytes.any(byte => byte.is_letter())
@@ -274,6 +276,7 @@ test "the drafts reach every kind of row and of flag in an edition" {
     "> 10\n=",
     "\n10\n==\n",
     ">\n---",
+    `\tag uses`,
     `\title uses`,
     `\label uses`,
     `\heading uses`,

@@ -3,6 +3,7 @@ import server/scenarios {
   CommandResult, check_all_or_nothing, check_concurrent, read_file, run_command, write_file,
 }
 import ./drafts { Draft, Plan }
+import ./model { Model }
 import ./samples { typed }
 
 // Starts with the sample's settings in the file "s", and this word list in "w".
@@ -1012,5 +1013,27 @@ test "a tag's label that uses a restricted word counts as not given, and is flag
     expect run_command("s w check") == CommandResult { exit_code: 1, stdout: flags }
     expect run_command(publish_command).stderr == flags
     expect page(1).contains(">Note:</span> cold</p>") and not page(1).contains("ᏅᏓ")
+  })
+}
+
+test "whatever the labels are, the glossaries are the model's, and so are the settings' flags" (
+  seed: u64,
+) with scenarios {
+  draft = Draft(seed)
+  with_words(draft.word_list(), () => {
+    write_file("s", draft.settings())
+    ended = run_command("s w glossary")
+    expected = Model(draft)
+    expect ended.stdout == expected.printed().map(each => each.glossary).join("\n")
+    expect ended.stderr.lines().filter_map(flag => flag.strip_prefix("s:")?.cut(':').0.to_int())
+      == expected.flagged_labels()
+  })
+}
+
+test "a role's own label isn't printed either, if it's a restricted word" with scenarios {
+  with_words(typed("lx! note; ge a; lx Ꭰ; ls 1; fm Ꭹ; ge b; nt c"), () => {
+    add_letters("e n o t")
+    expect run_command("s w glossary")
+      == CommandResult { stdout: "Lesson 1\n========\n\nᎠ\n  Form: Ꭹ\n  • b\n    c\n" }
   })
 }

@@ -204,12 +204,32 @@ fn Model.glossary_lines(self, lesson: Int) -> List<Int> {
   headwords.flat_map(at => @shown(at, lesson))
 }
 
+fn Model.has_secret_label(self, kind: Kind) -> Bool {
+  @draft.label_words.get(kind) is some(word) and @is_secret([word])
+}
+
+// The lines of the settings whose labels are flagged.
+pub fn Model.flagged_labels(self) -> List<Int> {
+  Kind.all.filter(kind => @has_secret_label(kind)).map(kind => Int(kind) + 2)
+}
+
+fn Model.label(self, kind: Kind) -> Text {
+  if not @has_secret_label(kind) { return @draft.label(kind) }
+
+  match kind.role {
+    :form => "Form"
+    :reference => "See also"
+    :note => "Note"
+    else => ""
+  }
+}
+
 fn Model.row(self, at: Int) -> Text {
   typed = @nodes[at].typed
   indent = "  ".repeat(@nodes[at].path.size - 1)
-  label = if typed.kind.label.is_empty() { "" } else { "{typed.kind.label}: " }
+  label = if @label(typed.kind).is_empty() { "" } else { "{@label(typed.kind)}: " }
   match typed.kind.role {
-    :headword => "\n{typed.text}\n"
+    :headword => "\n{label}{typed.text}\n"
     :meaning if typed.text.is_empty() => "{indent}•\n"
     :meaning => "{indent}• {label}{typed.text}\n"
     _ if typed.text.is_empty() => "{indent}—\n"
