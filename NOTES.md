@@ -19,6 +19,7 @@ None.
 13. Each meaning in a list of untaught words is one that we entered for that very word, exactly as we typed it.
 14. Giving a word's meaning doesn't make it taught, and changes none of the list's words, their remarks or their order.
 15. Spellings that differ by a tone mark are different words.
+16. No label prints a restricted word.
 
 ## Other rules
 - A mistake that could hide a restriction stops the run, and nothing is made: a line with no tag, an undeclared tag, a second tag or any other backslash in a field's text, a `!` that's apart from its tag, a control character, an empty headword, or a field before the first headword.
@@ -50,7 +51,8 @@ None.
 - A meaning that's restricted, unclear or left out, or is beneath a line that is, is never given for an untaught word, and nothing shows that it was skipped. Nor does such a headword or form give any. If a form's nearest meaning is empty or can't be given, no other takes its place. Restricted words are looked for in each meaning by itself, and not across the semicolon between two.
 - An edition's lines may write a tag with its backslash or without. Its wording is the rest of the line, as it was typed, and is missing if it has only invisible characters.
 - An edition may list or label any declared tag, even one that it can never show, such as a lesson's. A label doesn't list its tag, and a bare bullet or a dash has no label. A headword has one if the edition gives it one.
-- Wording that uses a restricted word is flagged even if it would never be printed.
+- A tag's label or an edition's wording that uses a restricted word is flagged even if it would never be printed. Those flags come in the order of the settings' lines.
+- If a role's own label, such as `Note`, uses a restricted word, the field is printed with no label. That isn't flagged, since the writers didn't type it. The program's other words, such as `Lesson`, aren't checked.
 - An edition lists an untaught word once, as it's spelled in the first example where it isn't taught. If there are no such words, the heading is left out too.
 - Publishing changes nothing if a page would replace a file that wordkeeper didn't make. Edits to one of its own pages are lost, unless the page is given another name, such as `lesson-1-mine.html` or `my-lesson-1.html`. Such a copy is never taken back. A full glossary's page needs a name that no full glossary's page could have. For an edition's page, any other name will do, even another lesson's or another edition's.
 - A page is known by its name and its first two lines, whatever their endings, and with or without a byte-order mark, even UTF-16's. If those lines are edited, it's taken for a teacher's file.

@@ -79,7 +79,8 @@ Start from [sample/settings.txt](sample/settings.txt). The tags' names are up to
 - `\tag` gives a tag's name, its role, the tags that it may be under, and after a colon its label in
   a glossary. `restricted` restricts every field that has the tag. The roles are `headword`,
   `meaning`, `example`, `translation`, `lesson`, `form` (another way that the word is written),
-  `reference` and `note`.
+  `reference` and `note`. With no label given, the last three have "Form", "See also" and "Note".
+  A label that uses a restricted word counts as not given, and is flagged.
 - `\order` lines list the letters from first to last. A letter may be several characters, such as
   `tla`, and those that are joined by `=` sort alike.
 
@@ -126,7 +127,7 @@ restricted word or a broken cross-reference, or if it's beneath such a field.
 |-|-|-|
 | Grouping | A field only goes under an earlier one that the hierarchy allows. If any of those hasn't been ended by a later line, it goes under the nearest, unless that's the last of several in a row, or the field might be beneath a `!`. It only goes back to one that has been ended if there's no other choice. | That a field which was cut off does go back when it can. That a `!` causes no needless flag. |
 | Restrictions | A glossary has no field that's held back. A `!` covers the lines after it, for as long as each may go directly under it or under the line before. It also covers any later field, other than a lesson, for which it's the nearest line that could hold it. | Holding back a field that's cut off from a restricted line in any other way. Hiding restricted text in an outline. |
-| Restricted words | A field that could be shown is flagged and left out if a restricted word is recognized in its text. So is an edition's title, label or heading. Nothing else is left out for that reason. **The labels in `\tag` lines aren't checked at all.** | That no other wording is flagged, and the order of the flags. |
+| Restricted words | A field that could be shown is flagged and left out if a restricted word is recognized in its text. So is a tag's label, and an edition's title, label or heading. A role's own label is left out with no flag. Nothing else is left out for that reason. | That no other wording is flagged, and the order of the flags. |
 | Joined lines | If a word list is accepted, no field's text has a backslash. | That a list with no mistakes is accepted whole. That nothing is made from one that's refused. |
 | Spellings | Each field in a glossary has its exact text. | That it's printed and published unchanged. |
 | Unclear examples | A field never goes under the last of several meanings in a row that could each hold it. Each field whose place is unclear is flagged. | |

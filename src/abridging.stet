@@ -34,9 +34,9 @@ fn abridged_rows(rows: [Row], edition: Edition) -> List<Row> {
     invariant are_abridged(rows[at..], edition, kept)
 
     if row.role == :headword or (edition.tags.has(row.tag) and not row.text.is_empty()) {
-      kept.push(Row { ..row, label: edition.wording(:label(row.tag)) else "" })
+      kept.push(row)
     } else if kept.last() is some(next) and next.depth > row.depth {
-      kept.push(Row { ..row, label: "", text: "" })
+      kept.push(Row { ..row, text: "" })
     }
   }
 

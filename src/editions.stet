@@ -21,6 +21,18 @@ pub data Edition { name: Text, tags: Set<Text>, wordings: Map<Slot, Wording> = M
 
 pub fn Edition.wording(self, slot: Slot) -> Text? { @wordings.get(slot)?.text }
 
+// The edition's labels, by their tags' names.
+pub fn Edition.labels(self) -> Map<Text, Text> {
+  claim every tag: Text { result.get(tag) == @wordings.get(:label(tag))?.text }
+
+  var labels = Map<Text, Text>()
+  for slot, wording in @wordings {
+    if slot is :label(tag) { labels[tag] = wording.text }
+  }
+
+  labels
+}
+
 // A name has no hyphen, so it can be told from the rest of a page's name.
 pub fn is_name(word: Str) -> Bool {
   not word.is_empty() and word.chars.all(c => c is 'a'..='z' | '0'..='9')

@@ -8,7 +8,7 @@ import ./restriction { is_cleared, is_within }
 import ./tags { Role }
 
 // One field, whose position in its entry is `at`. Each row comes before those that are under it.
-pub data Row { at: Size, line: Int, depth: Size, tag: Text, role: Role, label: Text, text: Text }
+pub data Row { at: Size, line: Int, depth: Size, tag: Text, role: Role, text: Text }
 
 // The part of one entry that's in one lesson. `entry` is a position in the word list.
 pub type Article { pub readonly entry: Size, pub readonly rows: List<Row> }
@@ -194,7 +194,6 @@ fn rows_of(entry: Entry, lesson: Lesson, left_out: Set<Int>) -> List<Row> {
         depth: step.depth,
         tag: field.tag.name,
         role: field.tag.role,
-        label: field.tag.label,
         text: field.text,
       })
     }

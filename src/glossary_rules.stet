@@ -21,7 +21,6 @@ spec fn is_true_to(entry: Entry, left_out: Set<Int>, row: Row) -> Bool {
     and row.line == entry.fields[row.at].line
     and row.tag == entry.fields[row.at].tag.name
     and row.role == entry.fields[row.at].tag.role
-    and row.label == entry.fields[row.at].tag.label
 }
 
 pub spec fn shows_only_cleared(entries: [Entry], left_out: Set<Int>, articles: [Article]) -> Bool {
@@ -101,27 +100,18 @@ pub spec fn is_whole(
 }
 
 // The row is an edition's copy of a full glossary's. It's blank, or else it has that row's text and
-// the edition's own label, and is a headword or has a tag that's listed.
+// is a headword or has a tag that's listed.
 spec fn is_taken_from(full: Row, edition: Edition, row: Row) -> Bool {
   row.at == full.at
     and row.line == full.line
     and row.depth == full.depth
     and row.tag == full.tag
     and row.role == full.role
-    and ((row.text.is_empty() and row.label.is_empty())
-      or (row.text == full.text and is_listed(edition, full) and has_own_label(edition, row)))
+    and (row.text.is_empty() or (row.text == full.text and is_listed(edition, full)))
 }
 
 spec fn is_listed(edition: Edition, row: Row) -> Bool {
   row.role == :headword or edition.tags.has(row.tag)
-}
-
-spec fn has_own_label(edition: Edition, row: Row) -> Bool {
-  if edition.wordings.get(:label(row.tag)) is some(wording) {
-    row.label == wording.text
-  } else {
-    row.label.is_empty()
-  }
 }
 
 // Each of the rows is taken from the full ones, and no text that the edition lists is missing.

@@ -2,7 +2,7 @@
 import ./alphabet { Alphabet, key }
 import ./editions { Edition }
 import ./entries { Entry }
-import ./glossary { Glossary, shows_only_cleared }
+import ./glossary { Glossary, Row, shows_only_cleared }
 import ./meanings { are_meanings_of, is_no_secret }
 import ./vocabulary { Untaught, Vocabulary, is_from_example, misses_no_word, repeats_no_word }
 
@@ -10,10 +10,14 @@ pub data Handout {
   edition: Text?,  // Its name, or none for the full glossary.
   title: Text,
   glossary: Glossary,
-  heading: Text,  // What's printed above the untaught words, if there are any.
+  labels: Map<Text, Text> = Map(),  // by their tags' names
+  heading: Text,                    // What's printed above the untaught words, if there are any.
   untaught: List<Untaught>,
   meanings: Map<Text, List<Text>> = Map(),  // Those of the untaught words, by their keys.
 }
+
+// What's printed before the row's text, if anything.
+pub fn Handout.label(self, row: Row) -> Text { @labels.get(row.tag) else "" }
 
 // What's printed after an untaught word. It's in the program's words, so an edition has none.
 pub fn Handout.remark(self, untaught: Untaught) -> Text {
@@ -26,8 +30,8 @@ pub fn Handout.gloss(self, untaught: Untaught) -> Text {
   if texts.is_empty() { "" } else { ": {texts.join("; ")}" }
 }
 
-// The full glossaries, with no meanings for their untaught words. `left_out` has the lines that a
-// review kept back.
+// The full glossaries, with no labels, and no meanings for their untaught words. `left_out` has the
+// lines that a review kept back.
 pub fn for_each_lesson(entries: [Entry], left_out: Set<Int>, alphabet: Alphabet) -> List<Handout> {
   claim every handout in result {
     shows_only_cleared(entries, left_out, handout.glossary.articles)
@@ -67,12 +71,18 @@ pub fn for_each_lesson(entries: [Entry], left_out: Set<Int>, alphabet: Alphabet)
   handouts
 }
 
-// The full glossaries as they're printed and published.
-pub fn with_meanings(entries: [Entry], left_out: Set<Int>, alphabet: Alphabet) -> List<Handout> {
-  // Giving meanings changes nothing else, so each list has the same words, remarks and order.
+// The full glossaries as they're printed and published. The labels have to have been screened.
+pub fn with_meanings(
+  entries: [Entry],
+  left_out: Set<Int>,
+  labels: Map<Text, Text>,
+  alphabet: Alphabet,
+) -> List<Handout> {
+  // Giving labels and meanings changes nothing else, so each list has the same words, remarks and
+  // order.
   claim result.size == for_each_lesson(entries, left_out, alphabet).size
   claim every i, plain in for_each_lesson(entries, left_out, alphabet) {
-    identical(result[i], Handout { ..plain, meanings: result[i].meanings })
+    identical(result[i], Handout { ..plain, labels, meanings: result[i].meanings })
   }
 
   // Each untaught word has all the meanings that were entered for it, and no others.
@@ -93,7 +103,9 @@ pub fn with_meanings(entries: [Entry], left_out: Set<Int>, alphabet: Alphabet) -
   handouts = for_each_lesson(entries, left_out, alphabet)
   found = meanings.of_words(untaught_keys(handouts), entries, left_out, alphabet)
   var glossed = List<Handout>()
-  for handout in take handouts { glossed.push(handout.with_meanings_from(found)) }
+  for handout in take handouts {
+    glossed.push(Handout { ..handout.with_meanings_from(found), labels })
+  }
 
   glossed
 }
@@ -123,6 +135,13 @@ pub fn for_edition(
   alphabet: Alphabet,
 ) -> List<Handout> {
   claim result.map(handout => handout.glossary) == glossary.for_edition(entries, left_out, edition)
+
+  // Its only labels are its own.
+  claim every handout in result {
+    every tag: Text {
+      handout.labels.get(tag) == edition.wordings.get(:label(tag))?.text
+    }
+  }
 
   // Its untaught words come only from the examples that it shows, and each is listed once.
   claim every handout in result {
@@ -160,10 +179,18 @@ fn handout_in(edition: Edition, take glossary: Glossary, vocabulary: Vocabulary)
   }
 
   title = title_in(edition, glossary.lesson)
-  heading = edition.wording(:heading)
-    else return Handout { edition: edition.name, title, glossary, heading: "", untaught: [] }
+  labels = edition.labels()
+  heading = edition.wording(:heading) else return Handout {
+    edition: edition.name,
+    title,
+    glossary,
+    labels,
+    heading: "",
+    untaught: [],
+  }
+
   untaught = vocabulary.untaught_once(glossary)
-  Handout { edition: edition.name, title, glossary, heading, untaught }
+  Handout { edition: edition.name, title, glossary, labels, heading, untaught }
 }
 
 fn title_in(edition: Edition, lesson: Int) -> Text {

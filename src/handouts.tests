@@ -3,10 +3,11 @@ import ./alphabet
 import ./drafts { Draft, Plan, Typed }
 import ./model { Model, Printed }
 import ./plain_text
+import ./problems { Problem }
 import ./review
 import ./samples { sample_setup }
 import ./screening
-import ./setup
+import ./setup { Setup }
 import ./web_page
 import ./word_list
 
@@ -150,11 +151,15 @@ fn model_glossaries(records: [Record]) -> List<Text> {
   glossaries
 }
 
-fn handouts_of(words: Str) -> List<Handout> {
-  declared = sample_setup()
+// The full glossaries, and the word list's flags.
+fn made_from(declared: Setup, words: Str) -> (List<Handout>, List<Problem>) {
   entries = word_list.read(words, declared)
-  with_meanings(entries, review.review(entries, declared.alphabet).left_out, declared.alphabet)
+  found = review.review(entries, declared.alphabet)
+  labels = screening.screen(declared, entries).labels
+  (with_meanings(entries, found.left_out, labels, declared.alphabet), found.flags)
 }
+
+fn handouts_of(words: Str) -> List<Handout> { made_from(sample_setup(), words).0 }
 
 test "the glossaries are those of the records that the writers had in mind" (slots: [Record?; 5]) {
   records = slots.filter_map(slot => slot)
@@ -163,26 +168,24 @@ test "the glossaries are those of the records that the writers had in mind" (slo
 
 // Returns all that was printed and flagged.
 fn check_against_model(draft: Draft) -> Text {
-  declared = setup.read(draft.settings())
-  entries = word_list.read(draft.word_list(), declared)
-  found = review.review(entries, declared.alphabet)
-  printed = with_meanings(entries, found.left_out, declared.alphabet).map(handout => Printed {
+  (handouts, found) = made_from(setup.read(draft.settings()), draft.word_list())
+  printed = handouts.map(handout => Printed {
     glossary: plain_text.glossary_text(handout),
     untaught: plain_text.untaught_text(handout),
   })
 
   expected = Model(draft)
   flags = expected.flags()
-  lines = found.flags.map(flag => flag.line)
+  lines = found.map(flag => flag.line)
   if printed != expected.printed() or lines != flags.map(flag => flag.0) {
     Log.line("the draft was {(draft.settings() + draft.word_list()).replace("\n", "; ")}")
   }
 
   expect printed == expected.printed()
   expect lines == flags.map(flag => flag.0)
-  for at, flag in found.flags { expect flag.message.contains(flags[at].1) }
+  for at, flag in found { expect flag.message.contains(flags[at].1) }
 
-  printed.map(each => each.glossary).join("") + found.flags.map(flag => flag.message).join("\n")
+  printed.map(each => each.glossary).join("") + found.map(flag => flag.message).join("\n")
 }
 
 test "in any hierarchy, a draft's glossaries and flags are the model's" (seed: u64) {
@@ -224,12 +227,10 @@ test "the drafts reach every kind of row and of flag" {
 
 // The draft's glossaries and the lines of its flags, with another character typed for its Ꮉ.
 fn respelled(draft: Draft, letter: Str) -> (Text, List<Int>) {
-  declared = setup.read(draft.settings())
-  entries = word_list.read(draft.word_list().replace("Ꮉ", letter).replace("ꮉ", letter), declared)
-  found = review.review(entries, declared.alphabet)
-  handouts = with_meanings(entries, found.left_out, declared.alphabet)
+  words = draft.word_list().replace("Ꮉ", letter).replace("ꮉ", letter)
+  (handouts, found) = made_from(setup.read(draft.settings()), words)
   printed = handouts.map(plain_text.glossary_text).join("")
-  (printed.replace(letter, "Ꮉ"), found.flags.map(flag => flag.line))
+  (printed.replace(letter, "Ꮉ"), found.map(flag => flag.line))
 }
 
 // Restricted words have a rule of their own, which secrets.tests tries.
@@ -247,7 +248,7 @@ fn check_edition_against_model(seed: u64) -> Text {
   declared = setup.read(draft.settings() + plan.settings)
   entries = word_list.read(draft.word_list(), declared)
   left_out = review.review(entries, declared.alphabet).left_out
-  screened = screening.screen(declared.editions, entries, declared.alphabet)
+  screened = screening.screen(declared, entries)
   printed = for_edition(entries, left_out, screened.editions[0], declared.alphabet)
     .map(plain_text.glossary_text)
 
@@ -329,12 +330,9 @@ test "any text is printed just as it was typed" (text: Text) {
 
 // All that the writers are told and the class is shown, or none if the word list is refused.
 fn outcome(words: Str) -> Text? {
-  declared = sample_setup()
-  entries = word_list.read(words, declared) catch _ { return none }
-  found = review.review(entries, declared.alphabet)
-  handouts = with_meanings(entries, found.left_out, declared.alphabet)
+  (handouts, found) = made_from(sample_setup(), words) catch _ { return none }
   handouts.map(plain_text.glossary_text).join("")
-    + found.flags.map(flag => "{flag.line}: {flag.message}\n").join("")
+    + found.map(flag => "{flag.line}: {flag.message}\n").join("")
 }
 
 test "an invisible character isn't a word, or a headword, and doesn't hide a second tag" {

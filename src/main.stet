@@ -11,7 +11,7 @@ import ./plain_text
 import ./problems { Problem, Unreadable }
 import ./publishing { InTheWay }
 import ./review
-import ./screening
+import ./screening { Screened }
 import ./setup
 import ./word_list
 
@@ -84,11 +84,9 @@ fn run(options: Options) -> u8 {
   }
 
   found = review.review(entries, declared.alphabet)
-  screened = screening.screen(declared.editions, entries, declared.alphabet)
+  screened = screening.screen(declared, entries)
   flags = describe(options.settings, screened.flags) + describe(options.words, found.flags)
-  carry_out(
-    options.command, entries, found.left_out, screened.editions, declared.alphabet,
-  ) catch e {
+  carry_out(options.command, entries, found.left_out, screened, declared.alphabet) catch e {
     report_flags(options.command, flags)  // They may be the reason that it stopped.
     fail e
   }
@@ -101,9 +99,10 @@ fn carry_out(
   command: Command,
   entries: [Entry],
   left_out: Set<Int>,
-  editions: [Edition],
+  screened: Screened,
   alphabet: Alphabet,
 ) {
+  Screened { labels, editions, .. } = screened
   match command {
     :check => {}
     :outline(wanted) => print(outline.text(entries, wanted.show_restricted))
@@ -111,7 +110,7 @@ fn carry_out(
       all = if choice.edition is some(name) {
         handouts.for_edition(entries, left_out, find_edition(editions, name), alphabet)
       } else {
-        handouts.with_meanings(entries, left_out, alphabet)
+        handouts.with_meanings(entries, left_out, labels, alphabet)
       }
 
       print(choose(all, choice.lesson).map(plain_text.glossary_text).join("\n"))
@@ -121,7 +120,7 @@ fn carry_out(
       print(choose(all, choice.lesson).map(plain_text.untaught_text).join(""))
     }
     :publish(destination) => {
-      var all = handouts.with_meanings(entries, left_out, alphabet)
+      var all = handouts.with_meanings(entries, left_out, labels, alphabet)
       for edition in editions {
         all.append(handouts.for_edition(entries, left_out, edition, alphabet))
       }

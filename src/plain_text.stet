@@ -6,7 +6,7 @@ pub fn glossary_text(handout: Handout) -> Text {
   var out = heading(handout.title, "=")
   for article in handout.glossary.articles {
     out.add("\n")
-    for row in article.rows { out.add(row_text(row)) }
+    for row in article.rows { out.add(row_text(row, handout.label(row))) }
   }
 
   if not handout.untaught.is_empty() { out.add("\n" + heading(handout.heading, "-")) }
@@ -32,13 +32,13 @@ fn heading(title: Str, underline: Str) -> Text {
 
 // An empty field is only in a glossary for the sake of those beneath it. It still takes a line, or
 // they'd seem to be under the field before.
-fn row_text(row: Row) -> Text {
+fn row_text(row: Row, label: Str) -> Text {
   indent = "  ".repeat(row.depth)
   if row.text.is_empty() {
     return if row.role == :meaning { "{indent}•\n" } else { "{indent}—\n" }
   }
 
   bullet = if row.role == :meaning { "• " } else { "" }
-  label = if row.label.is_empty() { "" } else { "{row.label}: " }
-  "{indent}{bullet}{label}{row.text}\n"
+  before = if label.is_empty() { "" } else { "{label}: " }
+  "{indent}{bullet}{before}{row.text}\n"
 }

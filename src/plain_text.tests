@@ -2,6 +2,7 @@ import ./drafts { Draft }
 import ./entries { Entry }
 import ./handouts
 import ./samples { entries_of, sample_setup }
+import ./screening
 import ./setup
 import ./word_list
 
@@ -39,7 +40,8 @@ test "each field is printed under the fields that it's grouped under, and no oth
     draft = Draft(seed +% u64(offset))
     declared = setup.read(draft.settings())
     entries = word_list.read(draft.word_list(), declared)
-    for handout in handouts.for_each_lesson(entries, Set(), declared.alphabet) {
+    labels = screening.screen(declared, entries).labels
+    for handout in handouts.with_meanings(entries, Set(), labels, declared.alphabet) {
       grouped = handout.glossary.articles.flat_map(article => {
         article.rows.map(row => grouped_path(entries[article.entry], row.at))
       })

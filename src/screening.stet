@@ -1,12 +1,15 @@
-// Keeps the restricted words out of the editions' titles, labels and headings.
+// Keeps the restricted words out of the tags' labels, and the editions' titles, labels and
+// headings.
 import ./alphabet { Alphabet }
 import ./editions { Edition, Slot, Wording }
 import ./entries { Entry }
 import ./problems { Problem }
 import ./secrets { Secrets }
+import ./setup { Setup }
+import ./tags { Label }
 
-// The flags are on lines of the settings.
-pub data Screened { editions: List<Edition>, flags: List<Problem> }
+// The labels are the full glossary's, by their tags' names. The flags are on lines of the settings.
+pub data Screened { labels: Map<Text, Text>, editions: List<Edition>, flags: List<Problem> }
 
 // `kept` has the edition's name and tags, and just the wording in which no restricted word is
 // found. The rest is flagged.
@@ -20,7 +23,7 @@ spec fn is_screened(
   kept.name == edition.name
     and kept.tags == edition.tags
     and every slot, wording in kept.wordings {
-      edition.wordings.get(slot) == wording and not gives_away(secrets, alphabet, wording)
+      edition.wordings.get(slot) == wording and not gives_away(secrets, alphabet, wording.text)
     }
     and every slot, wording in edition.wordings {
       is_dealt_with(secrets, alphabet, slot, wording, kept, flags)
@@ -35,37 +38,94 @@ spec fn is_dealt_with(
   kept: Edition,
   flags: [Problem],
 ) -> Bool {
-  if gives_away(secrets, alphabet, wording) {
+  if gives_away(secrets, alphabet, wording.text) {
     any flag in flags { flag.line == wording.line }
   } else {
     kept.wordings.has(slot)
   }
 }
 
-spec fn gives_away(secrets: Secrets, alphabet: Alphabet, wording: Wording) -> Bool {
-  secrets.used_in(wording.text, alphabet) is not none
+// `kept` is the label that was given, unless a restricted word is found in it, and then it's
+// flagged. Otherwise it's the role's own, unless one is found in that too.
+spec fn is_label_screened(
+  label: Label,
+  secrets: Secrets,
+  alphabet: Alphabet,
+  kept: Text?,
+  flags: [Problem],
+) -> Bool {
+  if label.given is some(text) and not gives_away(secrets, alphabet, text) { return kept == text }
+
+  (label.given is none or any flag in flags { flag.line == label.line })
+    and if gives_away(secrets, alphabet, label.default) {
+      kept is none
+    } else {
+      kept == label.default
+    }
 }
 
-// Returns the editions without any wording that uses a restricted word, and a flag for each.
-pub fn screen(declared: [Edition], entries: [Entry], alphabet: Alphabet) -> Screened {
-  claim result.editions.size == declared.size
-  claim every i, edition in declared {
-    is_screened(edition, Secrets(entries, alphabet), alphabet, result.editions[i], result.flags)
+spec fn gives_away(secrets: Secrets, alphabet: Alphabet, text: Str) -> Bool {
+  secrets.used_in(text, alphabet) is not none
+}
+
+// Returns the labels and the editions without any wording that uses a restricted word, and a flag
+// for each that the writers gave.
+pub fn screen(declared: Setup, entries: [Entry]) -> Screened {
+  spec restricted = Secrets(entries, declared.alphabet)
+  claim result.editions.size == declared.editions.size
+  claim every i, edition in declared.editions {
+    is_screened(edition, restricted, declared.alphabet, result.editions[i], result.flags)
   }
 
-  // Gathering the restricted words takes a while in a long word list.
-  if declared.is_empty() { return Screened { editions: [], flags: [] } }
+  claim every tag, label in declared.hierarchy.labels {
+    is_label_screened(label, restricted, declared.alphabet, result.labels.get(tag), result.flags)
+  }
 
+  // No label prints a restricted word, wherever it came from.
+  claim every _, text in result.labels { not gives_away(restricted, declared.alphabet, text) }
+
+  alphabet = declared.alphabet
   secrets = Secrets(entries, alphabet)
   var flags = List<Problem>(), editions = List<Edition>()
-  for done, edition in declared {
+  labels = screened_labels(declared.hierarchy.labels, secrets, alphabet, edit flags)
+  for done, edition in declared.editions {
     invariant editions.size == done
-    invariant every i, kept in editions { is_screened(declared[i], secrets, alphabet, kept, flags) }
+    invariant every i, kept in editions {
+      is_screened(declared.editions[i], secrets, alphabet, kept, flags)
+    }
 
     editions.push(screened(edition, secrets, alphabet, edit flags))
   }
 
-  Screened { editions, flags: problems.in_line_order(flags) }
+  Screened { labels, editions, flags: problems.in_line_order(flags) }
+}
+
+fn screened_labels(
+  labels: Map<Text, Label>,
+  secrets: Secrets,
+  alphabet: Alphabet,
+  edit flags: List<Problem>,
+) -> Map<Text, Text> {
+  claim every _, text in result { not gives_away(secrets, alphabet, text) }
+  claim every tag, label in labels {
+    is_label_screened(label, secrets, alphabet, result.get(tag), flags)
+  }
+
+  var kept = Map<Text, Text>()
+  for tag, label in labels {
+    if label.given is some(text) {
+      line = secrets.used_in(text, alphabet) else {
+        kept[tag] = text
+        continue
+      }
+
+      flags.push(flag_on(label.line, "tag", line))
+    }
+
+    if secrets.used_in(label.default, alphabet) is none { kept[tag] = label.default }
+  }
+
+  kept
 }
 
 fn screened(
@@ -79,7 +139,7 @@ fn screened(
   var kept = Edition { name: edition.name, tags: edition.tags }
   for slot, wording in edition.wordings {
     invariant every other, done in kept.wordings {
-      edition.wordings.get(other) == done and not gives_away(secrets, alphabet, done)
+      edition.wordings.get(other) == done and not gives_away(secrets, alphabet, done.text)
     }
 
     invariant every other, done in edition.wordings {
@@ -87,14 +147,18 @@ fn screened(
     }
 
     if secrets.used_in(wording.text, alphabet) is some(line) {
-      flags.push(Problem {
-        line: wording.line,
-        message: "\\{slot.tag()} uses the restricted word on line {line} of the word list; reword it",
-      })
+      flags.push(flag_on(wording.line, slot.tag(), line))
     } else {
       kept.wordings[slot] = wording
     }
   }
 
   kept
+}
+
+fn flag_on(line: Int, tag: Str, word_line: Int) -> Problem {
+  Problem {
+    line,
+    message: "\\{tag} uses the restricted word on line {word_line} of the word list; reword it",
+  }
 }

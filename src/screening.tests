@@ -5,7 +5,7 @@ import ./word_list
 
 fn screen_with(settings: Str, words: Str) -> Screened {
   declared = setup.read(concat([samples.settings, typed(settings)]))
-  screen(declared.editions, word_list.read(typed(words), declared), declared.alphabet)
+  screen(declared, word_list.read(typed(words), declared))
 }
 
 test "only the wording that uses a restricted word is dropped, and it's flagged in line order" {
@@ -38,4 +38,13 @@ test "wording is held back just when the same text in the word list is" {
   found = screen_with("edition a; {each("title a", "heading a", "label a nt")} {text}", words)
   expect found.editions[0].wordings.is_empty() == is_held_back
   expect found.flags.size == if is_held_back { 1 } else { 0 }
+
+  tagged = screen_with("tag st form under lx: {text}", words)
+  expect tagged.labels["st"] == if is_held_back { "Form" } else { text }
+  expect tagged.flags.size == found.flags.size
+}
+
+test "a tag's label may be left out, or may be given as nothing" {
+  found = screen_with("tag a reference under lx; tag b reference under lx:", "lx! Ꭰ; ge a")
+  expect found.labels["a"] == "See also" and found.labels["b"] == "" and found.flags == []
 }

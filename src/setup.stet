@@ -35,7 +35,7 @@ fn Setup.apply(edit self, line: Line) {
   }
 
   match line.tag {
-    "tag" => @hierarchy.declare(line.text)
+    "tag" => @hierarchy.declare(line)
     "order" => for place in unicode.words(line.text) {
       letters = place.split('=').list()
       if letters.any(letter => letter.is_empty()) {

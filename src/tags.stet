@@ -1,6 +1,6 @@
 // The declared hierarchy: what each tag means, and which tags it may be grouped under.
 import unicode
-import ./lines
+import ./lines { Line }
 
 pub table Role | default_label: Str {
   headword     | ""
@@ -16,15 +16,22 @@ pub table Role | default_label: Str {
 pub type Tag {
   pub readonly name: Text,
   pub readonly role: Role,
-  pub readonly label: Text,            // What a glossary prints before the field, if anything.
   pub readonly is_restricted: Bool,    // Whether every field with this tag is restricted.
   pub readonly parents: List<Text>,    // The tags that it may be directly under.
   pub readonly ancestors: List<Text>,  // The tags that it may be under at any depth.
 }
   claim every parent in @parents { @ancestors.has(parent) }
 
+// What a full glossary prints before a field, if anything: the label that's given on this line of
+// the settings, or else its role's. It's no part of a Tag, so that it can't reach a glossary along
+// with a field, before it has been screened.
+pub data Label { line: Int, given: Text?, default: Text }
+
 // A tag's parents are declared before it, so the hierarchy has no cycles.
-pub type Hierarchy { tags: Map<Text, Frozen<Tag>> = Map() }
+pub type Hierarchy {
+  tags: Map<Text, Frozen<Tag>> = Map(),
+  pub readonly labels: Map<Text, Label> = Map(),  // by their tags' names
+}
 
 pub data BadDeclaration { message: Text }
 
@@ -35,8 +42,8 @@ pub fn Hierarchy.find(self, name: Str) -> Frozen<Tag>? { @tags.get(name) }
 pub fn Hierarchy.has_role(self, role: Role) -> Bool { @tags.any((_, tag) => tag.role == role) }
 
 // Adds a tag from a declaration such as `nt restricted note under lx ge: Teacher's note`.
-pub fn Hierarchy.declare(edit self, declaration: Str) {
-  (definition, label) = declaration.cut(':')
+pub fn Hierarchy.declare(edit self, declaration: Line) {
+  (definition, label) = declaration.text.cut(':')
   words = unicode.words(definition)
   is_restricted = words.get(1) == "restricted"
   role_at = if is_restricted { 2 } else { 1 }
@@ -56,14 +63,9 @@ pub fn Hierarchy.declare(edit self, declaration: Str) {
     for ancestor in parent.ancestors { ancestors.push_unique(ancestor) }
   }
 
-  @tags[name] = Frozen.of(Tag {
-    name,
-    role,
-    label: unicode.trim(label else role.default_label),
-    is_restricted,
-    parents,
-    ancestors,
-  })
+  given: Text? = if label is some(text) { unicode.trim(text) } else { none }
+  @labels[name] = Label { line: declaration.number, given, default: role.default_label }
+  @tags[name] = Frozen.of(Tag { name, role, is_restricted, parents, ancestors })
 }
 
 fn refuse(message: Str) -> never { fail BadDeclaration { message } }

@@ -39,7 +39,8 @@ const style: Html = embed "style.html"
 pub fn text(handout: Handout) -> Text {
   var articles = List<Html>()
   for article in handout.glossary.articles {
-    articles.push("<article>\n{article.rows.map(row_html)}</article>\n")
+    rows = article.rows.map(row => row_html(row, handout.label(row)))
+    articles.push("<article>\n{rows}</article>\n")
   }
 
   // The settings don't say what language an edition is in.
@@ -57,11 +58,11 @@ pub fn text(handout: Handout) -> Text {
 
 // An empty field is only in a glossary for the sake of those beneath it. A meaning has its bullet,
 // and any other gets a dash.
-fn row_html(row: Row) -> Html {
+fn row_html(row: Row, label: Str) -> Html {
   shown: Str = if row.text.is_empty() and row.role != :meaning { "—" } else { row.text }
-  has_label = not row.label.is_empty() and not row.text.is_empty()
-  label: Html = if has_label { "<span class='label'>{row.label}:</span> " } else { "" }
-  "<p class='{row.role.name}' style='margin-left: {row.depth}em'>{label}{shown}</p>\n"
+  has_label = not label.is_empty() and not row.text.is_empty()
+  before: Html = if has_label { "<span class='label'>{label}:</span> " } else { "" }
+  "<p class='{row.role.name}' style='margin-left: {row.depth}em'>{before}{shown}</p>\n"
 }
 
 fn untaught_html(handout: Handout) -> Html {

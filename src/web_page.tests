@@ -3,6 +3,7 @@ import ./handouts
 import ./plain_text
 import ./review
 import ./samples { typed }
+import ./screening
 import ./setup
 import ./tags { Role }
 import ./word_list
@@ -11,7 +12,8 @@ fn handouts_of(settings: [u8], words: Str) -> List<Handout> {
   declared = setup.read(settings)
   entries = word_list.read(words, declared)
   left_out = review.review(entries, declared.alphabet).left_out
-  handouts.with_meanings(entries, left_out, declared.alphabet)
+  labels = screening.screen(declared, entries).labels
+  handouts.with_meanings(entries, left_out, labels, declared.alphabet)
 }
 
 fn inside(html: Str, start: Str, end: Str) -> Str? { html.strip_prefix(start)?.strip_suffix(end) }
