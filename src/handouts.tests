@@ -4,9 +4,7 @@ import ./drafts { Draft, Plan, Typed }
 import ./model { Model, Printed }
 import ./plain_text
 import ./problems { Problem }
-import ./review
 import ./samples { sample_setup }
-import ./screening
 import ./setup { Setup }
 import ./web_page
 import ./word_list
@@ -154,8 +152,8 @@ fn model_glossaries(records: [Record]) -> List<Text> {
 // The full glossaries, and the word list's flags.
 fn made_from(declared: Setup, words: Str) -> (List<Handout>, List<Problem>) {
   entries = word_list.read(words, declared)
-  found = review.review(entries, declared.alphabet)
-  labels = screening.screen(declared, entries).labels
+  found = samples.reviewed(entries, declared)
+  labels = samples.screened(entries, declared).labels
   (with_meanings(entries, found.left_out, labels, declared.alphabet), found.flags)
 }
 
@@ -247,8 +245,8 @@ fn check_edition_against_model(seed: u64) -> Text {
   (draft, plan) = (Draft(seed), Plan(seed))
   declared = setup.read(draft.settings() + plan.settings)
   entries = word_list.read(draft.word_list(), declared)
-  left_out = review.review(entries, declared.alphabet).left_out
-  screened = screening.screen(declared, entries)
+  left_out = samples.reviewed(entries, declared).left_out
+  screened = samples.screened(entries, declared)
   printed = for_edition(entries, left_out, screened.editions[0], declared.alphabet)
     .map(plain_text.glossary_text)
 

@@ -12,6 +12,7 @@ import ./problems { Problem, Unreadable }
 import ./publishing { InTheWay }
 import ./review
 import ./screening { Screened }
+import ./secrets { Secrets }
 import ./setup
 import ./word_list
 
@@ -75,6 +76,9 @@ fn refusal(file: cli.File, problems: [Problem]) -> Stopped {
 }
 
 fn run(options: Options) -> u8 {
+  // The settings are screened for the same restricted words as the word list.
+  claim before screening.screen(_, screened_for) { review.review(_, screened_for, _) returned _ }
+
   declared = setup.read(io.read(options.settings.path())) catch Unreadable(e) {
     fail refusal(options.settings, e.problems)
   }
@@ -83,8 +87,9 @@ fn run(options: Options) -> u8 {
     fail refusal(options.words, e.problems)
   }
 
-  found = review.review(entries, declared.alphabet)
-  screened = screening.screen(declared, entries)
+  secrets = Secrets(entries, declared.alphabet)
+  found = review.review(entries, secrets, declared.alphabet)
+  screened = screening.screen(declared, secrets)
   flags = describe(options.settings, screened.flags) + describe(options.words, found.flags)
   carry_out(options.command, entries, found.left_out, screened, declared.alphabet) catch e {
     report_flags(options.command, flags)  // They may be the reason that it stopped.

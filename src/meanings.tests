@@ -1,4 +1,3 @@
-import ./review
 import ./samples { typed }
 import ./setup
 import ./word_list
@@ -11,7 +10,7 @@ const settings = "tag lx headword; tag ps note under lx; tag ge meaning under lx
 fn meanings_of(word: Str, short: Str) -> List<Text> {
   declared = setup.read(typed(settings))
   entries = word_list.read(typed(short), declared)
-  left_out = review.review(entries, declared.alphabet).left_out
+  left_out = samples.reviewed(entries, declared).left_out
   of_words(Set.of([key(word)]), entries, left_out, declared.alphabet)[key(word)]
 }
 

@@ -2,7 +2,6 @@ import ./drafts { Draft }
 import ./entries { Entry }
 import ./handouts
 import ./samples { entries_of, sample_setup }
-import ./screening
 import ./setup
 import ./word_list
 
@@ -40,7 +39,7 @@ test "each field is printed under the fields that it's grouped under, and no oth
     draft = Draft(seed +% u64(offset))
     declared = setup.read(draft.settings())
     entries = word_list.read(draft.word_list(), declared)
-    labels = screening.screen(declared, entries).labels
+    labels = samples.screened(entries, declared).labels
     for handout in handouts.with_meanings(entries, Set(), labels, declared.alphabet) {
       grouped = handout.glossary.articles.flat_map(article => {
         article.rows.map(row => grouped_path(entries[article.entry], row.at))

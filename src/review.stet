@@ -79,10 +79,9 @@ spec fn is_in_meaning(fields: [Field], at: Int) -> Bool {
   any above, field in fields { field.tag.role == :meaning and is_within(fields, at, above) }
 }
 
-pub fn review(entries: [Entry], alphabet: Alphabet) -> Review {
-  claim every entry in entries {
-    is_reviewed(result, entries, alphabet, Secrets(entries, alphabet), entry)
-  }
+pub fn review(entries: [Entry], secrets: Secrets, alphabet: Alphabet) -> Review {
+  proved require identical(secrets, Secrets(entries, alphabet))
+  claim every entry in entries { is_reviewed(result, entries, alphabet, secrets, entry) }
 
   // No word drops out of its lessons unnoticed because its meanings were never filled in.
   claim every entry in entries {
@@ -90,12 +89,9 @@ pub fn review(entries: [Entry], alphabet: Alphabet) -> Review {
   }
 
   // No line is left out for any other reason.
-  claim every line in result.left_out {
-    has_fault(entries, alphabet, Secrets(entries, alphabet), line)
-  }
+  claim every line in result.left_out { has_fault(entries, alphabet, secrets, line) }
 
   entered = entered_spellings(entries, alphabet)
-  secrets = Secrets(entries, alphabet)
   var found = Review {}
   for done, entry in entries {
     invariant every earlier in entries[..done] {

@@ -3,7 +3,7 @@ import ./samples { entries_of, sample_setup }
 import ./setup
 import ./word_list
 
-fn review_of(short: Str) -> Review { review(entries_of(short), sample_setup().alphabet) }
+fn review_of(short: Str) -> Review { samples.reviewed(entries_of(short), sample_setup()) }
 
 fn flags(short: Str) -> List<Text> {
   review_of(short).flags.map(flag => "{flag.line}: {flag.message}")
@@ -134,7 +134,7 @@ test "a lesson may end an entry that has a restricted meaning" {
 // The order also has some punctuation, as for a glottal stop or a long vowel.
 fn left_out_with_punctuation(short: Str) -> Set<Int> {
   declared = setup.read(concat([samples.settings, samples.typed("order ? ' Ꭰ:")]))
-  review(word_list.read(samples.typed(short), declared), declared.alphabet).left_out
+  samples.reviewed(word_list.read(samples.typed(short), declared), declared).left_out
 }
 
 test "a restricted word is found where it isn't sure that a word ends" {
@@ -214,7 +214,7 @@ test "an entry has no meaning just when nothing is written in or beneath its mea
   for last in lines {
     words = "{start}; {last}"
     entries = word_list.read(samples.typed(words), declared)
-    found = review(entries, declared.alphabet).flags
+    found = samples.reviewed(entries, declared).flags
     expect found.count(flag => flag == Problem { line: 1, message: `\lx has no meaning` })
       == if is_anything_written(entries[0]) { 0 } else { 1 }
   }

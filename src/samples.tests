@@ -1,5 +1,8 @@
 // Helpers that the tests share.
 import ./entries { Entry }
+import ./review { Review }
+import ./screening { Screened }
+import ./secrets { Secrets }
 import ./setup { Setup }
 import ./word_list
 
@@ -13,3 +16,11 @@ pub fn sample_setup() -> Setup {
 pub fn typed(short: Str) -> Text { short.split_text("; ").map(line => "\\{line}\n").join("") }
 
 pub fn entries_of(short: Str) -> List<Entry> { word_list.read(typed(short), sample_setup()) }
+
+pub fn reviewed(entries: [Entry], declared: Setup) -> Review {
+  review.review(entries, Secrets(entries, declared.alphabet), declared.alphabet)
+}
+
+pub fn screened(entries: [Entry], declared: Setup) -> Screened {
+  screening.screen(declared, Secrets(entries, declared.alphabet))
+}

@@ -2,7 +2,6 @@
 // headings.
 import ./alphabet { Alphabet }
 import ./editions { Edition, Slot, Wording }
-import ./entries { Entry }
 import ./problems { Problem }
 import ./secrets { Secrets }
 import ./setup { Setup }
@@ -70,22 +69,20 @@ spec fn gives_away(secrets: Secrets, alphabet: Alphabet, text: Str) -> Bool {
 
 // Returns the labels and the editions without any wording that uses a restricted word, and a flag
 // for each that the writers gave.
-pub fn screen(declared: Setup, entries: [Entry]) -> Screened {
-  spec restricted = Secrets(entries, declared.alphabet)
+pub fn screen(declared: Setup, secrets: Secrets) -> Screened {
   claim result.editions.size == declared.editions.size
   claim every i, edition in declared.editions {
-    is_screened(edition, restricted, declared.alphabet, result.editions[i], result.flags)
+    is_screened(edition, secrets, declared.alphabet, result.editions[i], result.flags)
   }
 
   claim every tag, label in declared.hierarchy.labels {
-    is_label_screened(label, restricted, declared.alphabet, result.labels.get(tag), result.flags)
+    is_label_screened(label, secrets, declared.alphabet, result.labels.get(tag), result.flags)
   }
 
   // No label prints a restricted word, wherever it came from.
-  claim every _, text in result.labels { not gives_away(restricted, declared.alphabet, text) }
+  claim every _, text in result.labels { not gives_away(secrets, declared.alphabet, text) }
 
   alphabet = declared.alphabet
-  secrets = Secrets(entries, alphabet)
   var flags = List<Problem>(), editions = List<Edition>()
   labels = screened_labels(declared.hierarchy.labels, secrets, alphabet, edit flags)
   for done, edition in declared.editions {

@@ -1,11 +1,10 @@
-import ./review
 import ./samples { typed }
 import ./setup
 import ./word_list
 
 fn screen_with(settings: Str, words: Str) -> Screened {
   declared = setup.read(concat([samples.settings, typed(settings)]))
-  screen(declared, word_list.read(typed(words), declared))
+  samples.screened(word_list.read(typed(words), declared), declared)
 }
 
 test "only the wording that uses a restricted word is dropped, and it's flagged in line order" {
@@ -33,7 +32,7 @@ test "wording is held back just when the same text in the word list is" {
     ("Ꭱ", false),
   )
   entries = samples.entries_of("{words}; nt {text}")
-  expect review.review(entries, samples.sample_setup().alphabet).left_out.has(11) == is_held_back
+  expect samples.reviewed(entries, samples.sample_setup()).left_out.has(11) == is_held_back
 
   found = screen_with("edition a; {each("title a", "heading a", "label a nt")} {text}", words)
   expect found.editions[0].wordings.is_empty() == is_held_back

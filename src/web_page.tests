@@ -1,9 +1,7 @@
 import ./drafts { Draft, Plan }
 import ./handouts
 import ./plain_text
-import ./review
 import ./samples { typed }
-import ./screening
 import ./setup
 import ./tags { Role }
 import ./word_list
@@ -11,8 +9,8 @@ import ./word_list
 fn handouts_of(settings: [u8], words: Str) -> List<Handout> {
   declared = setup.read(settings)
   entries = word_list.read(words, declared)
-  left_out = review.review(entries, declared.alphabet).left_out
-  labels = screening.screen(declared, entries).labels
+  left_out = samples.reviewed(entries, declared).left_out
+  labels = samples.screened(entries, declared).labels
   handouts.with_meanings(entries, left_out, labels, declared.alphabet)
 }
 
