@@ -1037,3 +1037,32 @@ test "a role's own label isn't printed either, if it's a restricted word" with s
       == CommandResult { stdout: "Lesson 1\n========\n\nᎠ\n  Form: Ꭹ\n  • b\n    c\n" }
   })
 }
+
+test "a restricted headword of a second kind covers the lines that are out of place"
+    with scenarios {
+  (declaration, headword) = each(("nm headword", "nm!"), ("nm restricted headword", "nm"))
+  words = "{headword} ᏅᏓ; fm ᎩᏟ; cf ᏪᏌ; ge secret; lx ᎠᎹ; ls 1; ge water; xv ᎠᎹ ᎩᏟ"
+  with_words(typed(words), () => {
+    set_editions("tag {declaration}")
+    expect run_command("s w glossary") == CommandResult {
+      exit_code: 1,
+      stdout: "Lesson 1\n========\n\nᎠᎹ\n  • water\n",
+      stderr: """
+        w:2: \\fm is out of place; if it belongs to the \\ge on line 4, move it below that line
+        w:3: \\cf is out of place; if it belongs to the \\ge on line 4, move it below that line
+        w:3: \\cf refers to a word, but no entry has that headword or form
+        w:4: \\ge has no \\lx to belong to
+        w:8: \\xv uses the restricted word on line 2; reword it, or restrict it too
+
+        """,
+    }
+
+    expect run_command("s w outline").stdout.ends_with("""
+           1  \\nm [restricted]
+           2    \\fm [unclear] [restricted]
+           3    \\cf [unclear] [restricted]
+           4    \\ge [unclear] [restricted]
+
+      """)
+  })
+}
