@@ -2,7 +2,7 @@
 import server/scenarios {
   CommandResult, check_all_or_nothing, check_concurrent, read_file, run_command, write_file,
 }
-import ./drafts { Draft, Plan }
+import ./drafts { Draft, Plan, Typed }
 import ./model { Model }
 import ./samples { typed }
 
@@ -1064,5 +1064,26 @@ test "a restricted headword of a second kind covers the lines that are out of pl
            4    \\ge [unclear] [restricted]
 
       """)
+  })
+}
+
+test "in any hierarchy, nothing in a restricted headword's entry is shown unless it's asked for" (
+  seed: u64,
+) with scenarios {
+  // The kinds of headword are swapped, so that many lines are out of place.
+  draft = Draft(seed)
+  lines = draft.lines.map(line => match line.kind {
+    :lx => Typed { ..line, kind: :hw, is_marked: true }
+    :hw => Typed { ..line, kind: :lx, is_marked: true }
+    else => Typed { ..line, text: "hidden" }
+  })
+
+  with_words(Draft { ..draft, lines }.word_list(), () => {
+    write_file("s", draft.settings())
+    ended = run_command("s w outline")
+    expect ended.stdout.count("[restricted]\n") == lines.size
+    expect not ended.stderr.contains("hidden")
+    expect run_command("s w outline --show-restricted").stdout.count("hidden")
+      == lines.count(line => line.text == "hidden")
   })
 }

@@ -92,7 +92,7 @@ fn Model.is_public(self, at: Int) -> Bool {
 
 fn Model.is_restricted(self, at: Int) -> Bool {
   node = @nodes[at]
-  if node.is_marked { return true }
+  if node.is_marked or @nodes[node.entry].is_marked { return true }
   if node.choices is none { return @above(at) is some(parent) and @is_restricted(parent) }
 
   @nodes.any(other => {

@@ -75,6 +75,11 @@ pub fn standings(entry: Entry) -> List<Standing> {
   claim result.size == entry.fields.size
   claim every at, standing in result { (standing == :public) == is_cleared(entry.fields, at) }
 
+  // A marked headword restricts every line of its entry, wherever that line belongs.
+  claim if entry.fields[0].is_marked {
+    every standing in result { standing == :restricted }
+  }
+
   var found = List<Standing>()
   for field in entry.fields {
     found.push(match field.place {
