@@ -20,6 +20,7 @@ None.
 14. Giving a word's meaning doesn't make it taught, and changes none of the list's words, their remarks or their order.
 15. Spellings that differ by a tone mark are different words.
 16. No label prints a restricted word.
+17. Nothing in a restricted headword's entry is shown unless we ask for it, even a line that's out of place. No flag quotes such a line.
 
 ## Other rules
 - A mistake that could hide a restriction stops the run, and nothing is made: a line with no tag, an undeclared tag, a second tag or any other backslash in a field's text, a `!` that's apart from its tag, a control character, an empty headword, or a field before the first headword.

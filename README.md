@@ -126,7 +126,7 @@ restricted word or a broken cross-reference, or if it's beneath such a field.
 | Rule | Proved | Only tested |
 |-|-|-|
 | Grouping | A field only goes under an earlier one that the hierarchy allows. If any of those hasn't been ended by a later line, it goes under the nearest, unless that's the last of several in a row, or the field might be beneath a `!`. It only goes back to one that has been ended if there's no other choice. | That a field which was cut off does go back when it can. That a `!` causes no needless flag. |
-| Restrictions | A glossary has no field that's held back. A `!` covers the lines after it, for as long as each may go directly under it or under the line before. It also covers any later field, other than a lesson, for which it's the nearest line that could hold it. | Holding back a field that's cut off from a restricted line in any other way. Hiding restricted text in an outline. |
+| Restrictions | A glossary has no field that's held back. A `!` covers the lines after it, for as long as each may go directly under it or under the line before. It also covers any later field, other than a lesson, for which it's the nearest line that could hold it. On a headword, it makes every line of the entry restricted, even one that's out of place. | Holding back a field that's cut off from a restricted line in any other way. Hiding restricted text in an outline and in the flags. |
 | Restricted words | A field that could be shown is flagged and left out if a restricted word is recognized in its text. So is a tag's label, and an edition's title, label or heading. A role's own label is left out with no flag. Nothing else is left out for that reason. | That no other wording is flagged, and the order of the flags. |
 | Joined lines | If a word list is accepted, no field's text has a backslash. | That a list with no mistakes is accepted whole. That nothing is made from one that's refused. |
 | Spellings | Each field in a glossary has its exact text. | That it's printed and published unchanged. |

@@ -93,6 +93,8 @@ pub fn standings(entry: Entry) -> List<Standing> {
   found
 }
 
+// Every field is beneath its entry's headword, even if its tag is only declared for another kind.
 fn might_be_beneath_mark(entry: Entry, field: Field) -> Bool {
-  entry.fields.any(other => other.is_marked and field.tag.ancestors.has(other.tag.name))
+  entry.headword().is_marked
+    or entry.fields.any(other => other.is_marked and field.tag.ancestors.has(other.tag.name))
 }
