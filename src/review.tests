@@ -234,3 +234,13 @@ fn is_anything_written(entry: Entry) -> Bool {
 
   false
 }
+
+test "the flag on an unclear lesson asks for a number, and any other for an empty line" {
+  advice = "move it below the right one, or if it's there already"
+  expect flags("lx ᏅᏓ; ls 1; ge sun; ge moon; ls 2; lx ᎠᎹ; ls 1; ge water; ge salt; xv ᎠᎹ") == [
+    `5: \ls could belong to the \ge on line 3 or the \ge on line 4; `
+      + "{advice}, give the one before its own \\ls, with its lesson's number",
+    `10: \xv could belong to the \ge on line 8 or the \ge on line 9; `
+      + "{advice}, put an empty \\xv below the one before",
+  ]
+}
