@@ -372,3 +372,36 @@ test "invisible characters in a field's text change nothing that can be seen" (
 
 // The spaces beside an invisible character are kept with a field's text, so they're not compared.
 fn seen(text: Str) -> Text { alphabet.visible(text).replace(" ", "") }
+
+// The line that a flag says to type below the one before, which is in these lessons.
+fn advised_line(message: Str, lessons: Str) -> Text? {
+  advice = try message.cut_text("if it's there already, ").1
+  if advice.strip_prefix(`put an empty \`) is some(rest) {
+    return try rest.strip_suffix(" below the one before")
+  }
+
+  rest = try advice.strip_prefix(`give the one before its own \`)
+  "{try rest.strip_suffix(", with its lesson's number")} {lessons}"
+}
+
+test "following a flag's advice clears it, and leaves each earlier meaning in its lessons" {
+  more_tags = samples.typed("tag un lesson under ge; tag sg meaning under ge")
+  declared = setup.read(concat([samples.settings, more_tags]))
+  earlier = ["a", "b", "c"].first_items(each(1..=3)).map(text => "{text}")
+  last = each("ls 2", "ls! 2", "ls", "un 2", "xv Ꭰ", "fm Ꭱ", "cf", "nt n", "el n", "sg s")
+
+  // Each round settles one more of the meanings in a row, from the last to the first.
+  var lines = ["lx Ꭰ", "ls 1, 4"] + earlier.map(text => "ge {text}") + ["ge z", last]
+  for at in reverse 0..earlier.size {
+    [flag] =
+      made_from(declared, samples.typed(lines.join("; "))).1 else panic("one line is unclear")
+    lines.insert(at + 3, advised_line(flag.message, "1, 4") else panic("the flag gives advice"))
+  }
+
+  (handouts, flags) = made_from(declared, samples.typed(lines.join("; ")))
+  expect flags == []
+  for text in earlier {
+    showing = handouts.filter(handout => plain_text.glossary_text(handout).contains("• {text}\n"))
+    expect showing.map(handout => handout.glossary.lesson) == [1, 4]
+  }
+}
