@@ -42,8 +42,9 @@ by a later one. So this `\ls` belongs to "water". Put it before the meanings to 
 
 An example after two meanings in a row could belong to either, so it's flagged and stays out of the
 glossaries. Move it below its meaning, or if it belongs to the second, put an empty `\xv` below the
-first. A note or other field that a line has cut off from a restricted one is flagged and stays out
-too. Check the `outline` to see what a `!` covers.
+first. For an unclear `\ls`, give the first its own, with its lesson's number, since an empty one
+means no lesson. A note or other field that a line has cut off from a restricted one is flagged and
+stays out too. Check the `outline` to see what a `!` covers.
 
 ### What a restriction doesn't cover
 A line that uses a restricted headword or form is flagged and left out, whichever apostrophe it's

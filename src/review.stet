@@ -306,8 +306,14 @@ fn unclear_message(entry: Entry, at: Size) -> Text {
       + " to {mention(entry, candidates[candidates.size - 1])}"
   }
 
-  "could belong to {choices}; move it below the right one, or if it's there already"
-    + ", put an empty \\{field.tag.name} below the one before"
+  // An empty lesson line would take the one before out of its lessons.
+  advice = if field.tag.role == :lesson {
+    "give the one before its own \\{field.tag.name}, with its lesson's number"
+  } else {
+    "put an empty \\{field.tag.name} below the one before"
+  }
+
+  "could belong to {choices}; move it below the right one, or if it's there already, {advice}"
 }
 
 fn mention(entry: Entry, at: Size) -> Text {
