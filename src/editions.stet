@@ -27,6 +27,11 @@ pub fn Edition.labels(self) -> Map<Text, Text> {
 
   var labels = Map<Text, Text>()
   for slot, wording in @wordings {
+    invariant every name: Text {
+      labels.get(name)
+        == if _rest.has(:label(name)) { none } else { @wordings.get(:label(name))?.text }
+    }
+
     if slot is :label(tag) { labels[tag] = wording.text }
   }
 
