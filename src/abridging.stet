@@ -31,6 +31,7 @@ fn abridged_rows(rows: [Row], edition: Edition) -> List<Row> {
 
   var kept = List<Row>()
   for at, row in reverse rows {
+    // What has been kept is the edition of the rows that are done.
     invariant are_abridged(rows[at..], edition, kept)
 
     if row.role == :headword or (edition.tags.has(row.tag) and not row.text.is_empty()) {

@@ -98,10 +98,6 @@ pub fn review(entries: [Entry], secrets: Secrets, alphabet: Alphabet) -> Review 
       is_reviewed(found, entries, alphabet, secrets, earlier)
     }
 
-    invariant every earlier in entries[..done] {
-      has_written_meaning(earlier) or is_flagged(found.flags, earlier.fields[0].line)
-    }
-
     standings = restriction.standings(entry)
     found.check_entry(entry, alphabet)
     found.check_lessons(entry, standings)

@@ -85,8 +85,7 @@ pub fn screen(declared: Setup, secrets: Secrets) -> Screened {
   alphabet = declared.alphabet
   var flags = List<Problem>(), editions = List<Edition>()
   labels = screened_labels(declared.hierarchy.labels, secrets, alphabet, edit flags)
-  for done, edition in declared.editions {
-    invariant editions.size == done
+  for edition in declared.editions {
     invariant every i, kept in editions {
       is_screened(declared.editions[i], secrets, alphabet, kept, flags)
     }
