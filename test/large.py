@@ -108,3 +108,16 @@ with open("words.txt", "w", encoding="utf-8") as words:
 
 distinct = "; ".join(dict.fromkeys(f"meaning {n % 1000}" for n in numbers))
 assert run("glossary").count(f"\n{word(1)} (not in any lesson): {distinct}\n") == LESSONS
+
+# Each syllable has a tone mark, and only the marks tell a restricted word from an unrestricted one.
+settings.write_text(declared + "\\order ˥ ˩ `\n", encoding="utf-8")
+with open("words.txt", "w", encoding="utf-8") as words:
+    for n in numbers:
+        high, low = ("".join(letter + mark for letter in word(n)) for mark in "˥˩")
+        words.write(f"\\lx! {high}\n\\ge secret\n\\lx {low}\n\\ls {lesson(n)}\n\\ge a\n\\xv {low}.\n")
+
+    # Very many marks in a row aren't tried one by one as the start of a word.
+    words.write(f"\\xv {'`' * 200_000}\n")
+
+glossaries = run("glossary")
+assert glossaries.count("˩.\n") == ENTRIES and "˥" not in glossaries
