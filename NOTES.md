@@ -34,7 +34,7 @@ None.
 - A meaning's own lessons replace its headword's. A lesson field may list several, as in `1, 4`. One that's empty or restricted names none, and one that isn't a number names none and is flagged.
 - A headword is flagged once with "has no meaning" if none of its meanings has any text, on its own line or on one beneath it other than a lesson. Restricted text counts. An example whose place is unclear is beneath no meaning, so it doesn't.
 - A meaning with no lesson is in no glossary, except beside an untaught word. It's only flagged if another meaning of its entry has one.
-- A full glossary shows its lesson's meanings with what's beneath them, and the other fields of their entries. Empty fields are left out, but one with something beneath it is shown as a dash, or as a bare bullet if it's a meaning. A lesson with nothing to show has no glossary.
+- A full glossary shows its lesson's meanings with what's beneath them, and the other fields of their entries. Empty fields are left out, but one with something beneath it is shown as a dash, or as a bare bullet if it's a meaning. That bullet is in the meaning's own lesson, even if all that's beneath it is in another. A lesson with nothing to show has no glossary.
 - A cross-reference names one headword or form, in any lesson. If it leads nowhere, or only to its own entry, it's flagged and left out. Its punctuation only counts if it has no words.
 - Entries that are spelled alike stay separate, in the order that they were typed.
 - In sorting, the longest letter that fits is read, a space comes first, and punctuation that isn't in the order doesn't count, except that a hyphen or an apostrophe keeps `t-la` from being read as `tla`. Any other character that isn't in the order sorts last, and is flagged in a headword.
@@ -42,9 +42,9 @@ None.
 - A tone mark or accent that stands by itself (any of Unicode's modifier symbols, such as `˥`, `´` and the backtick) is part of its word, like a letter, whether or not it's in the order. But a word with no letter, such as a lone `^`, isn't listed as untaught.
 - Words end at spaces and punctuation, except for a hyphen, an apostrophe inside a word, and punctuation that's in the order. Invisible characters don't count when they're compared, and nor does the way that an accent was typed.
 - An unrestricted line that uses a restricted headword or form is flagged and left out. A spelling that's also entered without a restriction may be used, since two words can be spelled alike. Hyphens count there, so an unrestricted stem doesn't lift the restriction from a word.
-- A zero-width space ends a word too, but a restricted word is recognized with any number inside it. It's also recognized beside punctuation that's in the order, such as `?`, unless that makes a word which was entered without a restriction.
+- A zero-width space ends a word too, but a restricted word is recognized with any number inside it, unless its parts are then an unrestricted phrase. It's also recognized beside punctuation that's in the order, such as `?`, unless that makes a word which was entered without a restriction.
 - A restricted word is also recognized with tone marks beside it, or in or for its gaps, even marks that are in the order. It's only let through if the whole of it, with those marks, was entered without a restriction. As with `?`, a word may be taken to end at a mark, so if `ama˥` is restricted, `ama˥da` has to be entered before it's used.
-- In looking for restricted words, `'`, `‘`, `’` and `ʼ` count as one mark, anywhere in a word, whichever of them the order has, if any. An unrestricted word is only let through with the very apostrophes that it was entered with. A quote can't be told from an apostrophe, so if `ada'` is restricted, `‘ada’` is flagged even though `ada` isn't. Teaching, cross-references and sorting tell the four apart.
+- In looking for restricted words, `'`, `‘`, `’` and `ʼ` count as one mark, anywhere in a word, whichever of them the order has, if any. An unrestricted word is only let through with the very apostrophes that it was entered with. A quote can't be told from an apostrophe, so if `ada'` is restricted, `‘ada’` is flagged even though `ada` isn't. If the order has an apostrophe, a phrase can be missed when one of its words is in single quotes, as `a'ma da` is in `‘a’ma’ da`. Teaching, cross-references and sorting tell the four apart.
 - A restricted word is also recognized with `'`, `‘` or `’` taken for a gap, unless that mark is in the order. So is one with `ʼ` in the line, if the order has none of the four.
 - A headword or a form is taught by the first glossary that shows it. A phrase teaches its words only where they stand together, whatever punctuation is between them. Numbers aren't listed as untaught.
 - A full glossary gives an untaught word the meanings of every headword and form that matches it, as in teaching. A phrase gives none to its words. A headword or a form has all of its entry's meanings, at any depth and in any lesson or none, but a form that's beneath a meaning has only the nearest.

@@ -48,11 +48,15 @@ stays out too. Check the `outline` to see what a `!` covers.
 
 ### What a restriction doesn't cover
 A line that uses a restricted headword or form is flagged and left out, whichever apostrophe it's
-typed with. A tone mark such as `˥` is part of its word, so `ama˥` and `ama˩` are two words. If `ama`
-is restricted, both are held back until they're entered. But there are three limits:
+typed with. A tone mark such as `˥` is part of its word, so `ama˥` and `ama˩` are two words. If
+`ama` is restricted, each of them is held back too, until it's entered without a restriction. But
+there are four limits:
 
 - A restricted word is only recognized in the spellings that were entered, and not if it's all
   punctuation or symbols. So enter each of its inflections as a form.
+- Two rare ways of typing one are missed. If the order has an apostrophe, single quotes around one
+  word of a phrase can hide the phrase, as in `‘a’ma’ da`. And a zero-width space hides a word if its
+  halves are an unrestricted phrase.
 - Restricting all of a word's meanings doesn't restrict the word. Only a mark on its headword does,
   as in `\lx!`. Without one, another entry's example or cross-reference may print it.
 - A refused run leaves the earlier pages as they were, even if they show what has been restricted
@@ -128,10 +132,10 @@ restricted word or a broken cross-reference, or if it's beneath such a field.
 |-|-|-|
 | Grouping | A field only goes under an earlier one that the hierarchy allows. If any of those hasn't been ended by a later line, it goes under the nearest, unless that's the last of several in a row, or the field might be beneath a `!`. It only goes back to one that has been ended if there's no other choice. | That a field which was cut off does go back when it can. That a `!` causes no needless flag. |
 | Restrictions | A glossary has no field that's held back. A `!` covers the lines after it, for as long as each may go directly under it or under the line before. It also covers any later field, other than a lesson, for which it's the nearest line that could hold it. On a headword, it makes every line of the entry restricted, even one that's out of place. | Holding back a field that's cut off from a restricted line in any other way. Hiding restricted text in an outline and in the flags. |
-| Restricted words | A field that could be shown is flagged and left out if a restricted word is recognized in its text. So is a tag's label, and an edition's title, label or heading. A role's own label is left out with no flag. Nothing else is left out for that reason. | That no other wording is flagged, and the order of the flags. |
+| Restricted words | A field that could be shown is flagged and left out if a restricted word is recognized in its text. So is a tag's label, and an edition's title, label or heading. A role's own label, such as "Note", is left out too if one is recognized in it. Nothing else is left out for that reason. | That no other wording is flagged, and the order of the flags. |
 | Joined lines | If a word list is accepted, no field's text has a backslash. | That a list with no mistakes is accepted whole. That nothing is made from one that's refused. |
 | Spellings | Each field in a glossary has its exact text. | That it's printed and published unchanged. |
-| Unclear examples | A field never goes under the last of several meanings in a row that could each hold it. Each field whose place is unclear is flagged. | |
+| Unclear examples | A field never goes under the last of several meanings in a row, at one depth, that could each hold it. Each field whose place is unclear is flagged. | That following the flag's advice clears it, and takes no earlier meaning out of its lessons. |
 | Empty meanings | A headword is flagged if none of its meanings has any text, on its own line or on one beneath it other than a lesson. | That it's flagged once, and that no other headword gets that flag. |
 | Whole glossaries | A lesson's full glossary has each of its meanings that has something to print and isn't held back. It also has the fields that they're beneath, and the details of all those, such as examples and notes. It has nothing else. A field with a meaning beneath it isn't a detail, even if that meaning is empty or restricted. | Reading a lesson's number. The order and indentation of an entry's fields, and that none is repeated. |
 | Order | The entries are sorted by their headwords, a glossary keeps that order, and the lessons rise. | That the order is the one that the writers' letters give, and the order of ties. |
@@ -146,8 +150,8 @@ The glossaries, editions, untaught words, their meanings and the flags are compa
 generated settings and word lists that have every kind of field and of mistake in placing one.
 Each page is read back and compared with the printed glossary, whose indentation is compared with the
 grouping, though no test draws it in a browser. Restricted words are tried with each of the four
-apostrophes in the entry, in the line that uses it and in the order, and with tone marks in and around
-them. Sorting is compared with a model in shuffled orders.
+apostrophes in the entry, in the line that uses it and in the order, and with tone marks in and
+around them. Sorting is compared with a model in shuffled orders.
 Publishing is tested with two runs at once, with crashes and disk failures, and on pages that were
-saved with other line endings or a byte-order mark. Each command is run
-on 50,000 entries, which takes it one or two seconds, even with two editions.
+saved with other line endings or a byte-order mark. Each command is run on 50,000 entries, which
+takes it one or two seconds, even with two editions.

@@ -1,4 +1,6 @@
 # Reviews
+The first review's three bugs have been fixed, and so have bugs 1 and 4 of the second. The owner has
+settled the rest as the program behaves.
 
 ## 2027-01-07, of commit 45ca29d
 Three bugs were seen in the built program. The settings are sample/settings.txt, with any lines that
