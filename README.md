@@ -25,6 +25,13 @@ Build it with `stet release -o out/wordkeeper`. Then give it the settings, the w
 It exits with 0 if all is well, with 1 if it did its work but flagged something, and with 2 if it
 couldn't do its work. The sample only shows the format, and no speaker has checked its Cherokee.
 
+### Keeping a teacher's edits
+Publishing replaces its own pages, so any edits to one are lost. To keep them, copy the page to
+another name, such as `my-lesson-1.html` or `lesson-1-mine.html`. Publishing never removes that copy.
+If a page would replace it, or any other file that wordkeeper didn't make, publishing stops and
+changes nothing. But don't copy a full glossary's page to another `lesson-N.html`, where it's taken
+for that lesson's page.
+
 ## The word list
 Each line is one field, in UTF-8, and its text can't hold a backslash. A `!` on a tag restricts that
 field and everything beneath it.
@@ -50,17 +57,27 @@ stays out too. Check the `outline` to see what a `!` covers.
 A line that uses a restricted headword or form is flagged and left out, whichever apostrophe it's
 typed with. A tone mark such as `˥` is part of its word, so `ama˥` and `ama˩` are two words. If
 `ama` is restricted, each of them is held back too, until it's entered without a restriction. But
-there are four limits:
+restrictions have these limits:
 
-- A restricted word is only recognized in the spellings that were entered, and not if it's all
-  punctuation or symbols. So enter each of its inflections as a form.
-- Two rare ways of typing one are missed. If the order has an apostrophe, single quotes around one
-  word of a phrase can hide the phrase, as in `‘a’ma’ da`. And a zero-width space hides a word if its
-  halves are an unrestricted phrase.
 - Restricting all of a word's meanings doesn't restrict the word. Only a mark on its headword does,
   as in `\lx!`. Without one, another entry's example or cross-reference may print it.
+- An unrestricted entry with the same spelling lifts a restriction, with no flag. It does so even if
+  it has punctuation, as in `*ᏅᏓ`.
+- A restricted word is only recognized in the spellings that were entered, and not if it's all
+  punctuation or symbols. So enter each of its inflections as a form.
+- A restricted word is missed if it has a number attached, as in `ᏅᏓ²`, or if it's typed with a
+  look-alike character, such as a Latin `D` for `Ꭰ`.
+- Two rare ways of typing one are missed too. If the order has an apostrophe, single quotes around
+  one word of a phrase can hide the phrase, as in `‘a’ma’ da`. And a zero-width space hides a word if
+  its halves are an unrestricted phrase.
+- `\fm! ᏅᏓ, ᎩᏟ` restricts the phrase, and neither of its words. So give each form its own line.
+- In the sample's hierarchy, a `\ph` or an `\nt` after `\fm!` isn't beneath it, and is printed. So
+  give that line a `!` too.
+- `outline` prints the lines that are flagged for using a restricted word.
 - A refused run leaves the earlier pages as they were, even if they show what has been restricted
   since. So if `publish` exits with 2, correct the mistake and run it again before you print.
+- A teacher's copy of a page is never taken back. Nor is the hidden file, with a page in it, that an
+  interrupted publishing can leave in the folder.
 
 ### Words that aren't taught yet
 A full glossary ends with the words in its examples that aren't taught yet, and what they mean:
@@ -106,10 +123,6 @@ An edition is the full glossary with things taken away. Declare any number of th
   from the examples that this edition shows, and a form is only taught if this edition shows it.
 
 Wording that uses a restricted word counts as not given, and is flagged ahead of the other flags.
-
-To keep your edits to a page, copy it to another name, such as `my-lesson-1.html`. Publishing never
-removes that copy, and changes nothing if an edition's page would replace it. But a full glossary's
-page mustn't be copied to another `lesson-N.html`, where it's taken for that lesson's page.
 
 [NOTES.md](NOTES.md) has the finer rules.
 
