@@ -11,6 +11,27 @@ fn with_words(words: [u8], scene: fn()) {
   scenarios.run(main, autostart: false, files: [("s", samples.settings), ("w", words)], scene)
 }
 
+// Replaces the settings. Any `more` lines go at their end, and are written as for `typed`.
+fn write_settings(settings: [u8], more: Str = "") {
+  write_file("s", concat([settings, if more.is_empty() { "" } else { typed(more) }]))
+}
+
+// These have ten lines, so the first that's added to them is line 11.
+const short_settings = typed(
+  "tag lx headword; tag ge meaning under lx; tag xv example under ge"
+    + "; tag xe translation under xv; tag ls lesson under lx ge; tag fm form under lx ge"
+    + "; tag cf reference under lx ge; tag ph note under lx: Say"
+    + "; tag el restricted note under lx ge: From the elders"
+    + "; order Ꭰ Ꭹ Ꭺ Ꭽ Ꮅ Ꮉ Ꮕ Ꮖ Ꮜ Ꮣ Ꮪ Ꮯ Ꮴ Ꮵ Ꮹ Ꮺ Ꮨ Ꭴ"
+)
+
+const publish_command = "s w publish --out o"
+
+// What `publish_command` has saved under a name such as "lesson-1".
+fn page(name: Str) -> Text {
+  read_file("o/{name}.html") else panic("there's no such page")
+}
+
 test "a word list that can't be understood is refused, with its line numbers" with scenarios {
   with_words("\\lx ᎠᎹ\nwater\n", () => {
     expect run_command("s w {each("check", "outline", "glossary", "untaught", "publish --out o")}")
@@ -27,7 +48,7 @@ test "a word list that can't be understood is refused, with its line numbers" wi
 
 test "settings that can't be understood are refused" with scenarios {
   with_words("", () => {
-    write_file("s", typed("tag lx headword; tag ge meaning under xl"))
+    write_settings(typed("tag lx headword; tag ge meaning under xl"))
     expect run_command("s w check") == CommandResult {
       exit_code: 2,
       stderr: """
@@ -75,7 +96,7 @@ test "flags are check's output, go beside any other command's, and exit with 1" 
 
 test "a field that's only declared for another kind of headword is flagged" with scenarios {
   with_words(typed("se Ꭰ; ge a"), () => {
-    write_file("s", concat([samples.settings, typed("tag se headword")]))
+    write_settings(samples.settings, "tag se headword")
     expect run_command("s w glossary")
       == CommandResult { exit_code: 1, stderr: "w:2: \\ge has no \\lx to belong to\n" }
   })
@@ -103,20 +124,14 @@ test "words that aren't taught yet end a glossary, and are listed by themselves"
   })
 }
 
-const publish_command = "s w publish --out o"
-
-fn page(lesson: Int) -> Text {
-  read_file("o/lesson-{lesson}.html") else panic("there's no such page")
-}
-
 test "a page shows the writers' text, escaped, and the words that aren't taught yet"
     with scenarios {
   with_words(typed("lx ᎠᎹ; ph ama; ls 1, 2; ge <b>water</b> & ice; xv ᎠᎹ Ꭱ"), () => {
     expect run_command(publish_command) == CommandResult { stdout: "Saved 2 pages in o.\n" }
-    expect page(2).contains("<h1>Lesson 2</h1>")
-    expect page(2).contains(">ᎠᎹ</p>") and page(2).contains("Say:</span> ama</p>")
-    expect page(2).contains(">&lt;b&gt;water&lt;/b&gt; &amp; ice</p>")
-    expect page(2).contains(">Ꭱ</span> (not in the word list)")
+    expect page("lesson-2").contains("<h1>Lesson 2</h1>")
+    expect page("lesson-2").contains(">ᎠᎹ</p>") and page("lesson-2").contains("Say:</span> ama</p>")
+    expect page("lesson-2").contains(">&lt;b&gt;water&lt;/b&gt; &amp; ice</p>")
+    expect page("lesson-2").contains(">Ꭱ</span> (not in the word list)")
   })
 }
 
@@ -135,22 +150,22 @@ test "what a review left out is in no command's glossary, list of words or page"
     expect run_command(publish_command)
       == CommandResult { exit_code: 1, stdout: "Saved 1 page in o.\n", stderr: flags }
 
-    first_page = page(1)
+    first_page = page("lesson-1")
     write_file("w", typed("lx Ꭰ; ls 1; ge a"))
     _ = run_command(publish_command)
-    expect first_page == page(1)
+    expect first_page == page("lesson-1")
   })
 }
 
 test "publishing again takes back what has been restricted since" with scenarios {
   with_words(typed("lx Ꭰ; ge a; xv hidden; ls 1; ge b; ls 2"), () => {
     _ = run_command(publish_command)
-    expect page(1).contains("hidden") and page(2).contains(">b</p>")
+    expect page("lesson-1").contains("hidden") and page("lesson-2").contains(">b</p>")
 
     write_file("w", typed("lx Ꭰ; ge a; xv! hidden; ls 1; ge! b; ls 2"))
     expect run_command(publish_command).stdout
       == "Removed lesson-2.html, as that lesson now has nothing to show.\nSaved 1 page in o.\n"
-    expect not page(1).contains("hidden") and read_file("o/lesson-2.html") is none
+    expect not page("lesson-1").contains("hidden") and read_file("o/lesson-2.html") is none
   })
 }
 
@@ -168,13 +183,13 @@ test "a teacher's own web page, or an empty file, isn't taken for one of these p
     with scenarios {
   with_words(typed("lx Ꭰ; ls 1; ge a"), () => {
     _ = run_command(publish_command)
-    theirs = each("", "<!doctype html>\n<h1>Lesson 1</h1>\n", "Copied from: {page(1)}")
+    theirs = each("", "<!doctype html>\n<h1>Lesson 1</h1>\n", "Copied from: {page("lesson-1")}")
     write_file("o/lesson-2.html", theirs)
     expect run_command(publish_command) == CommandResult { stdout: "Saved 1 page in o.\n" }
 
     write_file("o/lesson-1.html", theirs)
     expect run_command(publish_command).exit_code == 2
-    expect page(1) == theirs and page(2) == theirs
+    expect page("lesson-1") == theirs and page("lesson-2") == theirs
   })
 }
 
@@ -182,9 +197,9 @@ test "a file that someone else made is never replaced or removed" with scenarios
   with_words(typed("lx Ꭰ; ls 1; ge a"), () => {
     _ = run_command(publish_command)
     write_file("o/lesson-2.html", "mine")
-    write_file("o/lesson-1-edited.html", page(1))
+    write_file("o/lesson-1-edited.html", page("lesson-1"))
     expect run_command(publish_command) == CommandResult { stdout: "Saved 1 page in o.\n" }
-    expect read_file("o/lesson-1-edited.html") == page(1)
+    expect read_file("o/lesson-1-edited.html") == page("lesson-1")
 
     write_file("w", typed("lx Ꭰ; ls 2; ge a"))
     expect run_command(publish_command) == CommandResult {
@@ -192,7 +207,7 @@ test "a file that someone else made is never replaced or removed" with scenarios
       stderr: "wordkeeper: nothing was made, since o/lesson-2.html would be replaced, and wordkeeper didn't make it\n",
     }
 
-    expect page(2) == "mine" and page(1).contains(">a</p>")
+    expect page("lesson-2") == "mine" and page("lesson-1").contains(">a</p>")
   })
 }
 
@@ -214,7 +229,7 @@ test "whatever fails, a page is the old one or the new one" with scenarios {
 test "a page that a teacher renamed to lesson-01.html is kept" with scenarios {
   with_words(typed("lx Ꭰ; ls 1; ge a"), () => {
     _ = run_command(publish_command)
-    edited = page(1) + "<p>My own exercises</p>\n"
+    edited = page("lesson-1") + "<p>My own exercises</p>\n"
     write_file("o/lesson-01.html", edited)
     expect run_command(publish_command) == CommandResult { stdout: "Saved 1 page in o.\n" }
     expect read_file("o/lesson-01.html") == edited
@@ -227,7 +242,7 @@ test "a copy of a page is only taken back under a name that publishing could hav
     number = each("", "0", "+", "-", " ") + each("0", "7", "10") + each("", " ", ".0")
     name = "o/lesson-{number}.html"
     _ = run_command(publish_command)
-    write_file(name, page(1))
+    write_file(name, page("lesson-1"))
     _ = run_command(publish_command)
     expect (read_file(name) is none) == (number is "0" | "7" | "10")
   })
@@ -274,15 +289,10 @@ test "a mistyped restricted line that's joined to the one before stops the run" 
   })
 }
 
-// The sample's settings, with more letters at the end of the order.
-fn add_letters(order: Str) {
-  write_file("s", concat([samples.settings, typed("order {order}")]))
-}
-
 test "a restricted word with a curled apostrophe is flagged and left out" with scenarios {
   words = "lx! a'ma; ge hidden; lx da; ls 1; ge open; xv da a’ma.; xe One.; xv da.; xe Two."
   with_words(typed(words), () => {
-    add_letters("a d m '")
+    write_settings(samples.settings, "order a d m '")
     expect run_command("s w glossary") == CommandResult {
       exit_code: 1,
       stdout: "Lesson 1\n========\n\nda\n  • open\n    da.\n      Two.\n",
@@ -294,7 +304,7 @@ test "a restricted word with a curled apostrophe is flagged and left out" with s
 test "a restricted word with ʼ is found with another apostrophe, but not with none" with scenarios {
   start = "lx! aʼma; ge hidden; lx! ʼada; ge hidden too; lx da; ls 1; ge open"
   with_words(typed("{start}; xv da a'ma.; xe One.; xv ‘ada da.; xe Two.; xv da ama."), () => {
-    add_letters("a d m ʼ")
+    write_settings(samples.settings, "order a d m ʼ")
     expect run_command("s w check") == CommandResult {
       exit_code: 1,
       stdout: """
@@ -309,7 +319,7 @@ test "a restricted word with ʼ is found with another apostrophe, but not with n
 test "another apostrophe makes another spelling in teaching, references and sorting"
     with scenarios {
   with_words(typed("lx a'ma; ls 1; ge open; xv a’ma a'ma."), () => {
-    add_letters("a d m '")
+    write_settings(samples.settings, "order a d m '")
     expect run_command("s w untaught")
       == CommandResult { stdout: "Lesson 1, line 4: a’ma (not in the word list)\n" }
 
@@ -320,18 +330,9 @@ test "another apostrophe makes another spelling in teaching, references and sort
   })
 }
 
-// The ticket's settings, which have ten lines, and then these.
-fn set_editions(short: Str) {
-  tags = "tag lx headword; tag ge meaning under lx; tag xv example under ge"
-    + "; tag xe translation under xv; tag ls lesson under lx ge; tag fm form under lx ge"
-    + "; tag cf reference under lx ge; tag ph note under lx: Say"
-    + "; tag el restricted note under lx ge: From the elders"
-  write_file("s", typed("{tags}; order Ꭰ Ꭹ Ꭺ Ꭽ Ꮅ Ꮉ Ꮕ Ꮖ Ꮜ Ꮣ Ꮪ Ꮯ Ꮴ Ꮵ Ꮹ Ꮺ Ꮨ Ꭴ; {short}"))
-}
-
 test "wording for an edition that isn't declared stops the run" with scenarios {
   with_words(typed("lx Ꭰ; ls 1; ge a"), () => {
-    set_editions("edition pupils xv; title pupil ᏗᏕᎶᏆᏍᏗ")
+    write_settings(short_settings, "edition pupils xv; title pupil ᏗᏕᎶᏆᏍᏗ")
     expect run_command("s w {each("check", "glossary", "publish --out o")}") == CommandResult {
       exit_code: 2,
       stderr: """
@@ -347,7 +348,7 @@ test "every command flags wording that uses a restricted word, ahead of the othe
     with scenarios {
   (ending, other_flag) = each(("ge b", ""), ("ge b; lx Ꭹ", "w:6: \\lx has no meaning\n"))
   with_words(typed("lx! ᎤᏤᎵ; ge a; lx Ꭰ; ls 1; {ending}"), () => {
-    set_editions("edition pupils xv; title pupils ᎤᏤᎵ ᏗᏕᎶᏆᏍᏗ")
+    write_settings(short_settings, "edition pupils xv; title pupils ᎤᏤᎵ ᏗᏕᎶᏆᏍᏗ")
     flags =
       "s:12: \\title uses the restricted word on line 1 of the word list; reword it\n{other_flag}"
     expect run_command("s w check") == CommandResult { exit_code: 1, stdout: flags }
@@ -361,14 +362,14 @@ test "every command flags wording that uses a restricted word, ahead of the othe
   })
 }
 
-// The ticket's word list.
+// ᏅᏓ has three meanings, and its examples use a form and a word from the next lesson.
 const sun_and_dog = "lx ᏅᏓ; ph nvda; ls 1; ge sun; xv ᏅᏓ ᏥᎪᏩᏘᎭ.; xe I see the sun.; ge moon"
   + "; xv ᎩᏟ ᏅᏓ ᎠᎪᏩᏘᎭ.; xe The dog sees the moon.; ge month"
   + "; lx ᎠᎪᏩᏘᎭ; ls 1; fm ᏥᎪᏩᏘᎭ; ge he or she sees it; lx ᎩᏟ; ph gitli; ls 2; ge dog"
 
 test "an edition that lists no tags has just the numbers and the headwords" with scenarios {
   with_words(typed(sun_and_dog), () => {
-    set_editions("edition bare; label bare ge Ꭰ")
+    write_settings(short_settings, "edition bare; label bare ge Ꭰ")
     expect run_command("s w glossary --edition bare")
       == CommandResult { stdout: "1\n=\n\nᎠᎪᏩᏘᎭ\n\nᏅᏓ\n\n2\n=\n\nᎩᏟ\n" }
     expect run_command("s w glossary --edition bare --lesson 2")
@@ -380,7 +381,7 @@ test "an edition that lists no tags has just the numbers and the headwords" with
 
 test "only the glossary takes an edition, and only one that's declared" with scenarios {
   with_words(typed(sun_and_dog), () => {
-    set_editions("edition pupils xv")
+    write_settings(short_settings, "edition pupils xv")
     name = each("pupil", "Pupils")
     expect run_command("s w glossary --edition {name}") == CommandResult {
       exit_code: 2,
@@ -396,8 +397,9 @@ test "an edition brings back nothing restricted, and has a dash for a hidden exa
   words = "lx ᎠᎹ; ls 3; ge water; xv ᎠᎹ ᎠᏆᏚᎵᎭ.; xe I want water.; xv ᎠᎹ ᏥᎪᏩᏘᎭ.; el a story"
     + "; ge! a kept meaning; xv ᎠᎹ ᎠᎪᏩᏘᎭ.; xe A kept translation."
   with_words(typed(words), () => {
-    set_editions(
-      "edition home ge xe el; title home Week; label home xe Say in Cherokee; heading home New words"
+    write_settings(
+      short_settings,
+      "edition home ge xe el; title home Week; label home xe Say in Cherokee; heading home New words",
     )
     expect run_command("s w glossary --edition home") == CommandResult {
       stdout: "Week 3\n======\n\nᎠᎹ\n  • water\n    —\n      Say in Cherokee: I want water.\n",
@@ -409,7 +411,7 @@ test "an edition has no title or example that uses a restricted word" with scena
   with_words(
     typed("lx! ᎤᏤᎵ; ge a kept word; lx ᎩᏟ; ls 1; ge dog; xv ᎩᏟ ᎤᏤᎵ.; xv ᎩᏟ ᏥᎪᏩᏘᎭ."),
     () => {
-      set_editions("edition pupils xv; title pupils ᎤᏤᎵ ᏗᏕᎶᏆᏍᏗ")
+      write_settings(short_settings, "edition pupils xv; title pupils ᎤᏤᎵ ᏗᏕᎶᏆᏍᏗ")
       ended = run_command("s w glossary --edition pupils")
       expect ended.stdout == "1\n=\n\nᎩᏟ\n  •\n    ᎩᏟ ᏥᎪᏩᏘᎭ.\n"
       expect ended.exit_code == 1 and ended.stderr.starts_with("s:12: ")
@@ -419,7 +421,7 @@ test "an edition has no title or example that uses a restricted word" with scena
 
 test "a title's underline has a mark for each code point" with scenarios {
   with_words(typed("lx Ꭰ; ls 10; ge a"), () => {
-    set_editions("edition a; title a Ꭰe\u{301}𐐀")
+    write_settings(short_settings, "edition a; title a Ꭰe\u{301}𐐀")
     expect run_command("s w glossary --edition a").stdout == "Ꭰe\u{301}𐐀 10\n=======\n\nᎠ\n"
   })
 }
@@ -428,7 +430,7 @@ const pupils = "edition pupils fm xv; title pupils ᏗᏕᎶᏆᏍᏗ; label pup
 
 test "the pupils' edition keeps two meanings' examples apart, and has no English" with scenarios {
   with_words(typed(sun_and_dog), () => {
-    set_editions(pupils)
+    write_settings(short_settings, pupils)
     expect run_command("s w glossary --edition pupils") == CommandResult {
       stdout: """
         ᏗᏕᎶᏆᏍᏗ 1
@@ -459,7 +461,7 @@ test "the pupils' edition keeps two meanings' examples apart, and has no English
 
 test "a form that an edition doesn't show isn't taught in it" with scenarios {
   with_words(typed(sun_and_dog), () => {
-    set_editions("{pupils}; edition grade2 ph xv; heading grade2 ᎢᏤ ᏗᎧᏁᎢᏍᏗ")
+    write_settings(short_settings, "{pupils}; edition grade2 ph xv; heading grade2 ᎢᏤ ᏗᎧᏁᎢᏍᏗ")
     expect run_command("s w glossary --edition grade2 --lesson 1") == CommandResult {
       stdout: """
         1
@@ -486,7 +488,7 @@ test "a form that an edition doesn't show isn't taught in it" with scenarios {
 
 test "an edition lists a word once, though the full glossary has two remarks on it" with scenarios {
   with_words(typed("lx Ꭰ; ls 1; ge a; xv Ꭹ Ꭺ; xv k ꭹ; lx Ꭹ Ꭺ; ls 2; ge b"), () => {
-    set_editions("edition a xv; heading a Ꭴ")
+    write_settings(short_settings, "edition a xv; heading a Ꭴ")
     expect run_command("s w glossary --lesson 1").stdout
       .contains("\nᎩ (taught in lesson 2)\nꭹ (not in the word list)\n")
     expect run_command("s w glossary --edition a --lesson 1").stdout.ends_with("\nᎤ\n-\nᎩ\nᎪ\nk\n")
@@ -495,7 +497,7 @@ test "an edition lists a word once, though the full glossary has two remarks on 
 
 test "a heading or a label that uses a restricted word counts as not given" with scenarios {
   with_words(typed("lx! Ꭴ; ge a; lx Ꭰ; ls 1; ge b; xv Ꭹ"), () => {
-    set_editions("edition a xv; heading a Ꭴ; label a xv Ꭴ")
+    write_settings(short_settings, "edition a xv; heading a Ꭴ; label a xv Ꭴ")
     expect run_command("s w glossary --edition a").stdout == "1\n=\n\nᎠ\n  •\n    Ꭹ\n"
   })
 }
@@ -503,15 +505,11 @@ test "a heading or a label that uses a restricted word counts as not given" with
 test "declaring editions changes nothing that the other commands print" with scenarios {
   with_words(typed(sun_and_dog), () => {
     command = "s w {each("check", "outline", "glossary", "untaught")}"
-    set_editions("order")
+    write_settings(short_settings)
     before = run_command(command)
-    set_editions(pupils)
+    write_settings(short_settings, pupils)
     expect run_command(command) == before
   })
-}
-
-fn published(name: Str) -> Text {
-  read_file("o/{name}.html") else panic("there's no such page")
 }
 
 test "publishing saves every edition, and takes back those of their pages that are gone"
@@ -521,12 +519,12 @@ test "publishing saves every edition, and takes back those of their pages that a
       "<!doctype html>\n<!-- Made by wordkeeper, which will replace or remove this file. -->\n"
         + "<h1>Lesson 1, with a teacher's edits</h1>\n"
     write_file("o/my-lesson-1.html", theirs)
-    set_editions("{pupils}; edition home ge")
+    write_settings(short_settings, "{pupils}; edition home ge")
     expect run_command(publish_command) == CommandResult { stdout: "Saved 6 pages in o.\n" }
-    expect published("pupils-lesson-2").contains("<h1>ᏗᏕᎶᏆᏍᏗ 2</h1>")
-    expect published("home-lesson-2").contains(">dog</p>")
+    expect page("pupils-lesson-2").contains("<h1>ᏗᏕᎶᏆᏍᏗ 2</h1>")
+    expect page("home-lesson-2").contains(">dog</p>")
 
-    set_editions(pupils)
+    write_settings(short_settings, pupils)
     write_file("w", typed(sun_and_dog.replace("ge dog", "ge! dog")))
     expect run_command(publish_command) == CommandResult {
       stdout: """
@@ -541,33 +539,33 @@ test "publishing saves every edition, and takes back those of their pages that a
 
     expect read_file("o/home-lesson-1.html") is none and read_file("o/pupils-lesson-2.html") is none
 
-    set_editions("{pupils}; edition my xv")
+    write_settings(short_settings, "{pupils}; edition my xv")
     expect run_command(publish_command) == CommandResult {
       exit_code: 2,
       stderr: "wordkeeper: nothing was made, since o/my-lesson-1.html would be replaced, and wordkeeper didn't make it\n",
     }
 
-    expect published("my-lesson-1") == theirs
+    expect page("my-lesson-1") == theirs
   })
 }
 
 test "publishing again takes what has been restricted since out of an edition's text and wording"
     with scenarios {
   with_words(typed("lx Ꭰ; ls 1; ge a; xv Ꭹ; lx Ꭴ; ge b"), () => {
-    set_editions("edition a xv; title a Ꭴ")
+    write_settings(short_settings, "edition a xv; title a Ꭴ")
     _ = run_command(publish_command)
-    expect published("a-lesson-1").contains("Ꭹ") and published("a-lesson-1").contains("Ꭴ")
+    expect page("a-lesson-1").contains("Ꭹ") and page("a-lesson-1").contains("Ꭴ")
 
     write_file("w", typed("lx Ꭰ; ls 1; ge a; xv! Ꭹ; lx! Ꭴ; ge b"))
     expect run_command(publish_command).stdout == "Saved 2 pages in o.\n"
-    expect not published("a-lesson-1").contains("Ꭹ") and not published("a-lesson-1").contains("Ꭴ")
+    expect not page("a-lesson-1").contains("Ꭹ") and not page("a-lesson-1").contains("Ꭴ")
   })
 }
 
 test "an edition that has no lessons left is still declared" with scenarios {
   with_words(typed("lx Ꭰ; ls 0; ge a"), () => {
     name = each("a", "2", "lesson")
-    set_editions("edition {name}")
+    write_settings(short_settings, "edition {name}")
     _ = run_command(publish_command)
     write_file("w", typed("lx! Ꭰ; ls 0; ge a"))
     expect run_command(publish_command).stdout
@@ -580,7 +578,7 @@ test "an edition that has no lessons left is still declared" with scenarios {
 // Publishes lessons 1 and 2, in full and in the editions a and b.
 fn with_editions_published(scene: fn()) {
   with_words(typed("lx Ꭰ; ls 1, 2; ge a; xv Ꭰ"), () => {
-    set_editions("edition a xv; edition b ge")
+    write_settings(short_settings, "edition a xv; edition b ge")
     expect run_command(publish_command) == CommandResult { stdout: "Saved 6 pages in o.\n" }
     scene()
   })
@@ -600,11 +598,9 @@ fn folder_contents() -> List<(Text, List<u8>)> {
 
 // Returns a page, and another name that a teacher might copy it to.
 fn each_copy() -> (Text, Text) {
-  if each(false, true) {
-    return (published("a-lesson-1"), each("lesson-3", "b-lesson-3"))
-  }
+  if each(false, true) { return (page("a-lesson-1"), each("lesson-3", "b-lesson-3")) }
 
-  (published(each("lesson-1", "a-lesson-1")), each("my-lesson-1", "aa-lesson-1", "a-lesson-10"))
+  (page(each("lesson-1", "a-lesson-1")), each("my-lesson-1", "aa-lesson-1", "a-lesson-10"))
 }
 
 test "a teacher's copy of any page isn't removed, whether or not its name is an edition's"
@@ -615,7 +611,7 @@ test "a teacher's copy of any page isn't removed, whether or not its name is an 
     expect run_command(publish_command) == CommandResult { stdout: "Saved 6 pages in o.\n" }
 
     write_file("w", "")
-    set_editions("order")
+    write_settings(short_settings)
     expect run_command(publish_command).exit_code == 0
     expect folder_contents() == [("o/{name}.html", copy copied.bytes)]
   })
@@ -627,7 +623,7 @@ test "nothing in the folder changes if a page would replace a teacher's copy" wi
     write_file("o/{name}.html", copied)
     before = folder_contents()
     write_file("w", typed("lx Ꭰ; ls 1, 3, 10; ge changed; xv Ꭹ"))
-    set_editions("edition a xv; edition b ge; edition my; edition aa")
+    write_settings(short_settings, "edition a xv; edition b ge; edition my; edition aa")
     expect run_command(publish_command) == CommandResult {
       exit_code: 2,
       stderr: "wordkeeper: nothing was made, since o/{name}.html would be replaced, and wordkeeper didn't make it\n",
@@ -640,10 +636,9 @@ test "nothing in the folder changes if a page would replace a teacher's copy" wi
 test "a page that's been saved over with another, or with a teacher's file, isn't replaced"
     with scenarios {
   with_editions_published(() => {
-    theirs =
-      each(published("a-lesson-2"), published("b-lesson-1"), published("lesson-1"), "mine", "")
+    theirs = each(page("a-lesson-2"), page("b-lesson-1"), page("lesson-1"), "mine", "")
     write_file("o/a-lesson-1.html", theirs)
-    expect run_command(publish_command).exit_code == 2 and published("a-lesson-1") == theirs
+    expect run_command(publish_command).exit_code == 2 and page("a-lesson-1") == theirs
   })
 }
 
@@ -654,7 +649,7 @@ test "a folder that's named like an edition's page is left alone, and isn't repl
     expect run_command(publish_command) == CommandResult { stdout: "Saved 6 pages in o.\n" }
 
     before = folder_contents()
-    set_editions("edition my")
+    write_settings(short_settings, "edition my")
     expect run_command(publish_command).stderr.ends_with("wordkeeper didn't make it\n")
     expect folder_contents() == before
   })
@@ -663,7 +658,7 @@ test "a folder that's named like an edition's page is left alone, and isn't repl
 test "nothing changes if a file that might be an edition's old page can't be read" with scenarios {
   with_editions_published(() => {
     before = folder_contents()
-    set_editions("order")
+    write_settings(short_settings)
     scenarios.main_host().edit_disk(disk => { disk.denied = ["o/b-lesson-2.html"] })
     expect run_command(publish_command).exit_code == 2 and folder_contents() == before
   })
@@ -676,7 +671,7 @@ test "whatever was published before, the folder ends up as if it had been empty"
   with_words("", () => {
     for seed in [earlier, later] {
       draft = Draft(seed)
-      write_file("s", draft.settings() + Plan(seed).settings + "\\edition e{seed % 2} xv\n")
+      write_settings(draft.settings() + Plan(seed).settings + "\\edition e{seed % 2} xv\n")
       write_file("w", draft.word_list())
       expect run_command(publish_command).exit_code < 2
     }
@@ -692,7 +687,7 @@ test "whatever was published before, the folder ends up as if it had been empty"
 
 test "two runs at once leave one run's editions, and not a mixture" with scenarios {
   with_words(typed("lx Ꭰ; ls 1; ge a"), () => {
-    set_editions("edition a ge; edition b")
+    write_settings(short_settings, "edition a ge; edition b")
     write_file("other", concat([samples.settings, typed("edition a; edition c")]))
     check_concurrent(publish_command, "other w publish --out o")
   })
@@ -700,9 +695,9 @@ test "two runs at once leave one run's editions, and not a mixture" with scenari
 
 test "whatever fails, an edition's page is the old one or the new one" with scenarios {
   with_words(typed("lx Ꭰ; ls 1; ge a"), () => {
-    set_editions("edition a ge")
+    write_settings(short_settings, "edition a ge")
     _ = run_command(publish_command)
-    set_editions("edition a")
+    write_settings(short_settings, "edition a")
     check_all_or_nothing(publish_command)
   })
 }
@@ -711,11 +706,11 @@ const syllables = "Ꭰ Ꭴ Ꭹ Ꭺ Ꭽ Ꮅ Ꮉ Ꮕ Ꮖ Ꮜ Ꮣ Ꮤ Ꮧ Ꮨ Ꮪ �
 const latin_letters = "a á d e g i l m n o s t u v w"
 
 // Settings in which a meaning may be beneath another, and which have an edition.
-fn set_nested_meanings(order: Str) {
+fn nested_meanings(order: Str) -> Text {
   tags = "tag lx headword; tag ge meaning under lx; tag sub meaning under ge: Also"
     + "; tag xv example under ge sub; tag xe translation under xv; tag ls lesson under lx ge"
     + "; tag fm form under lx ge sub; tag nt note under lx ge"
-  write_file("s", typed("{tags}; order {order}; edition home ge xv; heading home ᎢᏤ"))
+  typed("{tags}; order {order}; edition home ge xv; heading home ᎢᏤ")
 }
 
 // What lesson 1 prints if it has just the dog, with these examples and untaught words.
@@ -731,7 +726,7 @@ const dog_and_water =
 
 test "a glossary and its page say what an untaught word means" with scenarios {
   with_words(typed(dog_and_water), () => {
-    set_nested_meanings(syllables)
+    write_settings(nested_meanings(syllables))
     first = dog_lesson(
       "ᎩᏟ",
       ["ᎩᏟ ᎠᎹ ᎠᏗᏔ.", "ᎩᏟ ᏅᏓ."],
@@ -745,14 +740,14 @@ test "a glossary and its page say what an untaught word means" with scenarios {
       == CommandResult { stdout: "{first.stdout}\nLesson 2\n========\n\nᎠᎹ\n  • water\n" }
 
     _ = run_command(publish_command)
-    expect page(1).contains(">ᏅᏓ</span> (not in any lesson): sun; moon</li>")
+    expect page("lesson-1").contains(">ᏅᏓ</span> (not in any lesson): sun; moon</li>")
   })
 }
 
 test "the writers' list of untaught words has no meanings, and nor has an edition's"
     with scenarios {
   with_words(typed(dog_and_water), () => {
-    set_nested_meanings(syllables)
+    write_settings(nested_meanings(syllables))
     expect run_command("s w untaught") == CommandResult {
       stdout: """
         Lesson 1, line 4: ᎠᎹ (taught in lesson 2)
@@ -767,7 +762,7 @@ test "the writers' list of untaught words has no meanings, and nor has an editio
     }
 
     _ = run_command(publish_command)
-    expect published("home-lesson-1").contains("\n<li><span class='word'>ᎠᎹ</span></li>\n")
+    expect page("home-lesson-1").contains("\n<li><span class='word'>ᎠᎹ</span></li>\n")
   })
 }
 
@@ -776,7 +771,7 @@ test "an untaught headword has the text of each meaning, with no label, note or 
   words = "lx ᎩᏟ; ls 1; ge dog; xv ᎩᏟ ᏅᏓ.; lx ᏅᏓ; ge sun; nt by day; ls 5; ge moon; ls 3; sub month"
     + "; ge; xv ᏅᏓ.; xe The sun.; ls 3"
   with_words(typed(words), () => {
-    set_nested_meanings(syllables)
+    write_settings(nested_meanings(syllables))
     expect run_command("s w glossary --lesson 1")
       == dog_lesson("ᎩᏟ", ["ᎩᏟ ᏅᏓ."], ["ᏅᏓ (taught in lesson 3): sun; moon; month"])
   })
@@ -787,7 +782,7 @@ test "an untaught form has its entry's meanings, or the one that it's beneath" w
     + "; lx ᎠᎪᏩᏘᎭ; ls 2; fm ᏥᎪᏩᏘᎭ; ge sees it; ge notices it"
     + "; lx ᎤᏚᎵᎭ; ls 2; ge wants it; fm ᎠᏆᏚᎵᎭ; sub wishes for it; ge needs it"
   with_words(typed(words), () => {
-    set_nested_meanings(syllables)
+    write_settings(nested_meanings(syllables))
     expect run_command("s w glossary --lesson 1") == dog_lesson(
       "ᎩᏟ",
       ["ᎩᏟ ᏥᎪᏩᏘᎭ.", "ᎩᏟ ᎠᏆᏚᎵᎭ."],
@@ -802,7 +797,7 @@ test "an untaught word has the meanings of all that match it, each once" with sc
     + "\\ge salt; table salt\n"
     + typed("lx ama; ge water; ge <a> stream")
   with_words(words, () => {
-    set_nested_meanings(latin_letters)
+    write_settings(nested_meanings(latin_letters))
     expect run_command("s w glossary --lesson 1") == dog_lesson(
       "gitli",
       ["Ama gitli áma."],
@@ -818,7 +813,7 @@ test "a phrase gives its words no meaning, and a word with none has no colon" wi
   words = "lx gitli; ls 1; ge dog; xv gitli ama ganvgo, nvda.; lx ama ganvgo; ls 2; ge spring"
     + "; lx ama; ls 3; ge water; lx nvda; ls 2; ge; xv nvda."
   with_words(typed(words), () => {
-    set_nested_meanings(latin_letters)
+    write_settings(nested_meanings(latin_letters))
     expect run_command("s w glossary --lesson 1") == dog_lesson(
       "gitli",
       ["gitli ama ganvgo, nvda."],
@@ -856,23 +851,23 @@ test "no untaught word is given a meaning that's restricted or uses a restricted
     expect run_command("s w glossary") == CommandResult { ..expected, exit_code: 1, stderr: flag }
 
     _ = run_command(publish_command)
-    expect page(1).contains(": open</li>") and not page(1).contains("hidden")
+    expect page("lesson-1").contains(": open</li>") and not page("lesson-1").contains("hidden")
   })
 }
 
 test "a page that was saved with CR LF or a byte-order mark is still taken back" with scenarios {
   with_words(typed("lx ᎠᎹ; ls 1; ge water; lx ᏅᏓ; ls 2; ge sun"), () => {
-    set_editions("edition pupils fm xv")
+    write_settings(short_settings, "edition pupils fm xv")
     _ = run_command(publish_command)
     fresh = folder_contents().filter(file => file.0.ends_with("lesson-1.html"))
 
     (mark, ending) = each(("", "\r\n"), ("\u{feff}", "\n"), ("\u{feff}", "\r\n"))
     for name in ["lesson-1", "lesson-2", "pupils-lesson-1", "pupils-lesson-2"] {
-      write_file("o/{name}.html", mark + published(name).replace("\n", ending))
+      write_file("o/{name}.html", mark + page(name).replace("\n", ending))
     }
 
-    write_file("o/my-lesson-1.html", published("lesson-1"))
-    write_file("o/pupils-lesson-7.html", published("pupils-lesson-1"))
+    write_file("o/my-lesson-1.html", page("lesson-1"))
+    write_file("o/pupils-lesson-7.html", page("pupils-lesson-1"))
     copies =
       folder_contents().filter(file => file.0 is "o/my-lesson-1.html" | "o/pupils-lesson-7.html")
 
@@ -923,9 +918,9 @@ test "however the files were saved, publishing brings its own up to date and kee
 ) with scenarios {
   with_editions_published(() => {
     theirs: List<(Text, Text)> = [
-      ("o/my-lesson-1.html", published("lesson-1")),
-      ("o/a-lesson-3.html", published("a-lesson-1")),
-      ("o/lesson-3.html", published("b-lesson-1")),
+      ("o/my-lesson-1.html", page("lesson-1")),
+      ("o/a-lesson-3.html", page("a-lesson-1")),
+      ("o/lesson-3.html", page("b-lesson-1")),
       ("o/lesson-4.html", "<!doctype html>\n<h1>Mine</h1>\n"),
       ("o/lesson-5.html", "<!doctype html>\n"),
     ]
@@ -936,7 +931,7 @@ test "however the files were saved, publishing brings its own up to date and kee
     for (path, text) in theirs { write_file(path, saving.of(text)) }
 
     write_file("w", typed("lx Ꭹ; ls 1; ge changed"))
-    set_editions("edition a xv")
+    write_settings(short_settings, "edition a xv")
     expect run_command(publish_command).exit_code == 0
     _ = run_command("s w publish --out fresh")
 
@@ -952,7 +947,7 @@ test "however the files were saved, publishing brings its own up to date and kee
 test "a restricted word isn't let through by one with another tone mark" with scenarios {
   words = "lx! ama˥; ge secret; lx ama˩; ls 1; ge salt; xv ama˩ ama˥; xv ama˩; xv ama˩ `dama`"
   with_words(typed("{words}; lx! dama; ge hidden"), () => {
-    add_letters("a d m")
+    write_settings(samples.settings, "order a d m")
     expect run_command("s w glossary") == CommandResult {
       exit_code: 1,
       stdout: "Lesson 1\n========\n\nama˩\n  • salt\n    ama˩\n",
@@ -970,7 +965,7 @@ test "a restricted word isn't let through by one with another tone mark" with sc
 test "another tone mark makes another word in teaching, meanings and references" with scenarios {
   words = "lx ama˥; ls 3; ge water; lx ama˩; ls 1; ge salt; xv ama˩ ama˥ a˥da; cf da˩"
   with_words(typed("{words}; lx da˥; ls 2; ge dog"), () => {
-    add_letters("a d m")
+    write_settings(samples.settings, "order a d m")
     ended = run_command("s w glossary --lesson 1")
     expect ended.stdout == """
       Lesson 1
@@ -993,9 +988,10 @@ test "another tone mark makes another word in teaching, meanings and references"
 test "a tag's label that uses a restricted word counts as not given, and is flagged with the wording"
     with scenarios {
   with_words(typed("lx! ᏅᏓ; ge sun; lx ᎠᎹ; ls 1; ph ama; ge water; st cold; xv ᎠᎹ ᏅᏓ"), () => {
-    set_editions(
+    write_settings(
+      short_settings,
       "tag st note under ge: From the ᏅᏓ story; edition pupils st; title pupils ᏅᏓ"
-        + "; tag sy note under lx: Unlike ᏅᏓ"
+        + "; tag sy note under lx: Unlike ᏅᏓ",
     )
     flags = """
       s:11: \\tag uses the restricted word on line 1 of the word list; reword it
@@ -1012,7 +1008,8 @@ test "a tag's label that uses a restricted word counts as not given, and is flag
 
     expect run_command("s w check") == CommandResult { exit_code: 1, stdout: flags }
     expect run_command(publish_command).stderr == flags
-    expect page(1).contains(">Note:</span> cold</p>") and not page(1).contains("ᏅᏓ")
+    expect page("lesson-1").contains(">Note:</span> cold</p>")
+      and not page("lesson-1").contains("ᏅᏓ")
   })
 }
 
@@ -1021,7 +1018,7 @@ test "whatever the labels are, the glossaries are the model's, and so are the se
 ) with scenarios {
   draft = Draft(seed)
   with_words(draft.word_list(), () => {
-    write_file("s", draft.settings())
+    write_settings(draft.settings())
     ended = run_command("s w glossary")
     expected = Model(draft)
     expect ended.stdout == expected.printed().map(each => each.glossary).join("\n")
@@ -1032,7 +1029,7 @@ test "whatever the labels are, the glossaries are the model's, and so are the se
 
 test "a role's own label isn't printed either, if it's a restricted word" with scenarios {
   with_words(typed("lx! note; ge a; lx Ꭰ; ls 1; fm Ꭹ; ge b; nt c"), () => {
-    add_letters("e n o t")
+    write_settings(samples.settings, "order e n o t")
     expect run_command("s w glossary")
       == CommandResult { stdout: "Lesson 1\n========\n\nᎠ\n  Form: Ꭹ\n  • b\n    c\n" }
   })
@@ -1043,7 +1040,7 @@ test "a restricted headword of a second kind covers the lines that are out of pl
   (declaration, headword) = each(("nm headword", "nm!"), ("nm restricted headword", "nm"))
   words = "{headword} ᏅᏓ; fm ᎩᏟ; cf ᏪᏌ; ge secret; lx ᎠᎹ; ls 1; ge water; xv ᎠᎹ ᎩᏟ"
   with_words(typed(words), () => {
-    set_editions("tag {declaration}")
+    write_settings(short_settings, "tag {declaration}")
     expect run_command("s w glossary") == CommandResult {
       exit_code: 1,
       stdout: "Lesson 1\n========\n\nᎠᎹ\n  • water\n",
@@ -1079,7 +1076,7 @@ test "in any hierarchy, nothing in a restricted headword's entry is shown unless
   })
 
   with_words(Draft { ..draft, lines }.word_list(), () => {
-    write_file("s", draft.settings())
+    write_settings(draft.settings())
     ended = run_command("s w outline")
     expect ended.stdout.count("[restricted]\n") == lines.size
     expect not ended.stderr.contains("hidden")
