@@ -22,6 +22,15 @@ pub const short_settings = typed(
     + "; order Ꭰ Ꭹ Ꭺ Ꭽ Ꮅ Ꮉ Ꮕ Ꮖ Ꮜ Ꮣ Ꮪ Ꮯ Ꮴ Ꮵ Ꮹ Ꮺ Ꮨ Ꭴ"
 )
 
+// The sample's tags but the restricted one, for a test that adds its own order, such as the next.
+pub const open_tags = typed(
+  "tag lx headword; tag ge meaning under lx; tag xv example under ge"
+    + "; tag xe translation under xv; tag ls lesson under lx ge; tag fm form under lx ge"
+    + "; tag cf reference under lx ge; tag ph note under lx: Say; tag nt note under lx ge xv"
+)
+
+pub const short_order = "order Ꭰ Ꭹ Ꭺ Ꭽ Ꮉ Ꮕ Ꮜ Ꮣ Ꮨ Ꮯ Ꮵ Ꮹ Ꮺ"
+
 pub const pupils =
   "edition pupils fm xv; title pupils ᏗᏕᎶᏆᏍᏗ; label pupils fm ᏐᎢ; heading pupils ᎢᏤ"
 
@@ -48,6 +57,33 @@ test "a glossary is printed for each lesson, or for the one that's asked for" wi
   })
 }
 
+test "an empty field that has others beneath it is a dash or a bare bullet, with no label"
+    with scenarios {
+  words =
+    "lx ᏅᏓ; ls 1; ps noun; ge sun; xv; xe It is sunny.; fig month; us in dates; fig; us in stories"
+  with_words(typed(words), () => {
+    more_tags = "tag ps note under lx:; tag fig meaning under lx: Also; tag us note under fig"
+    write_settings(open_tags, "{more_tags}; {short_order}")
+    expect run_command("s w glossary") == CommandResult {
+      stdout: """
+        Lesson 1
+        ========
+
+        ᏅᏓ
+          noun
+          • sun
+            —
+              It is sunny.
+          • Also: month
+            Note: in dates
+          •
+            Note: in stories
+
+        """,
+    }
+  })
+}
+
 test "the outline is sorted and grouped, and hides restricted text" with scenarios {
   with_words(typed("lx ᏅᏓ; ge sun; ge moon; xv ᏅᏓ; lx ᎠᎹ; ge! hidden; ph ama; xv ᎠᎹ"), () => {
     expect run_command("s w outline").stdout == """
@@ -63,6 +99,24 @@ test "the outline is sorted and grouped, and hides restricted text" with scenari
 
       """
     expect run_command("s w outline --show-restricted").stdout.contains(`\ge [restricted] hidden`)
+  })
+}
+
+test "check lists flags of different kinds together, in the order of the lines" with scenarios {
+  words = "lx ᎠᎹ; cf ᎠᎹ; cf ᏥᎪᏩᏘᎭ; ge water; ls two"
+    + "; lx ᎠᎪᏩᏘᎭ; fm ᏥᎪᏩᏘᎭ; ge sees it; xv; ge notices it; ls 2; lx DᎹ; ge salt"
+  with_words(typed(words), () => {
+    write_settings(open_tags, short_order)
+    expect run_command("s w check") == CommandResult {
+      exit_code: 1,
+      stdout: """
+        w:2: \\cf refers to its own entry
+        w:5: \\ls should be a lesson's number, or several with commas between them
+        w:8: \\ge has no lesson, though another meaning has; an empty lesson line says that's intended
+        w:12: \\lx has “D” (U+0044), which isn't in the order of the letters
+
+        """,
+    }
   })
 }
 

@@ -1,6 +1,6 @@
 // What an edition's glossary shows.
 import server/scenarios { CommandResult, run_command }
-import ../main { pupils, short_settings, sun_and_dog, with_words, write_settings }
+import ../main { open_tags, pupils, short_settings, sun_and_dog, with_words, write_settings }
 import ../samples { typed }
 
 test "only the glossary takes an edition, and only one that's declared" with scenarios {
@@ -35,6 +35,15 @@ test "an edition that lists no tags has just the numbers and the headwords" with
       == CommandResult { stdout: "2\n=\n\nᎩᏟ\n" }
     expect run_command("s w glossary --edition bare --lesson 3")
       == CommandResult { exit_code: 2, stderr: "wordkeeper: lesson 3 has nothing to show\n" }
+  })
+}
+
+test "an edition's headwords are in the writers' order, in either script" with scenarios {
+  headwords: List<Text> = ["tla", "ᎠᏓ", "Ꮣ", "la", "t-la", "ada", "a da"]
+  with_words(headwords.map(word => typed("lx {word}; ls 1; ge x")).join(""), () => {
+    write_settings(open_tags, "order Ꭰ=a t la Ꮣ=da tla; edition list")
+    expect run_command("s w glossary --edition list")
+      == CommandResult { stdout: "1\n=\n\na da\n\nᎠᏓ\n\nada\n\nt-la\n\nla\n\nᏓ\n\ntla\n" }
   })
 }
 

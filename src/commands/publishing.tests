@@ -4,7 +4,8 @@ import server/scenarios {
 }
 import ../drafts { Draft, Plan }
 import ../main {
-  page, publish_command, pupils, short_settings, sun_and_dog, with_words, write_settings,
+  open_tags, page, publish_command, pupils, short_order, short_settings, sun_and_dog, with_words,
+  write_settings,
 }
 import ../samples { typed }
 
@@ -37,6 +38,27 @@ test "a page shows the writers' text, escaped, and the words that aren't taught 
     expect page("lesson-2").contains(">ᎠᎹ</p>") and page("lesson-2").contains("Say:</span> ama</p>")
     expect page("lesson-2").contains(">&lt;b&gt;water&lt;/b&gt; &amp; ice</p>")
     expect page("lesson-2").contains(">Ꭱ</span> (not in the word list)")
+  })
+}
+
+test "an example that uses a restricted word is on no page, not even an edition's" with scenarios {
+  with_words(typed("lx! ᎩᏟ; ge dog; lx ᎠᎹ; ls 1; ge water; xv ᎩᏟ ᎠᎹ.; xv ᎠᎹ."), () => {
+    write_settings(open_tags, "{short_order}; edition pupils xv; heading pupils ᎢᏤ")
+    write_file(
+      "o/lesson-2.html",
+      "<!doctype html>\r<!-- Made by wordkeeper, which will replace or remove this file. -->\r"
+        + "<h1>Lesson 2</h1>\r<p>ᎩᏟ</p>\r",
+    )
+    expect run_command(publish_command) == CommandResult {
+      exit_code: 1,
+      stdout: "Removed lesson-2.html, as that lesson now has nothing to show.\nSaved 2 pages in o.\n",
+      stderr: "w:6: \\xv uses the restricted word on line 1; reword it, or restrict it too\n",
+    }
+
+    expect folder_contents().map(file => file.0) == ["o/lesson-1.html", "o/pupils-lesson-1.html"]
+    for name in ["lesson-1", "pupils-lesson-1"] {
+      expect page(name).contains(">ᎠᎹ.</p>") and not page(name).contains("ᎩᏟ")
+    }
   })
 }
 

@@ -1,7 +1,9 @@
 // That no command shows a restricted field, or any text that uses a restricted word.
 import server/scenarios { CommandResult, run_command, write_file }
 import ../drafts { Draft, Typed }
-import ../main { page, publish_command, short_settings, with_words, write_settings }
+import ../main {
+  open_tags, page, publish_command, short_order, short_settings, with_words, write_settings,
+}
 import ../model { Model }
 import ../samples { typed }
 
@@ -24,6 +26,36 @@ test "what a review left out is in no command's glossary, list of words or page"
     write_file("w", typed("lx Ꭰ; ls 1; ge a"))
     _ = run_command(publish_command)
     expect first_page == page("lesson-1")
+  })
+}
+
+test "a lesson whose only meaning is restricted has nothing to show" with scenarios {
+  with_words(typed("lx ᏅᏓ; ge sun; ls 1; ge! kept; ls 2"), () => {
+    write_settings(open_tags, short_order)
+    expect run_command("s w glossary --lesson 2")
+      == CommandResult { exit_code: 2, stderr: "wordkeeper: lesson 2 has nothing to show\n" }
+  })
+}
+
+test "an outline that's asked for the restricted text still marks each line of it" with scenarios {
+  words = "lx ᏅᏓ; ge sun; ge moon; xv ᏅᏓ.; lx ᎠᎹ; ge! kept; ph ama; xv ᎠᎹ.; xe Kept too."
+  with_words(typed(words), () => {
+    write_settings(open_tags, short_order)
+    ended = run_command("s w outline --show-restricted")
+    expect ended.exit_code == 1 and ended.stderr.starts_with(`w:4: \xv could belong to`)
+    expect ended.stdout == """
+           5  \\lx ᎠᎹ
+           6    \\ge [restricted] kept
+           8      \\xv [restricted] ᎠᎹ.
+           9        \\xe [restricted] Kept too.
+           7    \\ph ama
+
+           1  \\lx ᏅᏓ
+           2    \\ge sun
+           3    \\ge moon
+           4    \\xv [unclear] ᏅᏓ.
+
+      """
   })
 }
 
@@ -98,6 +130,26 @@ test "a restricted word with ʼ is found with another apostrophe, but not with n
       stdout: """
         w:8: \\xv uses the restricted word on line 1; reword it, or restrict it too
         w:10: \\xv uses the restricted word on line 3; reword it, or restrict it too
+
+        """,
+    }
+  })
+}
+
+test "an apostrophe that isn't in the order may be typed as any gap, but can't be left out"
+    with scenarios {
+  words = "lx! a'da; ge kept; lx! note; ge kept too; lx ma; ls 1; ge open; nt plain"
+    + "; xv ma a´da.; xv ma aʼda.; xv ma a da.; xv ma ada."
+  with_words(typed(words), () => {
+    write_settings(open_tags, "order a d e m n o t")
+    expect run_command("s w glossary") == CommandResult {
+      exit_code: 1,
+      stdout: "Lesson 1\n========\n\nma\n  • open\n    plain\n    ma ada.\n"
+        + "\nNot taught yet\n--------------\nada (not in the word list)\n",
+      stderr: """
+        w:9: \\xv uses the restricted word on line 1; reword it, or restrict it too
+        w:10: \\xv uses the restricted word on line 1; reword it, or restrict it too
+        w:11: \\xv uses the restricted word on line 1; reword it, or restrict it too
 
         """,
     }

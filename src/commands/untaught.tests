@@ -1,6 +1,6 @@
 // The words that aren't taught yet, and the meanings that a glossary gives them.
 import server/scenarios { CommandResult, run_command, write_file }
-import ../main { page, publish_command, with_words, write_settings }
+import ../main { open_tags, page, publish_command, short_order, with_words, write_settings }
 import ../samples { typed }
 
 const syllables = "Ꭰ Ꭴ Ꭹ Ꭺ Ꭽ Ꮅ Ꮉ Ꮕ Ꮖ Ꮜ Ꮣ Ꮤ Ꮧ Ꮨ Ꮪ Ꮯ Ꮵ Ꮹ Ꮺ"
@@ -33,6 +33,20 @@ test "words that aren't taught yet end a glossary, and are listed by themselves"
     expect run_command("s w untaught").stdout
       == "Lesson 1, line 4: ᎠᎹ (taught in lesson 2)\nLesson 1, line 4: ᎠᏗᏔᏍᎦ (not in the word list)\n"
     expect run_command("s w untaught --lesson 2") == CommandResult {}
+  })
+}
+
+test "one lesson's list has no number, and no word that the lesson itself teaches" with scenarios {
+  words = "lx ᎩᏟ; ls 1, 2; ge dog; xv ᎩᏟ 2 ᏪᏌ ᎠᎹ ᏅᏓ.; lx ᎠᎹ; ls 2; ge water; lx ᏅᏓ; ls 10; ge sun"
+  with_words(typed(words), () => {
+    write_settings(open_tags, short_order)
+    expect run_command("s w untaught --lesson 2") == CommandResult {
+      stdout: """
+        Lesson 2, line 4: ᏅᏓ (taught in lesson 10)
+        Lesson 2, line 4: ᏪᏌ (not in the word list)
+
+        """,
+    }
   })
 }
 
