@@ -4,14 +4,10 @@ import unicode
 // A letter may be several characters long, such as "tla".
 pub type Alphabet {
   ranks: Map<Text, Int> = Map(),  // Each letter's key, and its place in the order, from 1.
-  characters: Set<Char> = Set(),  // All the characters that the letters are written with.
   longest_letter: Size = 0,       // in characters
-  pub readonly apostrophes: Apostrophes = :as_typed,
+  // All the characters that the letters are written with.
+  pub readonly characters: Set<Char> = Set(),
 }
-
-// How the marks that get typed for an apostrophe are read. As typed, each is a different character,
-// and ʼ is always a letter. Only the search for restricted words reads them in the other ways.
-pub type Apostrophes = as_typed | as_letters | as_gaps
 
 pub data RepeatedLetter { letter: Text }
 
@@ -29,11 +25,10 @@ pub fn Alphabet.new() -> Alphabet { Alphabet {} }
 
 pub fn Alphabet.is_empty(self) -> Bool { @ranks.is_empty() }
 
-pub fn Alphabet.with_apostrophes(self, apostrophes: Apostrophes) -> Alphabet {
-  Alphabet { ..self, apostrophes }
+// The same alphabet, but with these characters kept in their words as if they were in the order.
+pub fn Alphabet.with_characters(self, more: [Char]) -> Alphabet {
+  Alphabet { ..self, characters: @characters.union(Set.of(more)) }
 }
-
-pub fn Alphabet.has_apostrophe(self) -> Bool { @characters.any(is_any_apostrophe) }
 
 // Gives the next place in the order to these letters, which then sort alike.
 pub fn Alphabet.add(edit self, letters: [Str]) {
@@ -61,49 +56,6 @@ pub fn Alphabet.words(self, text: Str) -> List<Str> {
   words
 }
 
-// Like `words`, but also splits at hyphens and apostrophes that aren't letters. This finds a word
-// that has something attached to it, as in "ᎠᎹ's".
-pub fn Alphabet.parts(self, text: Str) -> List<Str> {
-  unicode.split_where(text, c => @is_between_letters(c)).filter(part => not key(part).is_empty())
-}
-
-// Some of a text, from byte `start` up to `end`, inside which no word could end. If it isn't apart
-// from the fragment before, a word may end between them or may not.
-pub data Fragment { start: Size, end: Size, is_apart: Bool, is_tone_mark: Bool }
-
-// Splits text wherever a reader might take a word to end. A zero-width space may have been pasted
-// into the middle of a word, a ? that's in the order may still be a question mark, and a backtick
-// may be a quote.
-pub fn Alphabet.fragments(self, text: Str) -> List<Fragment> {
-  var fragments = List<Fragment>(), is_apart = true, is_ended = true
-  for (start, c) in unicode.char_indices(text) {
-    if @is_between_letters(c) {
-      is_ended = true
-      if c != zero_width_space { is_apart = true }
-    } else if not unicode.is_default_ignorable(c) {
-      is_punctuation = unicode.is_punctuation_or_symbol(c) or @is_read_alike(c)
-      if is_ended or is_punctuation {
-        fragments.push(Fragment { start, end: start, is_apart, is_tone_mark: is_tone_mark(c) })
-      }
-
-      fragments[fragments.size - 1].end = start + c.utf8_size()
-      is_apart = false
-      is_ended = is_punctuation
-    }
-  }
-
-  fragments
-}
-
-// Returns the text from `start` up to `end`, with the rest of any word that's cut at either side.
-pub fn Alphabet.whole_words(self, text: Str, start: Size, end: Size) -> Str {
-  (_, before) = unicode.split_suffix_where(text[..start], c => not @ends_word(c))
-  (after, _) = unicode.split_prefix_where(text[end..], c => not @ends_word(c))
-  (quotes_before, _) = unicode.split_prefix_where(before, c => @is_trimmed(c))
-  (_, quotes_after) = unicode.split_suffix_where(after, c => @is_trimmed(c))
-  text[start - before.size + quotes_before.size..end + after.size - quotes_after.size]
-}
-
 // What a spelling of one or more words is compared by. Punctuation only counts if that's all it
 // has.
 pub fn Alphabet.phrase_key(self, spelling: Str) -> Text {
@@ -111,14 +63,7 @@ pub fn Alphabet.phrase_key(self, spelling: Str) -> Text {
   if words.is_empty() { key(spelling) } else { keys_of(words).join(" ") }
 }
 
-// Whether the character is an apostrophe, and it makes no difference which.
-pub fn Alphabet.is_read_alike(self, c: Char) -> Bool {
-  @apostrophes != :as_typed and is_any_apostrophe(c)
-}
-
-fn Alphabet.is_between_letters(self, c: Char) -> Bool {
-  if @is_read_alike(c) { return @apostrophes == :as_gaps }
-
+pub fn Alphabet.is_between_letters(self, c: Char) -> Bool {
   c.is_space()
     or c == zero_width_space
     or (unicode.is_punctuation_or_symbol(c) and not is_tone_mark(c) and not @characters.has(c))
@@ -126,24 +71,21 @@ fn Alphabet.is_between_letters(self, c: Char) -> Bool {
 
 fn Alphabet.is_separator(self, c: Char) -> Bool { @is_between_letters(c) and not is_hyphen(c) }
 
-fn Alphabet.ends_word(self, c: Char) -> Bool { @is_separator(c) and not is_apostrophe(c) }
+pub fn Alphabet.ends_word(self, c: Char) -> Bool { @is_separator(c) and not is_apostrophe(c) }
 
 // Whether the character is no part of a word that it's at the edge of.
-fn Alphabet.is_trimmed(self, c: Char) -> Bool {
+pub fn Alphabet.is_trimmed(self, c: Char) -> Bool {
   @is_separator(c) or unicode.is_default_ignorable(c)
 }
 
-const zero_width_space: Char = '\u{200b}'
+pub const zero_width_space: Char = '\u{200b}'
 
 // A tone mark or an accent that stands by itself, such as ˥, ´ or `.
-fn is_tone_mark(c: Char) -> Bool { unicode.category(c) == :modifier_symbol }
+pub fn is_tone_mark(c: Char) -> Bool { unicode.category(c) == :modifier_symbol }
 
 fn is_hyphen(c: Char) -> Bool { c is '-' | '\u{2010}' | '\u{2011}' }
 
 fn is_apostrophe(c: Char) -> Bool { c is '\'' | '’' }
-
-// A keyboard or a word processor may give any of these for another.
-pub fn is_any_apostrophe(c: Char) -> Bool { is_apostrophe(c) or c is '‘' | '\u{2bc}' }
 
 type Piece = gap | letter(rank: Int) | unknown(Char)
 

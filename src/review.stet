@@ -33,10 +33,10 @@ spec fn has_spelling(entry: Entry, alphabet: Alphabet, key: Text) -> Bool {
   any field in entry.fields { spelling_key(field, alphabet) == key }
 }
 
-spec fn gives_away(secrets: Secrets, alphabet: Alphabet, field: Field) -> Bool {
+spec fn gives_away(secrets: Secrets, field: Field) -> Bool {
   opaque
 
-  secrets.used_in(field.text, alphabet) is not none
+  secrets.used_in(field.text) is not none
 }
 
 // Each field is flagged if its place is unclear. It's left out, and so flagged too, if it's a
@@ -53,7 +53,7 @@ spec fn is_reviewed(
   }
     and every at, field in entry.fields {
       if leads_nowhere(entries, alphabet, entry, field)
-          or (is_cleared(entry.fields, at) and gives_away(secrets, alphabet, field)) {
+          or (is_cleared(entry.fields, at) and gives_away(secrets, field)) {
         found.left_out.has(field.line)
       }
     }
@@ -63,7 +63,7 @@ spec fn has_fault(entries: [Entry], alphabet: Alphabet, secrets: Secrets, line: 
   any entry in entries {
     any field in entry.fields {
       field.line == line
-        and (leads_nowhere(entries, alphabet, entry, field) or gives_away(secrets, alphabet, field))
+        and (leads_nowhere(entries, alphabet, entry, field) or gives_away(secrets, field))
     }
   }
 }
@@ -140,7 +140,7 @@ fn Review.check_fields(
 
   claim every at, field in entry.fields {
     if is_broken(entered, alphabet, entry, field)
-        or (standings[at] != :restricted and gives_away(secrets, alphabet, field)) {
+        or (standings[at] != :restricted and gives_away(secrets, field)) {
       @left_out.has(field.line)
     }
   }
@@ -148,7 +148,7 @@ fn Review.check_fields(
   claim every line in @left_out {
     (old @left_out).has(line) or any field in entry.fields {
       field.line == line
-        and (is_broken(entered, alphabet, entry, field) or gives_away(secrets, alphabet, field))
+        and (is_broken(entered, alphabet, entry, field) or gives_away(secrets, field))
     }
   }
 
@@ -171,9 +171,9 @@ fn objection(
 ) -> Text? {
   claim (result is not none)
     == (is_broken(entered, alphabet, entry, field)
-      or (standing != :restricted and gives_away(secrets, alphabet, field)))
+      or (standing != :restricted and gives_away(secrets, field)))
 
-  if standing != :restricted and secrets.used_in(field.text, alphabet) is some(line) {
+  if standing != :restricted and secrets.used_in(field.text) is some(line) {
     return "uses the restricted word on line {line}; reword it, or restrict it too"
   }
 

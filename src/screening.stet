@@ -1,6 +1,5 @@
 // Keeps the restricted words out of the tags' labels, and the editions' titles, labels and
 // headings.
-import ./alphabet { Alphabet }
 import ./editions { Edition, Slot, Wording }
 import ./problems { Problem }
 import ./secrets { Secrets }
@@ -12,32 +11,25 @@ pub data Screened { labels: Map<Text, Text>, editions: List<Edition>, flags: Lis
 
 // `kept` has the edition's name and tags, and just the wording in which no restricted word is
 // found. The rest is flagged.
-spec fn is_screened(
-  edition: Edition,
-  secrets: Secrets,
-  alphabet: Alphabet,
-  kept: Edition,
-  flags: [Problem],
-) -> Bool {
+spec fn is_screened(edition: Edition, secrets: Secrets, kept: Edition, flags: [Problem]) -> Bool {
   kept.name == edition.name
     and kept.tags == edition.tags
     and every slot, wording in kept.wordings {
-      edition.wordings.get(slot) == wording and not gives_away(secrets, alphabet, wording.text)
+      edition.wordings.get(slot) == wording and not gives_away(secrets, wording.text)
     }
     and every slot, wording in edition.wordings {
-      is_dealt_with(secrets, alphabet, slot, wording, kept, flags)
+      is_dealt_with(secrets, slot, wording, kept, flags)
     }
 }
 
 spec fn is_dealt_with(
   secrets: Secrets,
-  alphabet: Alphabet,
   slot: Slot,
   wording: Wording,
   kept: Edition,
   flags: [Problem],
 ) -> Bool {
-  if gives_away(secrets, alphabet, wording.text) {
+  if gives_away(secrets, wording.text) {
     any flag in flags { flag.line == wording.line }
   } else {
     kept.wordings.has(slot)
@@ -46,51 +38,36 @@ spec fn is_dealt_with(
 
 // `kept` is the label that was given, unless a restricted word is found in it, and then it's
 // flagged. Otherwise it's the role's own, unless one is found in that too.
-spec fn is_label_screened(
-  label: Label,
-  secrets: Secrets,
-  alphabet: Alphabet,
-  kept: Text?,
-  flags: [Problem],
-) -> Bool {
-  if label.given is some(text) and not gives_away(secrets, alphabet, text) { return kept == text }
+spec fn is_label_screened(label: Label, secrets: Secrets, kept: Text?, flags: [Problem]) -> Bool {
+  if label.given is some(text) and not gives_away(secrets, text) { return kept == text }
 
   (label.given is none or any flag in flags { flag.line == label.line })
-    and if gives_away(secrets, alphabet, label.default) {
-      kept is none
-    } else {
-      kept == label.default
-    }
+    and if gives_away(secrets, label.default) { kept is none } else { kept == label.default }
 }
 
-spec fn gives_away(secrets: Secrets, alphabet: Alphabet, text: Str) -> Bool {
-  secrets.used_in(text, alphabet) is not none
-}
+spec fn gives_away(secrets: Secrets, text: Str) -> Bool { secrets.used_in(text) is not none }
 
 // Returns the labels and the editions without any wording that uses a restricted word, and a flag
 // for each that the writers gave.
 pub fn screen(declared: Setup, secrets: Secrets) -> Screened {
   claim result.editions.size == declared.editions.size
   claim every i, edition in declared.editions {
-    is_screened(edition, secrets, declared.alphabet, result.editions[i], result.flags)
+    is_screened(edition, secrets, result.editions[i], result.flags)
   }
 
   claim every tag, label in declared.hierarchy.labels {
-    is_label_screened(label, secrets, declared.alphabet, result.labels.get(tag), result.flags)
+    is_label_screened(label, secrets, result.labels.get(tag), result.flags)
   }
 
   // No label prints a restricted word, wherever it came from.
-  claim every _, text in result.labels { not gives_away(secrets, declared.alphabet, text) }
+  claim every _, text in result.labels { not gives_away(secrets, text) }
 
-  alphabet = declared.alphabet
   var flags = List<Problem>(), editions = List<Edition>()
-  labels = screened_labels(declared.hierarchy.labels, secrets, alphabet, edit flags)
+  labels = screened_labels(declared.hierarchy.labels, secrets, edit flags)
   for edition in declared.editions {
-    invariant every i, kept in editions {
-      is_screened(declared.editions[i], secrets, alphabet, kept, flags)
-    }
+    invariant every i, kept in editions { is_screened(declared.editions[i], secrets, kept, flags) }
 
-    editions.push(screened(edition, secrets, alphabet, edit flags))
+    editions.push(screened(edition, secrets, edit flags))
   }
 
   Screened { labels, editions, flags: problems.in_line_order(flags) }
@@ -99,18 +76,15 @@ pub fn screen(declared: Setup, secrets: Secrets) -> Screened {
 fn screened_labels(
   labels: Map<Text, Label>,
   secrets: Secrets,
-  alphabet: Alphabet,
   edit flags: List<Problem>,
 ) -> Map<Text, Text> {
-  claim every _, text in result { not gives_away(secrets, alphabet, text) }
-  claim every tag, label in labels {
-    is_label_screened(label, secrets, alphabet, result.get(tag), flags)
-  }
+  claim every _, text in result { not gives_away(secrets, text) }
+  claim every tag, label in labels { is_label_screened(label, secrets, result.get(tag), flags) }
 
   var kept = Map<Text, Text>()
   for tag, label in labels {
     if label.given is some(text) {
-      line = secrets.used_in(text, alphabet) else {
+      line = secrets.used_in(text) else {
         kept[tag] = text
         continue
       }
@@ -118,31 +92,26 @@ fn screened_labels(
       flags.push(flag_on(label.line, "tag", line))
     }
 
-    if secrets.used_in(label.default, alphabet) is none { kept[tag] = label.default }
+    if secrets.used_in(label.default) is none { kept[tag] = label.default }
   }
 
   kept
 }
 
-fn screened(
-  edition: Edition,
-  secrets: Secrets,
-  alphabet: Alphabet,
-  edit flags: List<Problem>,
-) -> Edition {
-  claim is_screened(edition, secrets, alphabet, result, flags) and (old flags).is_prefix_of(flags)
+fn screened(edition: Edition, secrets: Secrets, edit flags: List<Problem>) -> Edition {
+  claim is_screened(edition, secrets, result, flags) and (old flags).is_prefix_of(flags)
 
   var kept = Edition { name: edition.name, tags: edition.tags }
   for slot, wording in edition.wordings {
     invariant every other, done in kept.wordings {
-      edition.wordings.get(other) == done and not gives_away(secrets, alphabet, done.text)
+      edition.wordings.get(other) == done and not gives_away(secrets, done.text)
     }
 
     invariant every other, done in edition.wordings {
-      _rest.has(other) or is_dealt_with(secrets, alphabet, other, done, kept, flags)
+      _rest.has(other) or is_dealt_with(secrets, other, done, kept, flags)
     }
 
-    if secrets.used_in(wording.text, alphabet) is some(line) {
+    if secrets.used_in(wording.text) is some(line) {
       flags.push(flag_on(wording.line, slot.tag(), line))
     } else {
       kept.wordings[slot] = wording

@@ -1,60 +1,47 @@
 // The restricted headwords and forms, which another field could give away by using them.
 import unicode
-import ./alphabet { Alphabet, Fragment, is_any_apostrophe, key, visible }
+import ./alphabet { Alphabet, visible }
 import ./entries { Entry, Field }
+import ./readings { Fragment, Reading, is_any_apostrophe }
 import ./restriction { Standing }
 
-// A place in a spelling's letters where a word may end, and whether it's sure to.
-type Breaks = Map<Size, Bool>
+// A restricted word that's found by any of the searches counts.
+pub type Secrets { searches: List<Search> }
 
-data Secret {
-  line: Int,
-  phrase_key: Text,
-  letters: Text = "",
-  breaks: Breaks = Map(),
-  gaps: Set<Size> = Set(),  // The breaks where something was typed, such as a space or a hyphen.
-}
-
-// An apostrophe may be a letter or punctuation, and may have been typed as any of four marks. So a
-// text is read in more than one way, and a restricted word that's found in any of them counts.
-pub type Secrets {
-  as_typed: Search,
-  as_letters: Search,
-  with_gaps: Alphabet?,  // If the order has no apostrophe, each of them may be punctuation.
-}
-
-// The spellings, as they're read with one alphabet.
-type Search {
-  alphabet: Alphabet,
-  // Tone marks are left out of these keys, since a text may have more of them than a secret has.
-  by_letters: Map<Text, List<Secret>> = Map(),
-  most_letters: Size = 0,  // in bytes, with any tone marks
-  public: Set<Text>,       // The phrase key of each spelling that has no restriction.
-}
+// One way to read a text, and the spellings that it's then compared with.
+data Search { reading: Reading, spellings: Frozen<Spellings> }
 
 pub fn Secrets.new(entries: [Entry], alphabet: Alphabet) -> Secrets {
   public = spellings_with(:public, entries)
   restricted = spellings_with(:restricted, entries)
-  Secrets {
-    as_typed: Search(public, restricted, alphabet),
-    as_letters: Search(public, restricted, alphabet.with_apostrophes(:as_letters)),
-    with_gaps: if alphabet.has_apostrophe() { none } else { alphabet.with_apostrophes(:as_gaps) },
+  as_typed = Frozen.of(Spellings(public, restricted, Reading(:as_typed, alphabet)))
+  as_letters = Frozen.of(Spellings(public, restricted, Reading(:as_letters, alphabet)))
+  var searches: List<Search> = [
+    Search { reading: as_typed.reading, spellings: as_typed },
+    Search { reading: as_letters.reading, spellings: as_letters },
+  ]
+
+  // If the order has no apostrophe, any that's in a text may be punctuation.
+  if not alphabet.characters.any(is_any_apostrophe) {
+    searches.push(Search { reading: Reading(:as_gaps, alphabet), spellings: as_typed })
   }
+
+  Secrets { searches }
 }
 
-// Returns the line of a restricted spelling that the text uses: the first that a reading finds.
-pub fn Secrets.used_in(self, text: Str, alphabet: Alphabet) -> Int? {
-  var reading = Reading(text, alphabet)
-  if @as_typed.first_in(reading, alphabet) is some(line) { return line }
+// Returns the line of a restricted spelling that the text uses: the first that a search finds.
+pub fn Secrets.used_in(self, text: Str) -> Int? {
+  has_apostrophe = text.chars.any(is_any_apostrophe)
+  var fragments = List<Fragment>()
+  for at, search in @searches {
+    if not search.reading.is_worth_trying(text) { continue }
 
-  // A text with no apostrophe reads the same. It's still searched again, since this time the
-  // unrestricted "ama’" doesn't pass for "ama".
-  if text.chars.any(is_any_apostrophe) { reading = Reading(text, @as_letters.alphabet) }
-  if @as_letters.first_in(reading, alphabet) is some(line) { return line }
+    // Splitting is slow, and a text with no apostrophe has the same fragments in every reading.
+    if at == 0 or has_apostrophe { fragments = search.reading.fragments(text) }
+    if search.spellings.first_in(text, fragments) is some(line) { return line }
+  }
 
-  // Only ʼ is left to try as a gap, since the first reading took the other three for that.
-  if not text.contains("\u{2bc}") { return none }
-  @as_typed.first_in(Reading(text, try @with_gaps), alphabet)
+  none
 }
 
 fn spellings_with(wanted: Standing, entries: [Entry]) -> List<Field> {
@@ -69,70 +56,122 @@ fn spellings_with(wanted: Standing, entries: [Entry]) -> List<Field> {
   found
 }
 
-fn Search.new(public: [Field], restricted: [Field], alphabet: Alphabet) -> Search {
-  var search = Search {
-    alphabet,
-    public: Set.of(public.map(field => alphabet.phrase_key(field.text))),
-  }
-
-  for field in restricted { search.add(field) }
-  search
+// The headwords and forms, in one reading.
+type Spellings {
+  reading: Reading,
+  public: Set<Text>,  // The phrase key of each spelling that has no restriction.
+  // Tone marks are left out of these keys, since a text may have more of them than a secret has.
+  by_letters: Map<Text, List<Secret>> = Map(),
+  most_letters: Size = 0,  // in bytes, with any tone marks
 }
 
-// Whether the four marks count as one letter.
-fn Search.has_one_apostrophe(self) -> Bool { @alphabet.apostrophes == :as_letters }
+fn Spellings.new(public: [Field], restricted: [Field], take reading: Reading) -> Spellings {
+  keys = Set.of(public.map(field => reading.phrase_key(field.text)))
+  var spellings = Spellings { reading, public: keys }
+  for field in restricted { spellings.add(field) }
+  spellings
+}
 
-fn Search.add(edit self, field: Field) {
-  // A placeholder such as ? is no word, even if the order has it as a letter.
-  seen = if @has_one_apostrophe() { straightened(visible(field.text)) } else { field.text }
-  if seen.chars.all(c => c.is_space() or unicode.is_punctuation_or_symbol(c)) { return }
+fn Spellings.add(edit self, field: Field) {
+  if @reading.is_placeholder(field.text) { return }
 
-  // A spelling that's also entered with no restriction is a different word, which may be shown.
-  // With another apostrophe, it's no longer that spelling.
-  phrase_key = @alphabet.phrase_key(visible(field.text))
-  if @public.has(phrase_key) and not (@has_one_apostrophe() and seen.has('\'')) { return }
+  phrase_key = @reading.phrase_key(visible(field.text))
+  if @is_always_lifted(field.text, phrase_key) { return }
 
-  Reading { fragments, keys, .. } = Reading(field.text, @alphabet)
-  var secret = Secret { line: field.line, phrase_key }, toneless = ""
-  for i, fragment in fragments {
-    if i > 0 {
-      secret.breaks[secret.letters.size] = fragment.is_apart
-      if fragments[i - 1].end < fragment.start { secret.gaps.add(secret.letters.size) }
-    }
-
-    secret.letters.add(keys[i])
-    if not fragment.is_tone_mark { toneless.add(keys[i]) }
+  fragments = @reading.fragments(field.text)
+  secret = Secret(field.line, phrase_key, fragments)
+  var toneless = ""
+  for fragment in fragments {
+    if not fragment.is_tone_mark { toneless.add(fragment.letters) }
   }
 
   @most_letters = max(@most_letters, secret.letters.size)
   @by_letters.get_or_insert(toneless, []).push(secret)
 }
 
-fn straightened(text: Str) -> Text { unicode.split_where(text, is_any_apostrophe).join("'") }
+// Returns the line of the first restricted spelling among the text's fragments.
+fn Spellings.first_in(self, text: Str, fragments: [Fragment]) -> Int? {
+  for first in 0..fragments.size {
+    var letters = ""
+    for last in first..fragments.size {
+      if not fragments[last].is_tone_mark { letters.add(fragments[last].letters) }
 
-// A text as it's compared, with the letters of each of its fragments.
-data Reading { text: Str, fragments: List<Fragment>, keys: List<Text> }
+      // Any number of tone marks may be in a gap, but those at the start have to be the secret's.
+      least_size = if letters.is_empty() { last + 1 - first } else { letters.size }
+      if least_size > @most_letters { break }
 
-// Accents are kept apart from their letters, so that the keys can be joined.
-fn Reading.new(text: Str, alphabet: Alphabet) -> Reading {
-  fragments = alphabet.fragments(text)
-  keys = fragments.map(fragment => {
-    letters = text[fragment.start..fragment.end]
-    if letters.chars.all(c => alphabet.is_read_alike(c)) { "'" } else { unicode.nfd(key(letters)) }
+      alike = @by_letters.get(letters) else continue
+      (start, end) = (fragments[first].start, fragments[last].end)
+      secret = alike.first_where(each => {
+        each.could_be(fragments[first..=last]) and not @is_lifted_as(each, text[start..end])
+      }) else continue
+
+      if not @is_other_word(text, start, end) { return secret.line }
+    }
+  }
+
+  none
+}
+
+// A spelling that's also entered with no restriction is a different word, which may be shown. But
+// with another apostrophe it's no longer that spelling, so one that has any is still looked for.
+fn Spellings.is_always_lifted(self, spelling: Str, phrase_key: Str) -> Bool {
+  @public.has(phrase_key) and not spelling.chars.any(c => @reading.is_interchangeable(c))
+}
+
+// Whether the secret's spelling, with the apostrophes that were found, is an unrestricted one.
+fn Spellings.is_lifted_as(self, secret: Secret, found: Str) -> Bool {
+  marks = found.chars.filter(c => @reading.is_interchangeable(c))
+  var respelled = ""
+  for at, between in unicode.split_where(secret.phrase_key, c => @reading.is_interchangeable(c)) {
+    respelled.add(between)
+    if marks.get(at) is some(mark) { respelled.push_char(mark) }
+  }
+
+  @public.has(respelled)
+}
+
+// Whether the letters that were found belong to an unrestricted spelling, as "ama" does to "ama:"
+// if the order has "a:", or to the stem "-ama-". A compound with other parts doesn't count.
+fn Spellings.is_other_word(self, text: Str, start: Size, end: Size) -> Bool {
+  @reading.any_whole_words(text, start, end, words => {
+    @public.has(@reading.phrase_key(words))
+      and @reading.count_parts(words) == @reading.count_parts(text[start..end])
   })
+}
 
-  Reading { text, fragments, keys }
+// One restricted spelling.
+data Secret {
+  line: Int,
+  phrase_key: Text,
+  letters: Text = "",
+  breaks: Map<Size, Bool> = Map(),  // Where a word may end in those, and whether it's sure to.
+  gaps: Set<Size> = Set(),          // The breaks where a space, a hyphen or the like was typed.
+}
+
+fn Secret.new(line: Int, take phrase_key: Text, fragments: [Fragment]) -> Secret {
+  var secret = Secret { line, phrase_key }
+  for i, fragment in fragments {
+    if i > 0 {
+      secret.breaks[secret.letters.size] = fragment.is_apart
+      if fragments[i - 1].end < fragment.start { secret.gaps.add(secret.letters.size) }
+    }
+
+    secret.letters.add(fragment.letters)
+  }
+
+  secret
 }
 
 // Whether the fragments have the secret's letters, and wherever a word is sure to end in one of
 // them, it may in the other. A tone mark may be one of those letters, or may be in a gap.
-fn Secret.could_be(self, fragments: [Fragment], keys: [Text]) -> Bool {
+fn Secret.could_be(self, fragments: [Fragment]) -> Bool {
   var reached: List<Size> = [0]  // How far into the letters each way of reading the marks has got.
   for i, fragment in fragments {
     var next = List<Size>()
     for at in reached {
       if i > 0 and fragment.is_apart and not @breaks.has(at) { continue }
-      if @goes_on_with(at, keys[i]) { next.push_unique(at + keys[i].size) }
+      if @goes_on_with(at, fragment.letters) { next.push_unique(at + fragment.letters.size) }
       if fragment.is_tone_mark and @gaps.has(at) { next.push_unique(at) }
     }
 
@@ -150,54 +189,4 @@ fn Secret.goes_on_with(self, at: Size, letters: Str) -> Bool {
   }
 
   @letters.bytes[at..].starts_with(letters)
-}
-
-// Returns the line of the first restricted spelling among the text's fragments.
-fn Search.first_in(self, reading: Reading, writers: Alphabet) -> Int? {
-  Reading { text, fragments, keys } = reading
-  for first in 0..fragments.size {
-    var letters = ""
-    for last in first..fragments.size {
-      if not fragments[last].is_tone_mark { letters.add(keys[last]) }
-
-      // Any number of tone marks may be in a gap, but those at the start have to be the secret's.
-      least_size = if letters.is_empty() { last + 1 - first } else { letters.size }
-      if least_size > @most_letters { break }
-
-      alike = @by_letters.get(letters) else continue
-      (start, end) = (fragments[first].start, fragments[last].end)
-      secret = alike.first_where(each => {
-        each.could_be(fragments[first..=last], keys[first..=last])
-          and not @is_entered_as(each, text[start..end])
-      }) else continue
-
-      if not @is_other_word(text, start, end, writers) { return secret.line }
-    }
-  }
-
-  none
-}
-
-// Whether the secret's spelling, with the apostrophes that were found, is an unrestricted one.
-fn Search.is_entered_as(self, secret: Secret, found: Str) -> Bool {
-  if not @has_one_apostrophe() { return false }
-
-  marks = found.char_list().filter(is_any_apostrophe)
-  var respelled = ""
-  for at, between in unicode.split_where(secret.phrase_key, is_any_apostrophe) {
-    respelled.add(between)
-    if marks.get(at) is some(mark) { respelled.push_char(mark) }
-  }
-
-  @public.has(respelled)
-}
-
-// Whether the letters that were found belong to an unrestricted spelling, as "ama" does to "ama:"
-// if the order has "a:", or to the stem "-ama-". A compound with other parts doesn't count. The
-// writers' own alphabet says which apostrophes around the word may just be quotes.
-fn Search.is_other_word(self, text: Str, start: Size, end: Size, writers: Alphabet) -> Bool {
-  [@alphabet.whole_words(text, start, end), writers.whole_words(text, start, end)].any(words => {
-    @public.has(@alphabet.phrase_key(words))
-      and @alphabet.parts(words).size == @alphabet.parts(text[start..end]).size
-  })
 }

@@ -7,7 +7,7 @@ import ./word_list
 fn lines_used(order: Str, short: Str, texts: [Text]) -> List<Int?> {
   declared = setup.read(concat([samples.settings, typed("order {order}")]))
   secrets = Secrets(word_list.read(typed(short), declared), declared.alphabet)
-  texts.map(text => secrets.used_in(text, declared.alphabet))
+  texts.map(text => secrets.used_in(text))
 }
 
 test "two restricted spellings with the same letters are both found" {
