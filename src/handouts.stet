@@ -1,7 +1,7 @@
 // Puts together what's handed out for each lesson.
-import ./alphabet { Alphabet, key }
+import ./alphabet { key }
+import ./dictionary { Dictionary }
 import ./editions { Edition }
-import ./entries { Entry }
 import ./glossary { Glossary, Row, shows_only_cleared }
 import ./meanings { are_meanings_of, is_no_secret }
 import ./vocabulary { Untaught, Vocabulary, is_from_example, misses_no_word, repeats_no_word }
@@ -30,33 +30,42 @@ pub fn Handout.gloss(self, untaught: Untaught) -> Text {
   if texts.is_empty() { "" } else { ": {texts.join("; ")}" }
 }
 
-// The full glossaries, with no labels, and no meanings for their untaught words. `left_out` has the
-// lines that a review kept back.
-pub fn for_each_lesson(entries: [Entry], left_out: Set<Int>, alphabet: Alphabet) -> List<Handout> {
+// The full glossaries, and then each edition's.
+pub fn to_publish(dictionary: Dictionary) -> List<Handout> {
+  var all = in_full(dictionary)
+  for edition in dictionary.editions { all.append(for_edition(dictionary, edition)) }
+  all
+}
+
+// The full glossaries, with no labels, and no meanings for their untaught words.
+pub fn for_each_lesson(dictionary: Dictionary) -> List<Handout> {
   claim every handout in result {
-    shows_only_cleared(entries, left_out, handout.glossary.articles)
+    shows_only_cleared(dictionary.entries, dictionary.left_out, handout.glossary.articles)
   }
 
   // Each lesson's glossary is handed out just as it was made.
-  claim result.map(handout => handout.glossary) == glossary.for_each_lesson(entries, left_out)
+  claim result.map(handout => handout.glossary)
+    == glossary.for_each_lesson(dictionary.entries, dictionary.left_out)
 
   // What it lists as not taught yet comes only from the examples that it shows.
   claim every handout in result {
-    every untaught in handout.untaught { is_from_example(handout.glossary, alphabet, untaught) }
+    every untaught in handout.untaught {
+      is_from_example(handout.glossary, dictionary.alphabet, untaught)
+    }
   }
 
   // A word of those examples is only left off the list if it's been taught.
   claim every handout in result {
     misses_no_word(
       handout.untaught,
-      glossary.for_each_lesson(entries, left_out),
-      alphabet,
+      glossary.for_each_lesson(dictionary.entries, dictionary.left_out),
+      dictionary.alphabet,
       handout.glossary,
     )
   }
 
-  glossaries = glossary.for_each_lesson(entries, left_out)
-  vocabulary = Vocabulary(entries, glossaries, alphabet)
+  glossaries = glossary.for_each_lesson(dictionary.entries, dictionary.left_out)
+  vocabulary = Vocabulary(dictionary.entries, glossaries, dictionary.alphabet)
   var handouts = List<Handout>()
   for each in take glossaries {
     handouts.push(Handout {
@@ -71,36 +80,42 @@ pub fn for_each_lesson(entries: [Entry], left_out: Set<Int>, alphabet: Alphabet)
   handouts
 }
 
-// The full glossaries as they're printed and published. The labels have to have been screened.
-pub fn with_meanings(
-  entries: [Entry],
-  left_out: Set<Int>,
-  labels: Map<Text, Text>,
-  alphabet: Alphabet,
-) -> List<Handout> {
+// The full glossaries as they're printed and published, with their labels and meanings.
+pub fn in_full(dictionary: Dictionary) -> List<Handout> {
   // Giving labels and meanings changes nothing else, so each list has the same words, remarks and
   // order.
-  claim result.size == for_each_lesson(entries, left_out, alphabet).size
-  claim every i, plain in for_each_lesson(entries, left_out, alphabet) {
-    identical(result[i], Handout { ..plain, labels, meanings: result[i].meanings })
+  claim result.size == for_each_lesson(dictionary).size
+  claim every i, plain in for_each_lesson(dictionary) {
+    identical(result[i], Handout {
+      ..plain,
+      labels: dictionary.labels,
+      meanings: result[i].meanings,
+    })
   }
 
   // Each untaught word has all the meanings that were entered for it, and no others.
   claim every handout in result {
     every untaught in handout.untaught {
       handout.meanings.get(key(untaught.word)) is some(texts)
-        and are_meanings_of(entries, left_out, alphabet, texts, key(untaught.word))
+        and are_meanings_of(
+          dictionary.entries,
+          dictionary.left_out,
+          dictionary.alphabet,
+          texts,
+          key(untaught.word),
+        )
     }
   }
 
   // No meaning gives away what the writers restricted, or what a review kept back.
   claim every handout in result {
     every _, texts in handout.meanings {
-      every text in texts { is_no_secret(entries, left_out, text) }
+      every text in texts { is_no_secret(dictionary.entries, dictionary.left_out, text) }
     }
   }
 
-  handouts = for_each_lesson(entries, left_out, alphabet)
+  Dictionary { entries, left_out, labels, alphabet, .. } = dictionary
+  handouts = for_each_lesson(dictionary)
   found = meanings.of_words(untaught_keys(handouts), entries, left_out, alphabet)
   var glossed = List<Handout>()
   for handout in take handouts {
@@ -127,14 +142,12 @@ fn Handout.with_meanings_from(take self, found: Map<Text, List<Text>>) -> Handou
   Handout { ..self, meanings: Map.of(keys, word_key => (word_key, found[word_key])) }
 }
 
-// An edition's glossaries. Its wording has to have been screened.
-pub fn for_edition(
-  entries: [Entry],
-  left_out: Set<Int>,
-  edition: Edition,
-  alphabet: Alphabet,
-) -> List<Handout> {
-  claim result.map(handout => handout.glossary) == glossary.for_edition(entries, left_out, edition)
+// The glossaries of one of the dictionary's editions.
+pub fn for_edition(dictionary: Dictionary, edition: Edition) -> List<Handout> {
+  // Only these have had their wording screened.
+  proved require any screened in dictionary.editions { identical(screened, edition) }
+  claim result.map(handout => handout.glossary)
+    == glossary.for_edition(dictionary.entries, dictionary.left_out, edition)
 
   // Its only labels are its own.
   claim every handout in result {
@@ -146,7 +159,7 @@ pub fn for_edition(
   // Its untaught words come only from the examples that it shows, and each is listed once.
   claim every handout in result {
     repeats_no_word(handout.untaught) and every untaught in handout.untaught {
-      is_from_example(handout.glossary, alphabet, untaught)
+      is_from_example(handout.glossary, dictionary.alphabet, untaught)
     }
   }
 
@@ -156,17 +169,17 @@ pub fn for_edition(
     every handout in result {
       misses_no_word(
         handout.untaught,
-        glossary.for_edition(entries, left_out, edition),
-        alphabet,
+        glossary.for_edition(dictionary.entries, dictionary.left_out, edition),
+        dictionary.alphabet,
         handout.glossary,
       )
     }
   }
 
-  glossaries = glossary.for_edition(entries, left_out, edition)
+  glossaries = glossary.for_edition(dictionary.entries, dictionary.left_out, edition)
 
   // An edition doesn't say whether an untaught word was entered, so this needs no entries.
-  vocabulary = Vocabulary([], glossaries, alphabet)
+  vocabulary = Vocabulary([], glossaries, dictionary.alphabet)
   var handouts = List<Handout>()
   for each in take glossaries { handouts.push(handout_in(edition, each, vocabulary)) }
 

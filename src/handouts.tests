@@ -3,11 +3,8 @@ import ./alphabet
 import ./drafts { Draft, Plan, Typed }
 import ./model { Model, Printed }
 import ./plain_text
-import ./problems { Problem }
-import ./samples { sample_setup }
-import ./setup { Setup }
+import ./samples { dictionary_of }
 import ./web_page
-import ./word_list
 
 // The cases are in the sample's order, which isn't Unicode's. Some are the start of others.
 table Word | text: Str {
@@ -149,15 +146,7 @@ fn model_glossaries(records: [Record]) -> List<Text> {
   glossaries
 }
 
-// The full glossaries, and the word list's flags.
-fn made_from(declared: Setup, words: Str) -> (List<Handout>, List<Problem>) {
-  entries = word_list.read(words, declared)
-  found = samples.reviewed(entries, declared)
-  labels = samples.screened(entries, declared).labels
-  (with_meanings(entries, found.left_out, labels, declared.alphabet), found.flags)
-}
-
-fn handouts_of(words: Str) -> List<Handout> { made_from(sample_setup(), words).0 }
+fn handouts_of(words: Str) -> List<Handout> { in_full(dictionary_of(samples.settings, words)) }
 
 test "the glossaries are those of the records that the writers had in mind" (slots: [Record?; 5]) {
   records = slots.filter_map(slot => slot)
@@ -166,8 +155,9 @@ test "the glossaries are those of the records that the writers had in mind" (slo
 
 // Returns all that was printed and flagged.
 fn check_against_model(draft: Draft) -> Text {
-  (handouts, found) = made_from(setup.read(draft.settings()), draft.word_list())
-  printed = handouts.map(handout => Printed {
+  dictionary = dictionary_of(draft.settings(), draft.word_list())
+  found = dictionary.word_list_flags
+  printed = in_full(dictionary).map(handout => Printed {
     glossary: plain_text.glossary_text(handout),
     untaught: plain_text.untaught_text(handout),
   })
@@ -226,9 +216,9 @@ test "the drafts reach every kind of row and of flag" {
 // The draft's glossaries and the lines of its flags, with another character typed for its Ꮉ.
 fn respelled(draft: Draft, letter: Str) -> (Text, List<Int>) {
   words = draft.word_list().replace("Ꮉ", letter).replace("ꮉ", letter)
-  (handouts, found) = made_from(setup.read(draft.settings()), words)
-  printed = handouts.map(plain_text.glossary_text).join("")
-  (printed.replace(letter, "Ꮉ"), found.map(flag => flag.line))
+  dictionary = dictionary_of(draft.settings(), words)
+  printed = in_full(dictionary).map(plain_text.glossary_text).join("")
+  (printed.replace(letter, "Ꮉ"), dictionary.word_list_flags.map(flag => flag.line))
 }
 
 // Restricted words have a rule of their own, which secrets.tests tries.
@@ -243,23 +233,19 @@ test "with nothing restricted, a tone mark does just what a letter would" (seed:
 // Returns the edition as it's printed, and its flags.
 fn check_edition_against_model(seed: u64) -> Text {
   (draft, plan) = (Draft(seed), Plan(seed))
-  declared = setup.read(draft.settings() + plan.settings)
-  entries = word_list.read(draft.word_list(), declared)
-  left_out = samples.reviewed(entries, declared).left_out
-  screened = samples.screened(entries, declared)
-  printed = for_edition(entries, left_out, screened.editions[0], declared.alphabet)
-    .map(plain_text.glossary_text)
+  dictionary = dictionary_of(draft.settings() + plan.settings, draft.word_list())
+  printed = for_edition(dictionary, dictionary.editions[0]).map(plain_text.glossary_text)
 
   expected = Model(draft)
   edition_line = draft.settings().lines().size + 1
   expect printed == expected.printed_edition(plan)
-  expect screened.flags.map(flag => flag.line)
+  expect dictionary.settings_flags.map(flag => flag.line)
     == expected.flagged_labels() + expected.flagged_wording(plan).map(at => edition_line + at)
 
   // The drafts' own text has no Latin letters, so any would be the program's or a \tag line's.
   expect not printed.join("").bytes.any(byte => byte.is_letter())
 
-  printed.join("") + screened.flags.map(flag => flag.message).join("\n")
+  printed.join("") + dictionary.settings_flags.map(flag => flag.message).join("\n")
 }
 
 test "in any hierarchy, an edition's glossaries and flags are the model's" (seed: u64) {
@@ -328,9 +314,9 @@ test "any text is printed just as it was typed" (text: Text) {
 
 // All that the writers are told and the class is shown, or none if the word list is refused.
 fn outcome(words: Str) -> Text? {
-  (handouts, found) = made_from(sample_setup(), words) catch _ { return none }
-  handouts.map(plain_text.glossary_text).join("")
-    + found.map(flag => "{flag.line}: {flag.message}\n").join("")
+  dictionary = dictionary_of(samples.settings, words) catch _ { return none }
+  in_full(dictionary).map(plain_text.glossary_text).join("")
+    + dictionary.word_list_flags.map(flag => "{flag.line}: {flag.message}\n").join("")
 }
 
 test "an invisible character isn't a word, or a headword, and doesn't hide a second tag" {
@@ -386,20 +372,22 @@ fn advised_line(message: Str, lessons: Str) -> Text? {
 
 test "following a flag's advice clears it, and leaves each earlier meaning in its lessons" {
   more_tags = samples.typed("tag un lesson under ge; tag sg meaning under ge")
-  declared = setup.read(concat([samples.settings, more_tags]))
+  settings = concat([samples.settings, more_tags])
   earlier = ["a", "b", "c"].first_items(each(1..=3)).map(text => "{text}")
   last = each("ls 2", "ls! 2", "ls", "un 2", "xv Ꭰ", "fm Ꭱ", "cf", "nt n", "el n", "sg s")
 
   // Each round settles one more of the meanings in a row, from the last to the first.
   var lines = ["lx Ꭰ", "ls 1, 4"] + earlier.map(text => "ge {text}") + ["ge z", last]
   for at in reverse 0..earlier.size {
-    [flag] =
-      made_from(declared, samples.typed(lines.join("; "))).1 else panic("one line is unclear")
+    [flag] = dictionary_of(settings, samples.typed(lines.join("; "))).word_list_flags
+      else panic("one line is unclear")
     lines.insert(at + 3, advised_line(flag.message, "1, 4") else panic("the flag gives advice"))
   }
 
-  (handouts, flags) = made_from(declared, samples.typed(lines.join("; ")))
-  expect flags == []
+  dictionary = dictionary_of(settings, samples.typed(lines.join("; ")))
+  expect dictionary.word_list_flags == []
+
+  handouts = in_full(dictionary)
   for text in earlier {
     showing = handouts.filter(handout => plain_text.glossary_text(handout).contains("• {text}\n"))
     expect showing.map(handout => handout.glossary.lesson) == [1, 4]

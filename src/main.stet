@@ -1,18 +1,14 @@
 // The command line. This is the only module that reads the writers' files, or prints.
 import cli
 import io
-import ./alphabet { Alphabet }
+import ./dictionary { Dictionary }
 import ./editions { Edition }
-import ./entries { Entry }
 import ./handouts { Handout }
 import ./lessons { Lesson }
 import ./outline
 import ./plain_text
 import ./problems { Problem, Unreadable }
 import ./publishing { InTheWay }
-import ./review
-import ./screening { Screened }
-import ./secrets { Secrets }
 import ./setup
 import ./word_list
 
@@ -76,9 +72,6 @@ fn refusal(file: cli.File, problems: [Problem]) -> Stopped {
 }
 
 fn run(options: Options) -> u8 {
-  // The settings are screened for the same restricted words as the word list.
-  claim before screening.screen(_, screened_for) { review.review(_, screened_for, _) returned _ }
-
   declared = setup.read(io.read(options.settings.path())) catch Unreadable(e) {
     fail refusal(options.settings, e.problems)
   }
@@ -87,11 +80,10 @@ fn run(options: Options) -> u8 {
     fail refusal(options.words, e.problems)
   }
 
-  secrets = Secrets(entries, declared.alphabet)
-  found = review.review(entries, secrets, declared.alphabet)
-  screened = screening.screen(declared, secrets)
-  flags = describe(options.settings, screened.flags) + describe(options.words, found.flags)
-  carry_out(options.command, entries, found.left_out, screened, declared.alphabet) catch e {
+  dictionary = Dictionary(declared, entries)
+  flags = describe(options.settings, dictionary.settings_flags)
+    + describe(options.words, dictionary.word_list_flags)
+  carry_out(options.command, dictionary) catch e {
     report_flags(options.command, flags)  // They may be the reason that it stopped.
     fail e
   }
@@ -100,38 +92,24 @@ fn run(options: Options) -> u8 {
   if flags.is_empty() { 0 } else { exit_flagged }
 }
 
-fn carry_out(
-  command: Command,
-  entries: [Entry],
-  left_out: Set<Int>,
-  screened: Screened,
-  alphabet: Alphabet,
-) {
-  Screened { labels, editions, .. } = screened
+fn carry_out(command: Command, dictionary: Dictionary) {
   match command {
     :check => {}
-    :outline(wanted) => print(outline.text(entries, wanted.show_restricted))
+    :outline(wanted) => print(outline.text(dictionary.entries, wanted.show_restricted))
     :glossary(choice) => {
       all = if choice.edition is some(name) {
-        handouts.for_edition(entries, left_out, find_edition(editions, name), alphabet)
+        handouts.for_edition(dictionary, find_edition(dictionary.editions, name))
       } else {
-        handouts.with_meanings(entries, left_out, labels, alphabet)
+        handouts.in_full(dictionary)
       }
 
       print(choose(all, choice.lesson).map(plain_text.glossary_text).join("\n"))
     }
     :untaught(choice) => {
-      all = handouts.for_each_lesson(entries, left_out, alphabet)
+      all = handouts.for_each_lesson(dictionary)
       print(choose(all, choice.lesson).map(plain_text.untaught_text).join(""))
     }
-    :publish(destination) => {
-      var all = handouts.with_meanings(entries, left_out, labels, alphabet)
-      for edition in editions {
-        all.append(handouts.for_edition(entries, left_out, edition, alphabet))
-      }
-
-      publish(destination.out, all, editions)
-    }
+    :publish(destination) => publish(destination.out, dictionary)
   }
 }
 
@@ -156,15 +134,16 @@ fn choose(all: [Handout], wanted: Lesson?) -> [Handout] {
   all[at..=at]
 }
 
-fn publish(out: cli.File, all: [Handout], editions: [Edition]) {
-  published = publishing.publish(out.path(), all) catch InTheWay(file) {
+fn publish(out: cli.File, dictionary: Dictionary) {
+  published = publishing.publish(out.path(), handouts.to_publish(dictionary)) catch InTheWay(file) {
     fail Stopped {
       message: "wordkeeper: nothing was made, since {out.text()}/{file.name} would be replaced, and wordkeeper didn't make it",
     }
   }
 
   for page in published.removed {
-    is_gone = page.edition is some(name) and not editions.any(edition => edition.name == name)
+    is_gone =
+      page.edition is some(name) and not dictionary.editions.any(edition => edition.name == name)
     reason = if is_gone {
       "edition is no longer declared"
     } else {

@@ -1,13 +1,11 @@
 import ./drafts { Draft }
 import ./entries { Entry }
 import ./handouts
-import ./samples { entries_of, sample_setup }
-import ./setup
-import ./word_list
+import ./samples { dictionary_of, typed }
 
 test "the translation of an empty example isn't printed as that of the example before" {
-  entries = entries_of("lx Ꭰ; ls 1; ge a; xv Ꭰ; xe first; xv; xe second")
-  expect handouts.for_each_lesson(entries, Set(), sample_setup().alphabet).map(glossary_text)
+  words = typed("lx Ꭰ; ls 1; ge a; xv Ꭰ; xe first; xv; xe second")
+  expect handouts.in_full(dictionary_of(samples.settings, words)).map(glossary_text)
     == ["Lesson 1\n========\n\nᎠ\n  • a\n    Ꭰ\n      first\n    —\n      second\n"]
 }
 
@@ -35,14 +33,12 @@ fn printed_paths(printed: Str) -> List<List<Text>> {
 }
 
 test "each field is printed under the fields that it's grouped under, and no others" (seed: u64) {
-  for offset in 0..10 {
+  for offset in 0..13 {
     draft = Draft(seed +% u64(offset))
-    declared = setup.read(draft.settings())
-    entries = word_list.read(draft.word_list(), declared)
-    labels = samples.screened(entries, declared).labels
-    for handout in handouts.with_meanings(entries, Set(), labels, declared.alphabet) {
+    dictionary = dictionary_of(draft.settings(), draft.word_list())
+    for handout in handouts.in_full(dictionary) {
       grouped = handout.glossary.articles.flat_map(article => {
-        article.rows.map(row => grouped_path(entries[article.entry], row.at))
+        article.rows.map(row => grouped_path(dictionary.entries[article.entry], row.at))
       })
 
       expect printed_paths(glossary_text(handout)).filter(path => path.last() != "")

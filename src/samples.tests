@@ -1,7 +1,7 @@
 // Helpers that the tests share.
+import ./dictionary { Dictionary }
 import ./entries { Entry }
 import ./review { Review }
-import ./screening { Screened }
 import ./secrets { Secrets }
 import ./setup { Setup }
 import ./word_list
@@ -17,10 +17,12 @@ pub fn typed(short: Str) -> Text { short.split_text("; ").map(line => "\\{line}\
 
 pub fn entries_of(short: Str) -> List<Entry> { word_list.read(typed(short), sample_setup()) }
 
-pub fn reviewed(entries: [Entry], declared: Setup) -> Review {
-  review.review(entries, Secrets(entries, declared.alphabet), declared.alphabet)
+// Reads and checks both files, as the command does.
+pub fn dictionary_of(settings_file: [u8], words: Str) -> Dictionary {
+  declared = setup.read(settings_file)
+  Dictionary(declared, word_list.read(words, declared))
 }
 
-pub fn screened(entries: [Entry], declared: Setup) -> Screened {
-  screening.screen(declared, Secrets(entries, declared.alphabet))
+pub fn reviewed(entries: [Entry], declared: Setup) -> Review {
+  review.review(entries, Secrets(entries, declared.alphabet), declared.alphabet)
 }

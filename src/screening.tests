@@ -4,7 +4,7 @@ import ./word_list
 
 fn screen_with(settings: Str, words: Str) -> Screened {
   declared = setup.read(concat([samples.settings, typed(settings)]))
-  samples.screened(word_list.read(typed(words), declared), declared)
+  screen(declared, Secrets(word_list.read(typed(words), declared), declared.alphabet))
 }
 
 test "only the wording that uses a restricted word is dropped, and it's flagged in line order" {

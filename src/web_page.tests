@@ -1,17 +1,11 @@
 import ./drafts { Draft, Plan }
 import ./handouts
 import ./plain_text
-import ./samples { typed }
-import ./setup
+import ./samples { dictionary_of, typed }
 import ./tags { Role }
-import ./word_list
 
 fn handouts_of(settings: [u8], words: Str) -> List<Handout> {
-  declared = setup.read(settings)
-  entries = word_list.read(words, declared)
-  left_out = samples.reviewed(entries, declared).left_out
-  labels = samples.screened(entries, declared).labels
-  handouts.with_meanings(entries, left_out, labels, declared.alphabet)
+  handouts.in_full(dictionary_of(settings, words))
 }
 
 fn inside(html: Str, start: Str, end: Str) -> Str? { html.strip_prefix(start)?.strip_suffix(end) }
@@ -98,11 +92,11 @@ test "a page has all that the printed glossary has, in its order, and nothing el
 }
 
 test "so has an edition's page, and its tab has the same title" (seed: u64) {
-  for offset in 0..10 {
+  for offset in 0..13 {
     draft = Draft(seed +% u64(offset))
-    declared = setup.read(draft.settings() + Plan(seed +% u64(offset)).settings)
-    entries = word_list.read(draft.word_list(), declared)
-    for handout in handouts.for_edition(entries, Set(), declared.editions[0], declared.alphabet) {
+    settings = draft.settings() + Plan(seed +% u64(offset)).settings
+    dictionary = dictionary_of(settings, draft.word_list())
+    for handout in handouts.for_edition(dictionary, dictionary.editions[0]) {
       (page, printed) = (text(handout), plain_text.glossary_text(handout))
       expect read_back(page) == printed
       expect page.lines().filter_map(line => inside(line, "<title>", "</title>")).map(unescaped)
