@@ -1,8 +1,9 @@
 // The editions that the settings declare: the tags that each one shows, and the writers' wording.
 import unicode
 import ./alphabet { visible }
+import ./declarations { refuse }
 import ./lines { Line }
-import ./tags { BadDeclaration, Hierarchy }
+import ./tags { Hierarchy }
 
 // Where some wording is printed.
 pub type Slot = title | heading | label(tag: Text)
@@ -54,7 +55,7 @@ pub fn declare(edit editions: List<Edition>, declaration: Str, hierarchy: Hierar
     refuse("the edition “{name}” is already declared")
   }
 
-  tags = Set.of(unicode.words(listed).map(word => declared_tag(word, hierarchy)))
+  tags = Set.of(unicode.words(listed).map(word => hierarchy.declared(word).name))
   editions.push(Edition { name, tags })
 }
 
@@ -74,7 +75,7 @@ pub fn add_wording(edit editions: List<Edition>, line: Line, hierarchy: Hierarch
         refuse("expected a tag after the edition's name, and then your wording")
       }
 
-      (:label(declared_tag(tag, hierarchy)), after_tag)
+      (:label(hierarchy.declared(tag).name), after_tag)
     }
   }
 
@@ -94,12 +95,3 @@ fn first_word(text: Str) -> (Str, Str) {
   (word, rest) = unicode.split_prefix_where(text, c => not c.is_space())
   (word, unicode.trim(rest))
 }
-
-// As in a \tag line, a tag may be written with its backslash or without.
-fn declared_tag(word: Str, hierarchy: Hierarchy) -> Text {
-  name = word.trim_prefix(`\`)
-  if hierarchy.find(name) is none { refuse("\\{name} has to be declared above this line") }
-  name
-}
-
-fn refuse(message: Str) -> never { fail BadDeclaration { message } }

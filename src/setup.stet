@@ -2,10 +2,11 @@
 // editions.
 import unicode
 import ./alphabet { Alphabet, RepeatedLetter }
+import ./declarations { BadDeclaration, refuse }
 import ./editions { Edition }
 import ./lines { Line }
 import ./problems { Problem }
-import ./tags { BadDeclaration, Hierarchy, Role }
+import ./tags { Hierarchy, Role }
 
 pub data Setup { hierarchy: Hierarchy, alphabet: Alphabet, editions: List<Edition> = [] }
 
@@ -31,7 +32,7 @@ pub fn read(file: [u8]) -> Setup {
 
 fn Setup.apply(edit self, line: Line) {
   if line.is_marked {
-    fail BadDeclaration { message: "to restrict a tag, write “restricted” before its role" }
+    refuse("to restrict a tag, write “restricted” before its role")
   }
 
   match line.tag {
@@ -39,17 +40,17 @@ fn Setup.apply(edit self, line: Line) {
     "order" => for place in unicode.words(line.text) {
       letters = place.split('=').list()
       if letters.any(letter => letter.is_empty()) {
-        fail BadDeclaration { message: "write = between two letters with no spaces, as in Ꭰ=a" }
+        refuse("write = between two letters with no spaces, as in Ꭰ=a")
       }
 
       @alphabet.add(letters)
     }
     "edition" => editions.declare(edit @editions, line.text, @hierarchy)
     "title" | "label" | "heading" => editions.add_wording(edit @editions, line, @hierarchy)
-    else => fail BadDeclaration {
-      message: `a line of the settings begins with \tag or \order`
-        + `, or for an edition with \edition, \title, \label or \heading`,
-    }
+    else => refuse(
+      `a line of the settings begins with \tag or \order`
+        + `, or for an edition with \edition, \title, \label or \heading`
+    )
   }
 }
 

@@ -1,5 +1,6 @@
 // The declared hierarchy: what each tag means, and which tags it may be grouped under.
 import unicode
+import ./declarations { refuse }
 import ./lines { Line }
 
 pub table Role | default_label: Str {
@@ -33,11 +34,15 @@ pub type Hierarchy {
   pub readonly labels: Map<Text, Label> = Map(),  // by their tags' names
 }
 
-pub data BadDeclaration { message: Text }
-
 pub fn Hierarchy.new() -> Hierarchy { Hierarchy {} }
 
 pub fn Hierarchy.find(self, name: Str) -> Frozen<Tag>? { @tags.get(name) }
+
+// Returns the tag that a word in the settings names, and refuses one that isn't declared yet.
+pub fn Hierarchy.declared(self, word: Str) -> Frozen<Tag> {
+  name = name_in(word)
+  @find(name) else refuse("\\{name} has to be declared above this line")
+}
 
 pub fn Hierarchy.has_role(self, role: Role) -> Bool { @tags.any((_, tag) => tag.role == role) }
 
@@ -52,13 +57,15 @@ pub fn Hierarchy.declare(edit self, declaration: Line) {
   roles = Role.all.map(role => role.name).join(", ")
   role = Role.from_name(role_name) else refuse("“{role_name}” isn't one of the roles: {roles}")
 
-  name = tag_name(words[0])
+  check_name(words[0])
+  name = name_in(words[0])
   if @tags.has(name) { refuse("\\{name} is already declared") }
 
-  parents = parent_names(role, words[role_at + 1..])
+  under = parent_words(role, words[role_at + 1..])
+  parents = under.map(name_in)
   var ancestors = copy parents
-  for parent_name in parents {
-    parent = @find(parent_name) else refuse("\\{parent_name} has to be declared above this line")
+  for word in under {
+    parent = @declared(word)
     check_nesting(role, parent.role)
     for ancestor in parent.ancestors { ancestors.push_unique(ancestor) }
   }
@@ -68,19 +75,18 @@ pub fn Hierarchy.declare(edit self, declaration: Line) {
   @tags[name] = Frozen.of(Tag { name, role, is_restricted, parents, ancestors })
 }
 
-fn refuse(message: Str) -> never { fail BadDeclaration { message } }
+// The settings may write a tag with its backslash or without.
+fn name_in(word: Str) -> Text { word.trim_prefix(`\`) }
 
-// A declaration may write a tag with its backslash or without.
-fn tag_name(word: Str) -> Text {
-  name = word.trim_prefix(`\`)
+fn check_name(word: Str) {
+  name = name_in(word)
   if name.is_empty() or not name.chars.all(lines.is_tag_character) {
     refuse("“{word}” can't be a tag; to restrict a tag, write “restricted” before its role")
   }
-
-  name
 }
 
-fn parent_names(role: Role, words: [Str]) -> List<Text> {
+// Returns the words that name the parents, from those that follow the role.
+fn parent_words(role: Role, words: [Str]) -> [Str] {
   if role == :headword {
     if not words.is_empty() {
       refuse("a headword is under nothing, so nothing may follow its role")
@@ -93,7 +99,8 @@ fn parent_names(role: Role, words: [Str]) -> List<Text> {
     refuse("expected “under” and one or more tags after the role")
   }
 
-  words[1..].map(word => tag_name(word))
+  for word in words[1..] { check_name(word) }
+  words[1..]
 }
 
 fn check_nesting(role: Role, parent_role: Role) {
