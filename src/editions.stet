@@ -1,22 +1,12 @@
 // The editions that the settings declare: the tags that each one shows, and the writers' wording.
 import unicode
 import ./alphabet { visible }
-import ./declarations { refuse }
+import ./declarations { Wording, refuse }
 import ./lines { Line }
 import ./tags { Hierarchy }
 
 // Where some wording is printed.
 pub type Slot = title | heading | label(tag: Text)
-
-// The tag of the line that gives the wording.
-pub table Slot.tag(self) -> Str {
-  :title    => "title"
-  :heading  => "heading"
-  :label(_) => "label"
-}
-
-// `line` is in the settings.
-pub data Wording { line: Int, text: Text }
 
 pub data Edition { name: Text, tags: Set<Text>, wordings: Map<Slot, Wording> = Map() }
 
@@ -87,7 +77,7 @@ pub fn add_wording(edit editions: List<Edition>, line: Line, hierarchy: Hierarch
     refuse("this \\{line.tag} is already given on line {earlier.line}")
   }
 
-  edition.wordings[slot] = Wording { line: line.number, text }
+  edition.wordings[slot] = Wording { line: line.number, line_tag: line.tag, text }
 }
 
 // Returns the first word, and the rest as it was typed.

@@ -19,16 +19,16 @@ test "each edition has its own tags and wording" {
       name: "a1",
       tags: Set.of(["ge", "lx"]),
       wordings: Map.of_pairs([
-        (Slot.title, Wording { line: 7, text: "Ꭰ" }),
-        (Slot.label("ge"), Wording { line: 8, text: "Ꭱ" }),
-        (Slot.label("lx"), Wording { line: 9, text: "Ꭲ" }),
-        (Slot.heading, Wording { line: 11, text: "Ꭴ" }),
+        (Slot.title, Wording { line: 7, line_tag: "title", text: "Ꭰ" }),
+        (Slot.label("ge"), Wording { line: 8, line_tag: "label", text: "Ꭱ" }),
+        (Slot.label("lx"), Wording { line: 9, line_tag: "label", text: "Ꭲ" }),
+        (Slot.heading, Wording { line: 11, line_tag: "heading", text: "Ꭴ" }),
       ]),
     },
     Edition {
       name: "2",
       tags: Set(),
-      wordings: Map.of_pairs([(Slot.title, Wording { line: 10, text: "Ꭳ" })]),
+      wordings: Map.of_pairs([(Slot.title, Wording { line: 10, line_tag: "title", text: "Ꭳ" })]),
     },
   ]
 }
@@ -36,9 +36,10 @@ test "each edition has its own tags and wording" {
 test "wording is kept as it was typed, whatever spaces come before it" {
   gap = each(" ", "\t ", "\u{a0}")
   text = each("Ꭰ  Ꭱ", "a\u{301}: b", "# ge", "!", `a\b`)
-  start = each("title{gap}a", "heading{gap}a", "label{gap}a{gap}ge")
-  expect editions_of("edition{gap}a{gap}ge; {start}{gap}{text} ")[0].wordings.values()
-    == [Wording { line: 6, text }]
+  (line_tag, names) = each(("title", "a"), ("heading", "a"), ("label", "a{gap}ge"))
+  expect editions_of("edition{gap}a{gap}ge; {line_tag}{gap}{names}{gap}{text} ")[0].wordings
+      .values()
+    == [Wording { line: 6, line_tag, text }]
 }
 
 test "each mistake in declaring an edition is explained" {

@@ -1,48 +1,62 @@
 // Keeps the restricted words out of the tags' labels, and the editions' titles, labels and
 // headings.
-import ./editions { Edition, Slot, Wording }
+import ./declarations { Wording }
+import ./editions { Edition }
 import ./problems { Problem }
 import ./secrets { Secrets }
 import ./setup { Setup }
-import ./tags { Label }
+import ./tags { Hierarchy, Role }
 
 // The labels are the full glossary's, by their tags' names. The flags are on lines of the settings.
 pub data Screened { labels: Map<Text, Text>, editions: List<Edition>, flags: List<Problem> }
 
-// `kept` has the edition's name and tags, and just the wording in which no restricted word is
-// found. The rest is flagged.
-spec fn is_screened(edition: Edition, secrets: Secrets, kept: Edition, flags: [Problem]) -> Bool {
-  kept.name == edition.name
-    and kept.tags == edition.tags
-    and every slot, wording in kept.wordings {
-      edition.wordings.get(slot) == wording and not gives_away(secrets, wording.text)
-    }
-    and every slot, wording in edition.wordings {
-      is_dealt_with(secrets, slot, wording, kept, flags)
+// `kept` has just the wording in which no restricted word is found. The rest is flagged.
+spec fn is_screened<K: Key + Copy>(
+  given: Map<K, Wording>,
+  secrets: Secrets,
+  kept: Map<K, Wording>,
+  flags: [Problem],
+) -> Bool {
+  every key, wording in kept {
+    given.get(key) == wording and not gives_away(secrets, wording.text)
+  }
+    and every key, wording in given {
+      if gives_away(secrets, wording.text) { is_flagged(flags, wording) } else { kept.has(key) }
     }
 }
 
-spec fn is_dealt_with(
+spec fn is_edition_screened(
+  given: Edition,
   secrets: Secrets,
-  slot: Slot,
-  wording: Wording,
   kept: Edition,
   flags: [Problem],
 ) -> Bool {
-  if gives_away(secrets, wording.text) {
-    any flag in flags { flag.line == wording.line }
-  } else {
-    kept.wordings.has(slot)
-  }
+  kept.name == given.name
+    and kept.tags == given.tags
+    and is_screened(given.wordings, secrets, kept.wordings, flags)
 }
 
 // `kept` is the label that was given, unless a restricted word is found in it, and then it's
 // flagged. Otherwise it's the role's own, unless one is found in that too.
-spec fn is_label_screened(label: Label, secrets: Secrets, kept: Text?, flags: [Problem]) -> Bool {
-  if label.given is some(text) and not gives_away(secrets, text) { return kept == text }
+spec fn is_label_screened(
+  given: Wording?,
+  role: Role,
+  secrets: Secrets,
+  kept: Text?,
+  flags: [Problem],
+) -> Bool {
+  if given is some(label) and not gives_away(secrets, label.text) { return kept == label.text }
 
-  (label.given is none or any flag in flags { flag.line == label.line })
-    and if gives_away(secrets, label.default) { kept is none } else { kept == label.default }
+  (given is not some(dropped) or is_flagged(flags, dropped))
+    and if gives_away(secrets, role.default_label) {
+      kept is none
+    } else {
+      kept == role.default_label
+    }
+}
+
+spec fn is_flagged(flags: [Problem], wording: Wording) -> Bool {
+  any flag in flags { flag.line == wording.line }
 }
 
 spec fn gives_away(secrets: Secrets, text: Str) -> Bool { secrets.used_in(text) is not none }
@@ -52,78 +66,93 @@ spec fn gives_away(secrets: Secrets, text: Str) -> Bool { secrets.used_in(text) 
 pub fn screen(declared: Setup, secrets: Secrets) -> Screened {
   claim result.editions.size == declared.editions.size
   claim every i, edition in declared.editions {
-    is_screened(edition, secrets, result.editions[i], result.flags)
+    is_edition_screened(edition, secrets, result.editions[i], result.flags)
   }
 
-  claim every tag, label in declared.hierarchy.labels {
-    is_label_screened(label, secrets, result.labels.get(tag), result.flags)
+  claim every name, tag in declared.hierarchy.tags {
+    is_label_screened(
+      declared.hierarchy.labels.get(name),
+      tag.role,
+      secrets,
+      result.labels.get(name),
+      result.flags,
+    )
   }
 
   // No label prints a restricted word, wherever it came from.
   claim every _, text in result.labels { not gives_away(secrets, text) }
 
   var flags = List<Problem>(), editions = List<Edition>()
-  labels = screened_labels(declared.hierarchy.labels, secrets, edit flags)
+  given = without_secrets(declared.hierarchy.labels, secrets, edit flags)
+  labels = with_role_labels(given, declared.hierarchy, secrets)
   for edition in declared.editions {
-    invariant every i, kept in editions { is_screened(declared.editions[i], secrets, kept, flags) }
+    invariant every i, kept in editions {
+      is_edition_screened(declared.editions[i], secrets, kept, flags)
+    }
 
-    editions.push(screened(edition, secrets, edit flags))
+    wordings = without_secrets(edition.wordings, secrets, edit flags)
+    editions.push(Edition { ..edition, wordings })
   }
 
   Screened { labels, editions, flags: problems.in_line_order(flags) }
 }
 
-fn screened_labels(
-  labels: Map<Text, Label>,
+// Drops and flags each wording that uses a restricted word.
+fn without_secrets<K: Key + Copy>(
+  given: Map<K, Wording>,
   secrets: Secrets,
   edit flags: List<Problem>,
-) -> Map<Text, Text> {
-  claim every _, text in result { not gives_away(secrets, text) }
-  claim every tag, label in labels { is_label_screened(label, secrets, result.get(tag), flags) }
+) -> Map<K, Wording> {
+  claim is_screened(given, secrets, result, flags) and (old flags).is_prefix_of(flags)
 
-  var kept = Map<Text, Text>()
-  for tag, label in labels {
-    if label.given is some(text) {
-      line = secrets.used_in(text) else {
-        kept[tag] = text
-        continue
-      }
-
-      flags.push(flag_on(label.line, "tag", line))
+  var kept = Map<K, Wording>()
+  for key, wording in given {
+    invariant every other, done in kept {
+      given.get(other) == done and not gives_away(secrets, done.text)
     }
 
-    if secrets.used_in(label.default) is none { kept[tag] = label.default }
-  }
-
-  kept
-}
-
-fn screened(edition: Edition, secrets: Secrets, edit flags: List<Problem>) -> Edition {
-  claim is_screened(edition, secrets, result, flags) and (old flags).is_prefix_of(flags)
-
-  var kept = Edition { name: edition.name, tags: edition.tags }
-  for slot, wording in edition.wordings {
-    invariant every other, done in kept.wordings {
-      edition.wordings.get(other) == done and not gives_away(secrets, done.text)
-    }
-
-    invariant every other, done in edition.wordings {
-      _rest.has(other) or is_dealt_with(secrets, other, done, kept, flags)
+    invariant every other, done in given {
+      _rest.has(other)
+        or if gives_away(secrets, done.text) { is_flagged(flags, done) } else { kept.has(other) }
     }
 
     if secrets.used_in(wording.text) is some(line) {
-      flags.push(flag_on(wording.line, slot.tag(), line))
+      flags.push(Problem {
+        line: wording.line,
+        message: "\\{wording.line_tag} uses the restricted word on line {line} of the word list; reword it",
+      })
     } else {
-      kept.wordings[slot] = wording
+      kept[key] = wording
     }
   }
 
   kept
 }
 
-fn flag_on(line: Int, tag: Str, word_line: Int) -> Problem {
-  Problem {
-    line,
-    message: "\\{tag} uses the restricted word on line {word_line} of the word list; reword it",
+// A tag that has no label left gets its role's, unless that uses a restricted word too. The writers
+// didn't type that one, so it isn't flagged.
+fn with_role_labels(
+  given: Map<Text, Wording>,
+  hierarchy: Hierarchy,
+  secrets: Secrets,
+) -> Map<Text, Text> {
+  claim every name, _ in result { hierarchy.tags.has(name) }
+  claim every name, tag in hierarchy.tags {
+    match given.get(name) {
+      some(label) => result.get(name) == label.text
+      none if gives_away(secrets, tag.role.default_label) => not result.has(name)
+      none => result.get(name) == tag.role.default_label
+    }
   }
+
+  var labels = Map<Text, Text>()
+  for name, tag in hierarchy.tags {
+    if given.get(name) is some(label) {
+      labels[name] = label.text
+    } else if secrets.used_in(tag.role.default_label) is none {
+      labels[name] = tag.role.default_label
+    }
+  }
+
+  labels
 }

@@ -21,7 +21,7 @@ test "the sample declares a hierarchy, and all 86 letters" {
   expect translation.parents == ["xv"] and translation.ancestors == ["xv", "ge", "lx"]
 
   elders = setup.hierarchy.find("el") else panic("the sample has it")
-  expect elders.is_restricted and setup.hierarchy.labels["el"].given == "From the elders"
+  expect elders.is_restricted and setup.hierarchy.labels["el"].text == "From the elders"
 
   for code in 0x13a0..=0x13f5 {
     letter = Char.of(u32(code)) else panic("the Cherokee block has no gaps")
@@ -32,7 +32,7 @@ test "the sample declares a hierarchy, and all 86 letters" {
 test "a declaration may write its tags with backslashes" {
   hierarchy = read(minimal + "\n" + `\tag \cf reference under \lx`).hierarchy
   expect hierarchy.find("cf") is some(found) and found.parents == ["lx"]
-  expect hierarchy.labels["cf"].given is none and hierarchy.labels["cf"].default == "See also"
+  expect not hierarchy.labels.has("cf") and hierarchy.tags["cf"].role.default_label == "See also"
 }
 
 test "each mistake in a setting is explained" {

@@ -1,6 +1,6 @@
 // The declared hierarchy: what each tag means, and which tags it may be grouped under.
 import unicode
-import ./declarations { refuse }
+import ./declarations { Wording, refuse }
 import ./lines { Line }
 
 pub table Role | default_label: Str {
@@ -23,15 +23,12 @@ pub type Tag {
 }
   claim every parent in @parents { @ancestors.has(parent) }
 
-// What a full glossary prints before a field, if anything: the label that's given on this line of
-// the settings, or else its role's. It's no part of a Tag, so that it can't reach a glossary along
-// with a field, before it has been screened.
-pub data Label { line: Int, given: Text?, default: Text }
-
 // A tag's parents are declared before it, so the hierarchy has no cycles.
 pub type Hierarchy {
-  tags: Map<Text, Frozen<Tag>> = Map(),
-  pub readonly labels: Map<Text, Label> = Map(),  // by their tags' names
+  pub readonly tags: Map<Text, Frozen<Tag>> = Map(),
+  // The labels that were given, by their tags' names. They're no part of a Tag, so that they can't
+  // reach a glossary along with a field, before they've been screened.
+  pub readonly labels: Map<Text, Wording> = Map(),
 }
 
 pub fn Hierarchy.new() -> Hierarchy { Hierarchy {} }
@@ -70,8 +67,14 @@ pub fn Hierarchy.declare(edit self, declaration: Line) {
     for ancestor in parent.ancestors { ancestors.push_unique(ancestor) }
   }
 
-  given: Text? = if label is some(text) { unicode.trim(text) } else { none }
-  @labels[name] = Label { line: declaration.number, given, default: role.default_label }
+  if label is some(text) {
+    @labels[name] = Wording {
+      line: declaration.number,
+      line_tag: declaration.tag,
+      text: unicode.trim(text),
+    }
+  }
+
   @tags[name] = Frozen.of(Tag { name, role, is_restricted, parents, ancestors })
 }
 
