@@ -5,6 +5,7 @@ import ./alphabet { Alphabet }
 import ./entries { Entry, Field }
 import ./lessons
 import ./problems { Problem }
+import ./references { Index, leads_nowhere }
 import ./restriction { Standing, is_cleared, is_within }
 import ./secrets { Secrets }
 
@@ -18,19 +19,6 @@ pub type Review {
 
 spec fn is_flagged(flags: [Problem], line: Int) -> Bool {
   any flag in flags { flag.line == line }
-}
-
-// The field is a cross-reference, and no other entry has a headword or a form that's spelled so.
-pub spec fn leads_nowhere(entries: [Entry], alphabet: Alphabet, own: Entry, field: Field) -> Bool {
-  opaque
-
-  target_key(field, alphabet) is some(key) and every other in entries {
-    other.fields[0].line == own.fields[0].line or not has_spelling(other, alphabet, key)
-  }
-}
-
-spec fn has_spelling(entry: Entry, alphabet: Alphabet, key: Text) -> Bool {
-  any field in entry.fields { spelling_key(field, alphabet) == key }
 }
 
 spec fn gives_away(secrets: Secrets, field: Field) -> Bool {
@@ -91,7 +79,7 @@ pub fn review(entries: [Entry], secrets: Secrets, alphabet: Alphabet) -> Review 
   // No line is left out for any other reason.
   claim every line in result.left_out { has_fault(entries, alphabet, secrets, line) }
 
-  entered = entered_spellings(entries, alphabet)
+  index = Index(entries, alphabet)
   var found = Review {}
   for done, entry in entries {
     invariant every earlier in entries[..done] {
@@ -101,12 +89,7 @@ pub fn review(entries: [Entry], secrets: Secrets, alphabet: Alphabet) -> Review 
     standings = restriction.standings(entry)
     found.check_entry(entry, alphabet)
     found.check_lessons(entry, standings)
-    found.check_fields(entry, standings, entered, secrets, alphabet)
-    prove every field in entry.fields {
-      is_broken(entered, alphabet, entry, field) == leads_nowhere(entries, alphabet, entry, field)
-    } by {
-      index_finds_broken_references(entered, entries, alphabet, entry, field)
-    }
+    found.check_fields(entry, standings, secrets, index)
   }
 
   flags = problems.in_line_order(found.flags)
@@ -128,9 +111,8 @@ fn Review.check_fields(
   edit self,
   entry: Entry,
   standings: [Standing],
-  entered: Map<Text, Set<Int>>,
   secrets: Secrets,
-  alphabet: Alphabet,
+  index: Index,
 ) {
   require standings.size == entry.fields.size
   claim (old @flags).is_prefix_of(@flags) and every line in old @left_out { @left_out.has(line) }
@@ -139,7 +121,7 @@ fn Review.check_fields(
   }
 
   claim every at, field in entry.fields {
-    if is_broken(entered, alphabet, entry, field)
+    if leads_nowhere(index.entries, index.alphabet, entry, field)
         or (standings[at] != :restricted and gives_away(secrets, field)) {
       @left_out.has(field.line)
     }
@@ -148,42 +130,29 @@ fn Review.check_fields(
   claim every line in @left_out {
     (old @left_out).has(line) or any field in entry.fields {
       field.line == line
-        and (is_broken(entered, alphabet, entry, field) or gives_away(secrets, field))
+        and (leads_nowhere(index.entries, index.alphabet, entry, field)
+          or gives_away(secrets, field))
     }
   }
 
   for at, field in entry.fields {
     if field.place is :unclear(_, _) { @flag(field, unclear_message(entry, at)) }
-    if objection(entry, field, standings[at], entered, secrets, alphabet) is some(message) {
-      @leave_out(field, message)
-    }
+
+    // A line is only flagged for the first reason to leave it out.
+    objection = restricted_word_objection(secrets, field, standings[at])
+      else index.objection(entry, field, standings[at])
+    if objection is some(message) { @leave_out(field, message) }
   }
 }
 
-// Says why the field has to stay out of the glossaries, if it does.
-fn objection(
-  entry: Entry,
-  field: Field,
-  standing: Standing,
-  entered: Map<Text, Set<Int>>,
-  secrets: Secrets,
-  alphabet: Alphabet,
-) -> Text? {
-  claim (result is not none)
-    == (is_broken(entered, alphabet, entry, field)
-      or (standing != :restricted and gives_away(secrets, field)))
+// Says what's wrong, if the field uses a restricted word and isn't restricted itself.
+fn restricted_word_objection(secrets: Secrets, field: Field, standing: Standing) -> Text? {
+  claim (result is not none) == (standing != :restricted and gives_away(secrets, field))
 
-  if standing != :restricted and secrets.used_in(field.text) is some(line) {
-    return "uses the restricted word on line {line}; reword it, or restrict it too"
-  }
+  if standing == :restricted { return none }
 
-  key = try target_key(field, alphabet)
-
-  // Flags are often printed along with a glossary, so they don't quote restricted text.
-  word = if standing == :restricted { "a word" } else { "“{field.text}”" }
-  lines = entered.get(key) else return "refers to {word}, but no entry has that headword or form"
-  if lines.size == 1 and lines.has(entry.headword().line) { return "refers to its own entry" }
-  none
+  line = try secrets.used_in(field.text)
+  "uses the restricted word on line {line}; reword it, or restrict it too"
 }
 
 fn Review.check_entry(edit self, entry: Entry, alphabet: Alphabet) {
@@ -242,46 +211,6 @@ fn Review.check_lessons(edit self, entry: Entry, standings: [Standing]) {
       )
     }
   }
-}
-
-// What a headword or a form is looked up by.
-fn spelling_key(field: Field, alphabet: Alphabet) -> Text? {
-  claim (result is none) == (field.tag.role is not :headword | :form or field.text.is_empty())
-  claim if result is some(key) { key == alphabet.phrase_key(field.text) }
-
-  if field.is_spelling() { alphabet.phrase_key(field.text) } else { none }
-}
-
-// What a cross-reference looks up.
-fn target_key(field: Field, alphabet: Alphabet) -> Text? {
-  claim (result is none) == (field.tag.role != :reference or field.text.is_empty())
-  claim if result is some(key) { key == alphabet.phrase_key(field.text) }
-
-  if field.tag.role != :reference or field.text.is_empty() { return none }
-  alphabet.phrase_key(field.text)
-}
-
-// Maps each headword and form to the entries that have it, by the lines of their headwords.
-fn entered_spellings(entries: [Entry], alphabet: Alphabet) -> Map<Text, Set<Int>> {
-  claim is_index_of(result, entries, alphabet)
-
-  var entered = Map<Text, Set<Int>>()
-  for done, entry in entries {
-    for at, field in entry.fields {
-      invariant has_only_spellings(entered, entries, alphabet)
-      invariant every earlier in entries[..done] {
-        every other in earlier.fields { is_indexed(entered, alphabet, earlier, other) }
-      }
-
-      invariant every other in entry.fields[..at] { is_indexed(entered, alphabet, entry, other) }
-
-      if spelling_key(field, alphabet) is some(key) {
-        entered.get_or_insert(key, Set()).add(entry.headword().line)
-      }
-    }
-  }
-
-  entered
 }
 
 fn unclear_message(entry: Entry, at: Size) -> Text {
