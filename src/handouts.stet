@@ -16,8 +16,19 @@ pub data Handout {
   meanings: Map<Text, List<Text>> = Map(),  // Those of the untaught words, by their keys.
 }
 
-// What's printed before the row's text, if anything.
-pub fn Handout.label(self, row: Row) -> Text { @labels.get(row.tag) else "" }
+// What's printed on a row's line, after any bullet. Either may be empty.
+pub data RowContent { label: Str, text: Str }
+
+// An empty field is only in a glossary for the sake of those beneath it. It still takes a line, or
+// they'd seem to be under the field before. That line has no label, and is a dash unless it has a
+// meaning's bullet.
+pub fn Handout.content(self, row: Row) -> RowContent {
+  if row.text.is_empty() {
+    return RowContent { label: "", text: if row.role == :meaning { "" } else { "—" } }
+  }
+
+  RowContent { label: @labels.get(row.tag) else "", text: row.text }
+}
 
 // What's printed after an untaught word. It's in the program's words, so an edition has none.
 pub fn Handout.remark(self, untaught: Untaught) -> Text {

@@ -1,12 +1,12 @@
 // Lays out a glossary for a terminal or a text file.
 import ./glossary { Row }
-import ./handouts { Handout }
+import ./handouts { Handout, RowContent }
 
 pub fn glossary_text(handout: Handout) -> Text {
   var out = heading(handout.title, "=")
   for article in handout.glossary.articles {
     out.add("\n")
-    for row in article.rows { out.add(row_text(row, handout.label(row))) }
+    for row in article.rows { out.add(row_text(row, handout.content(row))) }
   }
 
   if not handout.untaught.is_empty() { out.add("\n" + heading(handout.heading, "-")) }
@@ -30,15 +30,9 @@ fn heading(title: Str, underline: Str) -> Text {
   "{title}\n{underline.repeat(title.char_count())}\n"
 }
 
-// An empty field is only in a glossary for the sake of those beneath it. It still takes a line, or
-// they'd seem to be under the field before.
-fn row_text(row: Row, label: Str) -> Text {
-  indent = "  ".repeat(row.depth)
-  if row.text.is_empty() {
-    return if row.role == :meaning { "{indent}•\n" } else { "{indent}—\n" }
-  }
-
-  bullet = if row.role == :meaning { "• " } else { "" }
-  before = if label.is_empty() { "" } else { "{label}: " }
-  "{indent}{bullet}{before}{row.text}\n"
+fn row_text(row: Row, content: RowContent) -> Text {
+  bullet = if row.role == :meaning { "•" } else { "" }
+  space = if bullet.is_empty() or content.text.is_empty() { "" } else { " " }
+  before = if content.label.is_empty() { "" } else { "{content.label}: " }
+  "{"  ".repeat(row.depth)}{bullet}{space}{before}{content.text}\n"
 }

@@ -1,7 +1,7 @@
 // Lays out a glossary as a web page that needs no other file, for a teacher to print.
 import markup
 import ./glossary { Row }
-import ./handouts { Handout }
+import ./handouts { Handout, RowContent }
 import ./page_names { PageName }
 import ./vocabulary { Untaught }
 
@@ -39,7 +39,7 @@ const style: Html = embed "style.html"
 pub fn text(handout: Handout) -> Text {
   var articles = List<Html>()
   for article in handout.glossary.articles {
-    rows = article.rows.map(row => row_html(row, handout.label(row)))
+    rows = article.rows.map(row => row_html(row, handout.content(row)))
     articles.push("<article>\n{rows}</article>\n")
   }
 
@@ -56,13 +56,11 @@ pub fn text(handout: Handout) -> Text {
   "{signature(page_names.of(handout))}{page.text()}\n"
 }
 
-// An empty field is only in a glossary for the sake of those beneath it. A meaning has its bullet,
-// and any other gets a dash.
-fn row_html(row: Row, label: Str) -> Html {
-  shown: Str = if row.text.is_empty() and row.role != :meaning { "—" } else { row.text }
-  has_label = not label.is_empty() and not row.text.is_empty()
-  before: Html = if has_label { "<span class='label'>{label}:</span> " } else { "" }
-  "<p class='{row.role.name}' style='margin-left: {row.depth}em'>{before}{shown}</p>\n"
+// A meaning's bullet comes from style.html.
+fn row_html(row: Row, content: RowContent) -> Html {
+  RowContent { label, text } = content
+  before: Html = if label.is_empty() { "" } else { "<span class='label'>{label}:</span> " }
+  "<p class='{row.role.name}' style='margin-left: {row.depth}em'>{before}{text}</p>\n"
 }
 
 fn untaught_html(handout: Handout) -> Html {
