@@ -2,6 +2,7 @@
 import io
 import ./handouts { Handout }
 import ./page_names
+import ./signatures
 import ./web_page
 
 // A file with a page's name that this program didn't make.
@@ -60,5 +61,5 @@ fn may_replace(folder: io.Folder, name: Str) -> Bool {
     }
   }
 
-  web_page.is_signed(contents, page)
+  signatures.is_signed(contents, page)
 }

@@ -2,37 +2,9 @@
 import markup
 import ./glossary { Row }
 import ./handouts { Handout, RowContent }
-import ./page_names { PageName }
+import ./page_names
+import ./signatures
 import ./vocabulary { Untaught }
-
-// Every page begins with its signature, which is how a later run knows that it may replace the
-// page. An edition's page has its own name there, so a copy under any other name isn't taken for a
-// page. Nor may it begin as a full glossary's does, or a copy could be taken for one of those.
-fn signature(name: PageName) -> Text {
-  file = if name.edition is none { "this file" } else { "only the file named {name.text()}" }
-  "<!doctype html>\n<!-- Made by wordkeeper, which will replace or remove {file}. -->\n"
-}
-
-// Whether the file begins with the signature, even if an editor has since saved it with other line
-// endings or a byte-order mark.
-pub fn is_signed(file: [u8], name: PageName) -> Bool {
-  unmarked = without_byte_order_mark(file)
-  var rest = unmarked[..]
-  for line in signature(name).lines() {
-    after = rest.strip_prefix(line) else return false
-    rest = after[after.skip(0, "\r")..]
-    rest = rest.strip_prefix("\n") else rest
-    if rest.size == after.size { return false }
-  }
-
-  true
-}
-
-// A signature is ASCII, so in UTF-16 it only has a zero beside each byte.
-fn without_byte_order_mark(file: [u8]) -> List<u8> {
-  if file is [0xff, 0xfe, ..] | [0xfe, 0xff, ..] { return file[2..].filter(byte => byte != 0) }
-  file.strip_prefix("\u{feff}") else file
-}
 
 const style: Html = embed "style.html"
 
@@ -53,7 +25,7 @@ pub fn text(handout: Handout) -> Text {
     {style}<h1>{handout.title}</h1>
     {articles}{untaught_html(handout)}</html>
     """
-  "{signature(page_names.of(handout))}{page.text()}\n"
+  "{signatures.of(page_names.of(handout))}{page.text()}\n"
 }
 
 // A meaning's bullet comes from style.html.
