@@ -23,6 +23,16 @@ pub fn Dictionary.new(declared: Setup, take entries: List<Entry>) -> Dictionary 
   // The settings are screened for the same restricted words as the word list.
   claim before screening.screen(_, screened_for) { review.review(_, screened_for, _) returned _ }
 
+  // What the review and the screening found is kept just as it was.
+  spec own_secrets = Secrets(old entries, declared.alphabet)
+  spec reviewed = review.review(old entries, own_secrets, declared.alphabet)
+  claim identical(result.entries, old entries) and identical(result.alphabet, declared.alphabet)
+  claim identical(result.left_out, reviewed.left_out) and result.word_list_flags == reviewed.flags
+  claim identical(
+    Screened { labels: result.labels, editions: result.editions, flags: result.settings_flags },
+    screening.screen(declared, own_secrets),
+  )
+
   secrets = Secrets(entries, declared.alphabet)
   found = review.review(entries, secrets, declared.alphabet)
   Screened { labels, editions, flags } = screening.screen(declared, secrets)
