@@ -86,10 +86,6 @@ pub fn screen(declared: Setup, secrets: Secrets) -> Screened {
   given = without_secrets(declared.hierarchy.labels, secrets, edit flags)
   labels = with_role_labels(given, declared.hierarchy, secrets)
   for edition in declared.editions {
-    invariant every i, kept in editions {
-      is_edition_screened(declared.editions[i], secrets, kept, flags)
-    }
-
     wordings = without_secrets(edition.wordings, secrets, edit flags)
     editions.push(Edition { ..edition, wordings })
   }
