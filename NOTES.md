@@ -24,7 +24,7 @@
 
 ### Reading the files
 - A mistake that could hide a restriction stops the run, and nothing is made: a line with no tag, an undeclared tag, a second tag or any other backslash in a field's text, a `!` that's apart from its tag, a control character, an empty headword, or a field before the first headword.
-- The word list has no comments. The settings may have whole lines of comment, which begin with `#`, and may write the tags that they name with a backslash or without.
+- The word list has no comments. The settings may have whole lines of comment, which begin with `#`, and backslashes after a line's tag. They may name a tag with its backslash or without.
 - Blank lines, indentation and the spaces around a field's text mean nothing. A field with only invisible characters is empty.
 
 ### Grouping
@@ -35,7 +35,7 @@
 
 ### Lessons and glossaries
 - Lessons are whole numbers, and a lesson field may list several, as in `1, 4`. One that's restricted names none, and one that isn't a number names none and is flagged.
-- A meaning's own lessons replace its headword's. A meaning with no lesson is only flagged if another meaning of its entry has one.
+- A meaning's own lessons replace its headword's. A meaning with no lesson is in no glossary, except beside an untaught word, and is only flagged if another meaning of its entry has one.
 - A full glossary leaves out an empty field, but one with something beneath it is shown as a dash, or as a bare bullet if it's a meaning. Neither has a label. That bullet is in the meaning's own lesson, even if all that's beneath it is in another. A lesson with nothing to show has no glossary.
 - A cross-reference names one headword or form. Its punctuation only counts if it has no words.
 
