@@ -25,16 +25,20 @@ pub type Index {
   // Each headword and form, and the entries that have it, by the lines of their headwords.
   entered: Map<Text, Set<Int>>,
 }
-  claim is_index_of(@entered, @entries, @alphabet)
+
+// As a claim on the type, this would make unrelated proofs assume that `phrase_key` returns.
+pub spec fn Index.is_exact(self) -> Bool { is_index_of(@entered, @entries, @alphabet) }
 
 pub fn Index.new(entries: [Entry], alphabet: Alphabet) -> Index {
   claim identical(result.alphabet, alphabet) and identical(result.entries, entries)
+  claim result.is_exact()
 
   Index { alphabet, entries: proof_only(entries), entered: entered_spellings(entries, alphabet) }
 }
 
 // Says what's wrong, if the field is a cross-reference that leads nowhere.
 pub fn Index.objection(self, own: Entry, field: Field, standing: Standing) -> Text? {
+  proved require @is_exact()
   claim (result is not none) == leads_nowhere(@entries, @alphabet, own, field)
 
   proof index_finds_broken_references(@entered, @entries, @alphabet, own, field)

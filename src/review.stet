@@ -66,6 +66,7 @@ fn Review.check_fields(
   index: Index,
 ) {
   require standings.size == entry.fields.size
+  proved require index.is_exact()
   claim (old @flags).is_prefix_of(@flags) and every line in old @left_out { @left_out.has(line) }
   claim every field in entry.fields {
     if field.place is :unclear(_, _) { is_flagged(@flags, field.line) }
